@@ -1,0 +1,73 @@
+// Handles one connection: it reads each line, carries it out, and sends the reply.
+import net
+import shared_state
+import server/listener
+import ./names { Name }
+import ./protocol { Command }
+import ./race { Pond }
+import ./refusal { Refusal }
+
+const max_line_size = 1_024
+const welcome = "Welcome to the Soap Boat Pond. Type: join NAME, or help"
+
+pub const options: listener.Options = listener.Options {
+  max_connections: 500,
+  idle_timeout: 30m,
+  shutdown_timeout: 4s,
+  files_per_connection: 0,
+}
+
+// However the connection ends, even in a panic, its Seat is dropped, and that frees the name.
+unique type Seat { name: Name } cleanup leave(name)
+
+fn leave(name: Name) { shared_state.change(Pond, (race, _) => race.leave(name)) }
+
+unique type Session { seat: Seat? = none, is_over: Bool = false }
+
+pub fn handle_connection(edit connection: listener.Connection) {
+  var session = Session {}
+  connection.send("{welcome}\n")
+  while not session.is_over {
+    connection.mark_idle()  // A shutdown doesn't wait for a connection that is between commands.
+    line = connection.read_line(max_line_size)
+    connection.send("{session.respond(line)}\n")
+  }
+}
+
+fn Session.respond(edit self, line: [u8]) -> Text {
+  @run(protocol.parse(line)) catch refusal {
+    // A stranger may be speaking another protocol, but a racer has only made a typing mistake.
+    @is_over = refusal is :unknown_command and @seat is none
+    "no: {refusal.explanation()}"
+  }
+}
+
+fn Session.run(edit self, command: Command) -> Text {
+  match command {
+    :join(name) => @join(name)
+    :help => protocol.help()
+    :quit => {
+      @is_over = true
+      "ok: goodbye"
+    }
+  }
+}
+
+fn Session.join(edit self, name: Name) -> Text {
+  if @seat is not none { fail Refusal.already_joined }
+  shared_state.change(Pond, (race, _) => race.join(name))
+  @seat = Seat { name }
+  "ok: hello, {name}"
+}
+
+pub fn send_goodbye(socket: net.Conn, reason: listener.EndReason) {
+  farewell = match reason {
+    :full => "the pond is full, so try again later"
+    :idle => "you've been quiet for too long"
+    :too_long => "that line is too long"
+    :draining => "the pond is closing"
+    :stopped(_) | :closed | :aborted => return
+  }
+
+  _ = Net.write(socket, "* {farewell}\n")
+}
