@@ -1,32 +1,46 @@
 // The film of soap on the water, counted in whole units. Only this module can change it.
 import ./chart { Cell }
+import ./current { Parts, whole }
+import ./skimmers
 
-// On each tick, two neighboring cells even out this many parts in `whole` of their difference.
-const spread_rate = 10
-const whole = 1_024
+// On each tick, this much of the difference between two neighbors crosses their border.
+const spread_rate: Parts = 10
 
 pub type Film {
   pub readonly cells: List<Size> = List.filled(chart.cell_count, 0),
   pub readonly released: Size = 0,
+  pub readonly skimmed: Size = 0,
+  pub readonly drained: Size = 0,
 }
   claim @cells.size == chart.cell_count
 
   // No soap appears or vanishes.
-  claim @cells.sum() == @released
+  claim @cells.sum() + @skimmed + @drained == @released
 
 pub fn Film.new() -> Film { Film {} }
 
 pub fn Film.add(edit self, cell: Cell, units: Size) {
   require chart.is_water(cell)
   claim @released == old @released + units
+  claim @skimmed == old @skimmed and @drained == old @drained
 
   @cells[cell] += units
   @released += units
 }
 
-// Spreads the film for one tick.
-pub fn Film.spread(edit self, tick: Size) {
+// Does all that the pond does to the film in one tick.
+pub fn Film.advance(edit self, tick: Size) {
   claim @released == old @released
+  claim @cells.sum() <= (old @cells).sum()
+
+  @spread(tick)
+  @drift(tick)
+  for cell in skimmers.cells_at(tick) { @skim(cell) }
+  for cell in current.outflow { @drain(cell, tick) }
+}
+
+fn Film.spread(edit self, tick: Size) {
+  claim identical(self, Film { ..old self, cells: @cells })
 
   for index, (first, second) in chart.borders {
     difference = @cells[first] - @cells[second]
@@ -35,14 +49,32 @@ pub fn Film.spread(edit self, tick: Size) {
   }
 }
 
+fn Film.drift(edit self, tick: Size) {
+  claim identical(self, Film { ..old self, cells: @cells })
+
+  for index, stream in current.streams {
+    rounding = rounding_at(tick, chart.borders.size + index)
+    @move(stream.from, stream.to, portion(@cells[stream.from], stream.flow, rounding))
+  }
+}
+
+fn Film.skim(edit self, cell: Cell) {
+  @skimmed += @cells[cell]
+  @cells[cell] = 0
+}
+
+fn Film.drain(edit self, cell: Cell, tick: Size) {
+  units = portion(@cells[cell], current.outflow_per_cell, rounding_at(tick, cell))
+  @drained += units
+  @cells[cell] -= units
+}
+
 fn Film.move(edit self, from: Cell, to: Cell, units: Size) {
   proved require units <= @cells[from]
 
   @cells[from] -= units
   @cells[to] += units
 }
-
-type Parts = Int where 0 <= it < whole
 
 // Returns `parts` in `whole` of the units. The larger `rounding` is, the likelier it rounds up.
 fn portion(units: Size, parts: Parts, rounding: Parts) -> Size {

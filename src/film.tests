@@ -1,3 +1,5 @@
+import ./helpers { even_film }
+
 test "a dab spreads evenly, and lingers where it fell" {
   var film = Film()
   middle = chart.cell_at(30, 8)
@@ -18,9 +20,8 @@ test "even a thin film spreads" {
 }
 
 test "an even film stays even" {
-  var film = Film()
   thickness = each(1, 50, 100_000)
-  for cell in chart.water { film.add(cell, thickness) }
+  var film = even_film(thickness)
   for tick in 0..20 { film.spread(tick) }
 
   expect chart.water.all(cell => film.cells[cell] == thickness)
@@ -29,7 +30,45 @@ test "an even film stays even" {
 test "soap stays on the water" (dabs: List<(u16, u16)>, start: u32) {
   var film = Film()
   for (place, units) in dabs { film.add(chart.water[place % chart.water.size], units) }
-  for tick in 0..5 { film.spread(start + tick) }
+  for tick in 0..5 { film.advance(start + tick) }
 
-  expect chart.water.sum(cell => film.cells[cell]) == dabs.sum(dab => Int(dab.1))
+  expect chart.water.sum(cell => film.cells[cell]) + film.skimmed + film.drained
+    == dabs.sum(dab => Int(dab.1))
+}
+
+test "a skimmer takes all that's under it, and the outflow a part" {
+  var film = even_film(1_024)
+  film.advance(0)
+  expect chart.water.filter(cell => film.cells[cell] == 0) == skimmers.cells_at(0).sorted()
+  expect film.skimmed > 0 and film.drained > 0
+}
+
+test "the outflow drains as much surface as the springs add" {
+  var film = even_film(1_024)
+  for cell in current.outflow { film.drain(cell, 0) }
+
+  expect film.drained == 3 * 110
+}
+
+test "a spring opens a patch of clean water" {
+  var film = even_film(100)
+  for tick in 0..150 { film.advance(tick) }
+
+  for spring in current.springs { expect film.cells[spring] < 10 }
+  expect film.cells[chart.cell_at(18, 5)] > 80
+}
+
+test "left alone, a spoiled pond becomes perfectly clean" {
+  var film = even_film(50)
+  for tick in 0..15_000 { film.advance(tick) }
+
+  expect film.cells.sum() == 0
+}
+
+test "no last unit is trapped, wherever and whenever it starts" {
+  var film = even_film(1)
+  start = 67 * each(0..16)
+  for tick in 0..15_000 { film.advance(start + tick) }
+
+  expect film.cells.sum() == 0
 }
