@@ -1,0 +1,49 @@
+// Places and directions on the pond, finer than its cells.
+import ./chart { Cell }
+
+pub const cell_size = 10_000
+pub const degree = 100
+const full_turn = 360 * degree
+
+// x runs east and y runs south, from the chart's top left corner.
+pub data Point { x: Int, y: Int }
+
+// A compass heading, which is measured clockwise from north.
+pub type Heading = Int where 0 <= it < full_turn
+
+pub fn center_of(cell: Cell) -> Point {
+  Point {
+    x: cell % chart.columns * cell_size + cell_size / 2,
+    y: cell / chart.columns * cell_size + cell_size / 2,
+  }
+}
+
+// Returns none if the point is on land, or off the chart.
+pub fn Point.water_cell(self) -> Cell? {
+  (column, row) = (@x.floor_div(cell_size), @y.floor_div(cell_size))
+  if not (0 <= column < chart.columns and 0 <= row < chart.rows) { return none }
+  cell = chart.cell_at(column, row)
+  if chart.is_water(cell) { cell } else { none }
+}
+
+pub fn Point.is_on_water(self) -> Bool { @water_cell() is not none }
+
+pub fn Point.moved(self, heading: Heading, distance: Int) -> Point {
+  angle = (F64(heading) / F64(degree)).to_radians()
+  Point {
+    x: @x + distance * part_of_cell(angle.sin()) / cell_size,
+    y: @y - distance * part_of_cell(angle.cos()) / cell_size,
+  }
+}
+
+fn part_of_cell(fraction: F64) -> Int {
+  (fraction * F64(cell_size)).round().to_int() else panic("a sine isn't finite")
+}
+
+// A positive angle turns to the right.
+pub fn turned(heading: Heading, angle: Int) -> Heading { (heading + angle).floor_mod(full_turn) }
+
+expect Point { x: 0, y: 0 }.moved(0, 50) == Point { x: 0, y: -50 }
+expect Point { x: 0, y: 0 }.moved(120 * degree, 1_000) == Point { x: 866, y: 500 }
+expect turned(10 * degree, -20 * degree) == 350 * degree
+expect not Point { x: -1, y: 80_000 }.is_on_water()

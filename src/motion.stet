@@ -1,0 +1,144 @@
+// How the film moves a hull. Soap weakens the water's surface tension, so a hull is pulled toward
+// whichever side of it is cleaner.
+import ./chart { Cell }
+import ./film { Film }
+import ./geometry { Heading, Point, cell_size, degree }
+
+// How far from its center a hull feels the film, and releases its soap.
+const reach = cell_size * 8 / 10
+
+const clean_tension = 10_000
+const halving_thickness = 24  // This many units on a cell halve its tension.
+
+// On each tick, a pull is divided by these, and added to the speed or the spin.
+const mass = 40
+const turning_mass = 14
+
+pub table Side | angle: Int {
+  bow          | 0
+  right        | 90 * degree
+  rear         | 180 * degree
+  left         | 270 * degree
+}
+
+// Speed is along the heading, and spin is to the right. Both are per tick.
+pub type Motion {
+  pub readonly position: Point,
+  pub readonly heading: Heading,
+  pub readonly speed: Int = 0,
+  pub readonly spin: Int = 0,
+}
+  // A boat never leaves the water.
+  claim @position.is_on_water()
+
+pub fn Motion.at_rest(position: Point, heading: Heading) -> Motion {
+  require position.is_on_water()
+
+  Motion { position, heading }
+}
+
+// A film is even if it's as thick on every cell of water as it is on this one.
+const sample_cell = chart.cell_at(8, 1)
+
+spec fn is_even(film: Film) -> Bool {
+  every cell: Cell {
+    if chart.is_water(cell) { film.cells[cell] == film.cells[sample_cell] }
+  }
+}
+
+// Moves the hull for one tick.
+pub fn Motion.advanced(self, film: Film) -> Motion {
+  // However thick an even film is, a hull on it only slows down, and one at rest stays as it is.
+  claim if is_even(film) { result.speed == 0 or result.speed.abs() < @speed.abs() }
+  claim if is_even(film) { result.spin == 0 or result.spin.abs() < @spin.abs() }
+  claim if is_even(film) and @speed == 0 and @spin == 0 { result == self }
+
+  thrust = @tension(film, :bow) - @tension(film, :rear)
+  torque = @tension(film, :right) - @tension(film, :left)
+  speed = @speed * 15 / 16 + thrust / mass
+  spin = @spin / 2 + torque / turning_mass
+  heading = geometry.turned(@heading, spin)
+  ahead = @position.moved(heading, speed)
+  if ahead.is_on_water() { return Motion { position: ahead, heading, speed, spin } }
+  Motion { position: slide_along_bank(@position, ahead), heading, speed: speed * 7 / 8, spin }
+}
+
+fn slide_along_bank(from: Point, toward: Point) -> Point {
+  along_row = Point { x: toward.x, y: from.y }
+  if along_row.is_on_water() { return along_row }
+  along_column = Point { x: from.x, y: toward.y }
+  if along_column.is_on_water() { along_column } else { from }
+}
+
+fn Motion.tension(self, film: Film, side: Side) -> Int {
+  claim if is_even(film) { result == tension_of(film.cells[sample_cell] * cell_size) }
+
+  tension_of(@patch(side).fine_thickness(film))
+}
+
+// Each unit weakens the water less than the one before, so a dab does little in a thick film.
+fn tension_of(fine_thickness: Int) -> Int {
+  halving = halving_thickness * cell_size
+  clean_tension * halving / (halving + fine_thickness)
+}
+
+// How many units there are on a cell's worth of water at that side, to the nearest one.
+pub fn Motion.thickness(self, film: Film, side: Side) -> Int {
+  (@patch(side).fine_thickness(film) + cell_size / 2) / cell_size
+}
+
+pub fn Motion.release(self, edit film: Film, side: Side, units: Size) {
+  claim film.released == old film.released + units
+  claim film.skimmed == old film.skimmed and film.drained == old film.drained
+
+  patch = @patch(side)
+  lower = share(units, patch.south)
+  upper = units - lower
+  (upper_right, lower_right) = (share(upper, patch.east), share(lower, patch.east))
+  film.add(patch.upper_left, upper - upper_right)
+  film.add(patch.upper_right, upper_right)
+  film.add(patch.lower_left, lower - lower_right)
+  film.add(patch.lower_right, lower_right)
+}
+
+// The four cells around a point, and how far east and south it is from the first one's center.
+// Weighing them by nearness makes a boat handle much the same wherever it is on the grid.
+data Patch {
+  upper_left: Cell,
+  upper_right: Cell,
+  lower_left: Cell,
+  lower_right: Cell,
+  east: Offset,
+  south: Offset,
+}
+
+type Offset = Int where 0 <= it < cell_size
+
+// The water under the hull stands in for any land, so a bank can't pull a boat or soak up soap.
+fn Motion.patch(self, side: Side) -> Patch {
+  claim chart.is_water(result.upper_left) and chart.is_water(result.upper_right)
+  claim chart.is_water(result.lower_left) and chart.is_water(result.lower_right)
+
+  under = @position.water_cell() else panic("a boat is on land")
+  point = @position.moved(geometry.turned(@heading, side.angle), reach)
+  (x, y) = (point.x - cell_size / 2, point.y - cell_size / 2)
+  Patch {
+    upper_left: Point { x, y }.water_cell() else under,
+    upper_right: Point { x: x + cell_size, y }.water_cell() else under,
+    lower_left: Point { x, y: y + cell_size }.water_cell() else under,
+    lower_right: Point { x: x + cell_size, y: y + cell_size }.water_cell() else under,
+    east: x.floor_mod(cell_size),
+    south: y.floor_mod(cell_size),
+  }
+}
+
+// The film's thickness at the patch's point, multiplied by `cell_size` to keep its fraction.
+fn Patch.fine_thickness(self, film: Film) -> Int {
+  upper = blend(film.cells[@upper_left], film.cells[@upper_right], @east)
+  lower = blend(film.cells[@lower_left], film.cells[@lower_right], @east)
+  blend(upper, lower, @south) / cell_size
+}
+
+fn blend(near: Int, far: Int, offset: Offset) -> Int { near * cell_size + (far - near) * offset }
+
+fn share(units: Size, offset: Offset) -> Size { (units * offset + cell_size / 2) / cell_size }

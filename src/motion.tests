@@ -1,0 +1,65 @@
+import ./helpers { even_film }
+
+const east = 90 * degree
+
+fn hull_at(column: Int, row: Int, heading: Heading = east) -> Motion {
+  Motion.at_rest(geometry.center_of(chart.cell_at(column, row)), heading)
+}
+
+// Releases ten units on each tick, into a film that otherwise stays still.
+fn after_releasing(take hull: Motion, side: Side, ticks: Int, thickness: Size = 0) -> Motion {
+  var film = even_film(thickness)
+  for _ in 0..ticks {
+    hull.release(edit film, side, 10)
+    hull = hull.advanced(film)
+  }
+
+  hull
+}
+
+test "soap at the rear drives a hull straight ahead" {
+  start = hull_at(10, 3)
+  hull = after_releasing(start, :rear, 30)
+  expect hull.heading == east and hull.position.y == start.position.y
+  expect (hull.position.x - start.position.x) / cell_size == 3
+}
+
+test "soap at one side turns a hull toward the other, by the same amount either way" {
+  right_turn = after_releasing(hull_at(10, 3), :left, 5).heading - east
+  left_turn = east - after_releasing(hull_at(10, 3), :right, 5).heading
+  expect right_turn / degree == 19 and right_turn == left_turn
+}
+
+test "the soapier the water, the less speed the same soap gives" {
+  speeds = [400, 50, 10, 0].map(thickness => {
+    after_releasing(hull_at(10, 3), :rear, 30, thickness).speed
+  })
+
+  for i in 1..speeds.size { expect speeds[i - 1] < speeds[i] }
+}
+
+test "another boat's soap pushes a hull away, even backward" {
+  var film = Film()
+  film.add(chart.cell_at(11, 3), 50)
+  expect hull_at(10, 3).advanced(film).speed < 0
+  expect hull_at(12, 3).advanced(film).speed > 0
+  expect hull_at(14, 3).advanced(film) == hull_at(14, 3)
+}
+
+test "an even film moves nothing, even beside a bank" {
+  film = even_film(each(0, 7, 5_000))
+  for cell in chart.water {
+    for angle in 0..360 by 25 {
+      heading = angle * degree
+      hull = Motion.at_rest(geometry.center_of(cell).moved(heading, 4_999), heading)
+      expect hull.advanced(film) == hull
+    }
+  }
+}
+
+test "a hull slides along a bank that it meets at an angle, and stops at one that it faces" {
+  sliding = after_releasing(hull_at(10, 1, 60 * degree), :rear, 40)
+  expect sliding.position.x > 12 * cell_size
+  stopped = after_releasing(hull_at(18, 6, 180 * degree), :rear, 40)
+  expect stopped.position.water_cell() == chart.cell_at(18, 6)
+}
