@@ -1,7 +1,17 @@
 // Why a command was refused. A refused command changes nothing.
+import ./hull { Outlet }
 import ./names
 
-pub type Refusal = unknown_command | usage(Text) | bad_name | name_taken | already_joined
+pub type Refusal =
+  | unknown_command
+  | usage(Text)
+  | bad_name
+  | name_taken
+  | already_joined
+  | cannot_narrow
+  | would_tear
+  | no_notch(Outlet)
+  | too_little_soap(Size)
 
 pub fn Refusal.explanation(self) -> Text {
   match self {
@@ -11,5 +21,9 @@ pub fn Refusal.explanation(self) -> Text {
       "a name is up to {names.max_size} letters, digits and dashes, and starts with a letter"
     :name_taken => "someone at the pond has that name"
     :already_joined => "you have joined already"
+    :cannot_narrow => "a notch can't be narrowed. For a new hull, type: fold"
+    :would_tear => "the paper would tear. The widths can add up to {hull.max_total_width} at most"
+    :no_notch(outlet) => "your hull has no {outlet.name} notch"
+    :too_little_soap(spare) => "you have {spare.with_noun("unit", "units")} of soap to spare"
   }
 }
