@@ -1,3 +1,4 @@
+import ./boat { Boat }
 import ./chart
 import ./film { Film }
 
@@ -6,4 +7,14 @@ pub fn even_film(thickness: Size) -> Film {
   for cell in chart.water { film.add(cell, thickness) }
 
   film
+}
+
+pub fn launched_boat() -> Boat {
+  var boat = Boat()
+  boat.obey(:cut(:left, 2))
+  boat.obey(:cut(:right, 1))
+  boat.obey(:cut(:rear, 2))
+  boat.obey(:load)
+  boat.obey(:launch(3))
+  boat
 }

@@ -12,6 +12,9 @@ pub type Refusal =
   | would_tear
   | no_notch(Outlet)
   | too_little_soap(Size)
+  | far_from_dock
+  | afloat
+  | ashore
 
 pub fn Refusal.explanation(self) -> Text {
   match self {
@@ -25,5 +28,8 @@ pub fn Refusal.explanation(self) -> Text {
     :would_tear => "the paper would tear. The widths can add up to {hull.max_total_width} at most"
     :no_notch(outlet) => "your hull has no {outlet.name} notch"
     :too_little_soap(spare) => "you have {spare.with_noun("unit", "units")} of soap to spare"
+    :far_from_dock => "you're too far from the dock. To carry your boat back, type: lift"
+    :afloat => "your boat is on the water. To take it out, type: lift"
+    :ashore => "your boat is ashore. To put it on the water, type: launch"
   }
 }

@@ -1,0 +1,98 @@
+// One racer's boat: the orders that it takes, and what happens to it on each tick.
+import ./course { Lane }
+import ./film { Film }
+import ./hull { Hull, Outlet, Units, Width }
+import ./motion { Motion }
+import ./refusal { Refusal }
+
+pub type Order =
+  | fold
+  | cut(Outlet, Width)
+  | load
+  | launch(Lane)
+  | release(Outlet, Units)
+  | wipe
+  | lift
+
+// What a boat has only while it's on the water.
+pub data Voyage { motion: Motion }
+
+pub type Boat { pub readonly hull: Hull = Hull(), pub readonly voyage: Voyage? = none }
+
+pub fn Boat.new() -> Boat { Boat {} }
+
+pub fn Boat.obey(edit self, order: Order) {
+  // Soap comes aboard only by loading.
+  claim order is :load or @hull.aboard() <= old @hull.aboard()
+
+  match order {
+    :fold => {
+      @check_ashore()
+      @hull = Hull()
+    }
+    :cut(outlet, width) => {
+      @check_ashore()
+      @hull.cut(outlet, width)
+    }
+    :load => {
+      if not @can_load() { fail Refusal.far_from_dock }
+      @hull.load()
+    }
+    :launch(lane) => {
+      @check_ashore()
+      @voyage = Voyage { motion: course.launch(lane) }
+    }
+    :release(outlet, units) => {
+      @check_afloat()
+      @hull.dab(outlet, units)
+    }
+    :wipe => @wipe()
+    :lift => {
+      @check_afloat()
+      @wipe()
+      @voyage = none
+    }
+  }
+}
+
+pub fn Boat.can_load(self) -> Bool {
+  voyage = @voyage else return true
+  course.is_by_dock(voyage.motion.position)
+}
+
+fn Boat.check_ashore(self) {
+  if @voyage is not none { fail Refusal.afloat }
+}
+
+fn Boat.check_afloat(self) {
+  if @voyage is none { fail Refusal.ashore }
+}
+
+fn Boat.wipe(edit self) {
+  for outlet in Outlet.all { @hull.wipe(outlet) }
+}
+
+// Lets soap out of the notches, and then lets the film move the boat.
+pub fn Boat.advance(edit self, edit film: Film) {
+  // The water gains exactly the soap that the boat loses.
+  claim film.cells.sum() + @hull.aboard() == (old film.cells).sum() + old @hull.aboard()
+
+  edit voyage = @voyage else return
+  _ = seep(edit @hull, voyage.motion, edit film)
+  voyage.motion = voyage.motion.advanced(film)
+}
+
+// Returns how many units reached the water.
+fn seep(edit hull: Hull, motion: Motion, edit film: Film) -> Size {
+  claim hull.aboard() == old hull.aboard() - result
+  claim film.cells.sum() == (old film.cells).sum() + result
+
+  var total = 0
+  for outlet in Outlet.all {
+    units = hull.seep(outlet)
+    motion.release(edit film, outlet.side, units)
+    total += units
+  }
+
+  total
+}

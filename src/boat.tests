@@ -1,0 +1,31 @@
+import ./helpers { launched_boat }
+
+test "a hull is cut ashore, and soap is released afloat" {
+  var boat = launched_boat()
+  expect boat.obey(each(Order.fold, :cut(:left, 2), :launch(1))) fails :afloat
+  boat.obey(:lift)
+  expect boat.obey(each(Order.lift, :release(:rear, 1))) fails :ashore
+  boat.obey(:fold)
+  expect boat == Boat()
+}
+
+test "a boat that has left the dock can't be loaded until it's lifted out" {
+  var boat = launched_boat(), film = Film()
+  boat.obey(:release(:rear, 2_000))
+  boat.obey(:load)
+  for _ in 0..80 { boat.advance(edit film) }
+
+  expect film.cells.sum() == 800
+  expect boat.obey(:load) fails :far_from_dock
+  boat.obey(:lift)
+  expect boat.hull.spare == 4_200
+  boat.obey(:load)
+  expect boat.hull.spare == 5_000
+}
+
+test "a boat that releases nothing on clean water stays where it is" {
+  var boat = launched_boat(), film = Film()
+  for _ in 0..20 { boat.advance(edit film) }
+
+  expect boat == launched_boat() and film == Film()
+}
