@@ -43,6 +43,9 @@ fn part_of_cell(fraction: F64) -> Int {
 // A positive angle turns to the right.
 pub fn turned(heading: Heading, angle: Int) -> Heading { (heading + angle).floor_mod(full_turn) }
 
+// The nearest of the eight compass points, counted clockwise from north.
+pub fn octant(heading: Heading) -> Int { turned(heading, full_turn / 16) / (full_turn / 8) }
+
 expect Point { x: 0, y: 0 }.moved(0, 50) == Point { x: 0, y: -50 }
 expect Point { x: 0, y: 0 }.moved(120 * degree, 1_000) == Point { x: 866, y: 500 }
 expect turned(10 * degree, -20 * degree) == 350 * degree

@@ -6,6 +6,7 @@ import cli
 import net
 import tasks
 import server/listener
+import ./officials
 import ./race { Pond }
 import ./talk
 
@@ -27,6 +28,7 @@ fn serve(address: net.Address) {
     port => Console.line("listening on {address.line_with_port(port)}"),
     connection => talk.handle_connection(edit connection),
     talk.send_goodbye,
+    background: officials.keep_time,
   )
   if not has_listened { tasks.quit(1) }
 }

@@ -22,6 +22,11 @@ fn join(name: Str) {
   expect send(name, "join {name}").starts_with("ok: hello, {name}")
 }
 
+fn launch(name: Str, lane: Int = 3) {
+  join(name)
+  expect send(name, "cut rear 2\ncut left 2\ncut right 1\nload\nlaunch {lane}").count("ok:") == 5
+}
+
 test "a name is held until its connection ends" {
   with_server(() => {
     join("ann")
@@ -69,5 +74,36 @@ test "a shutdown doesn't wait for an idle racer" {
     expect since.exit_codes() == [0]
     expect checkpoint().at - since.at < 1000
     expect receive("ann") == "* the pond is closing"
+  })
+}
+
+test "a racer prepares a boat, and it runs on between commands" {
+  with_server(() => {
+    join("ann")
+    expect send("ann", "cut rear 2") == "ok: the rear notch is 2 wide"
+    expect send("ann", "load") == "ok: you have 5000 units of soap aboard"
+    expect send("ann", "status")
+      == "ashore\nsoap: 5000 spare | left uncut, right uncut, rear 0 (width 2)"
+    expect send("ann", "launch").starts_with("ok: you're afloat in lane 3.")
+    expect send("ann", "left") == "no: your hull has no left notch"
+    expect send("ann", "rear 200") == "ok: 200 in the rear notch, 4800 spare"
+    expect send("ann", "rear 4801") == "no: too little soap, 4800 spare. For more, type: load"
+    wait(4s)
+    status = send("ann", "status")
+    expect status.contains("(E) at 0.8") and status.contains("rear 0 (width 2)")
+  })
+}
+
+test "racers who give orders at once steer only their own boats" {
+  with_server(() => {
+    for name in ["ann", "bo"] { launch(name) }
+    connect("visitor")
+    orders = [("ann", "rear 100"), ("bo", "rear 300"), ("visitor", "rear 500")]
+    replies = simulate(only: [], () => tasks.map(orders, ((client, line)) => send(client, line)))
+    expect replies == [
+      "ok: 100 in the rear notch, 4900 spare",
+      "ok: 300 in the rear notch, 4700 spare",
+      "no: you have no boat yet. Type: join NAME",
+    ]
   })
 }

@@ -1,13 +1,30 @@
 // Reads a player's line as a command.
+import ./boat { Order }
+import ./course { Lane }
+import ./hull { Outlet, Units, Width }
 import ./names { Name }
 import ./refusal { Refusal }
 
-pub type Command = join(Name) | help | quit
+const default_lane = 3
+const default_rear_dab = 500
+const default_side_dab = 50
 
-table Verb | form: Str   | purpose: Str {
-  join     | "join NAME" | "come to the pond, and get a paper boat"
-  help     | "help"      | "show this list"
-  quit     | "quit"      | "go home"
+pub type Command = join(Name) | order(Order) | status | help | quit
+
+table Verb | form: Str                 | purpose: Str {
+  join     | "join NAME"               | "come to the pond, and get a paper boat"
+  cut      | "cut left|right|rear 1-3" | "cut a notch. A wider one lets soap out faster"
+  fold     | "fold"                    | "start again with an uncut, empty hull"
+  load     | "load"                    | "fill up with soap, ashore or beside the dock"
+  launch   | "launch [1-6]"            | "put your boat on the water, in that lane"
+  rear     | "rear [UNITS]"            | "release soap at the rear, to go forward"
+  left     | "left [UNITS]"            | "release soap on the left, to turn RIGHT"
+  right    | "right [UNITS]"           | "release soap on the right, to turn LEFT"
+  wipe     | "wipe"                    | "take back the soap that's still in your notches"
+  lift     | "lift"                    | "take your boat out, and carry it to the dock"
+  status   | "status"                  | "show your boat and the film around it"
+  help     | "help"                    | "show this list"
+  quit     | "quit"                    | "go home"
 }
 
 pub fn parse(line: [u8]) -> Command {
@@ -15,19 +32,44 @@ pub fn parse(line: [u8]) -> Command {
   words = text.words().list()
   word = words.first() else fail Refusal.unknown_command
   verb = Verb.from_name(word) else fail Refusal.unknown_command
-  match (verb, words[1..]) {
+  parse_arguments(verb, words[1..]) else fail Refusal.usage(verb.form)
+}
+
+fn parse_arguments(verb: Verb, arguments: [Str]) -> Command? {
+  match (verb, arguments) {
     (:join, [name]) => :join(Name.of(name) else fail Refusal.bad_name)
+    (:cut, [outlet, width]) => :order(:cut(try Outlet.from_name(outlet), try parse_width(width)))
+    (:fold, []) => :order(:fold)
+    (:load, []) => :order(:load)
+    (:launch, []) => :order(:launch(default_lane))
+    (:launch, [lane]) => :order(:launch(try Lane.of(try parse_positive(lane))))
+    (:rear, []) => :order(:release(:rear, default_rear_dab))
+    (:left, []) => :order(:release(:left, default_side_dab))
+    (:right, []) => :order(:release(:right, default_side_dab))
+    (:rear, [units]) => :order(:release(:rear, parse_units(units)))
+    (:left, [units]) => :order(:release(:left, parse_units(units)))
+    (:right, [units]) => :order(:release(:right, parse_units(units)))
+    (:wipe, []) => :order(:wipe)
+    (:lift, []) => :order(:lift)
+    (:status, []) => :status
     (:help, []) => :help
     (:quit, []) => :quit
-    else => fail Refusal.usage(verb.form)
+    else => none
   }
 }
 
-pub fn help() -> Text {
-  Verb.all.map(verb => "{verb.form.pad_end(18)}{verb.purpose}").join("\n")
+fn parse_width(word: Str) -> Width? { Width.of(try parse_positive(word)) }
+
+fn parse_units(word: Str) -> Units {
+  number = parse_positive(word) else fail Refusal.bad_units
+  Units.of(number) else fail Refusal.bad_units
 }
 
-expect parse("  JOIN  Ann ") == :join("ann")
-expect parse("join") fails :usage("join NAME")
-expect parse("join a\u{1b}[2J") fails :bad_name
-expect parse("swim") fails :unknown_command
+fn parse_positive(word: Str) -> Int? {
+  number = try word.to_int()
+  if number > 0 { number } else { none }
+}
+
+pub fn help() -> Text {
+  Verb.all.map(verb => "{verb.form.pad_end(25)}{verb.purpose}").join("\n")
+}

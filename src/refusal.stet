@@ -8,6 +8,8 @@ pub type Refusal =
   | bad_name
   | name_taken
   | already_joined
+  | not_joined
+  | bad_units
   | cannot_narrow
   | would_tear
   | no_notch(Outlet)
@@ -24,10 +26,12 @@ pub fn Refusal.explanation(self) -> Text {
       "a name is up to {names.max_size} letters, digits and dashes, and starts with a letter"
     :name_taken => "someone at the pond has that name"
     :already_joined => "you have joined already"
+    :not_joined => "you have no boat yet. Type: join NAME"
+    :bad_units => "soap comes in whole units, from 1 to {hull.capacity}"
     :cannot_narrow => "a notch can't be narrowed. For a new hull, type: fold"
     :would_tear => "the paper would tear. The widths can add up to {hull.max_total_width} at most"
     :no_notch(outlet) => "your hull has no {outlet.name} notch"
-    :too_little_soap(spare) => "you have {spare.with_noun("unit", "units")} of soap to spare"
+    :too_little_soap(spare) => "too little soap, {spare} spare. For more, type: load"
     :far_from_dock => "you're too far from the dock. To carry your boat back, type: lift"
     :afloat => "your boat is on the water. To take it out, type: lift"
     :ashore => "your boat is ashore. To put it on the water, type: launch"

@@ -2,13 +2,23 @@
 import net
 import shared_state
 import server/listener
+import ./boat { Order }
 import ./names { Name }
 import ./protocol { Command }
 import ./race { Pond }
 import ./refusal { Refusal }
+import ./wording
 
 const max_line_size = 1_024
 const welcome = "Welcome to the Soap Boat Pond. Type: join NAME, or help"
+const first_steps = """
+  Here's a paper boat. For a first try, type these lines:
+    cut rear 2
+    cut left 2
+    cut right 1
+    load
+    launch
+  """
 
 pub const options: listener.Options = listener.Options {
   max_connections: 500,
@@ -45,6 +55,11 @@ fn Session.respond(edit self, line: [u8]) -> Text {
 fn Session.run(edit self, command: Command) -> Text {
   match command {
     :join(name) => @join(name)
+    :order(order) => give_order(@name(), order)
+    :status => {
+      name = @name()
+      shared_state.read(Pond, race => wording.status(race.boat(name), race.film))
+    }
     :help => protocol.help()
     :quit => {
       @is_over = true
@@ -57,7 +72,17 @@ fn Session.join(edit self, name: Name) -> Text {
   if @seat is not none { fail Refusal.already_joined }
   shared_state.change(Pond, (race, _) => race.join(name))
   @seat = Seat { name }
-  "ok: hello, {name}"
+  "ok: hello, {name}. {first_steps}"
+}
+
+// The only way to name a boat, so a connection can't give orders to any but its own.
+fn Session.name(self) -> Name { @seat?.name else fail Refusal.not_joined }
+
+fn give_order(name: Name, order: Order) -> Text {
+  shared_state.change(Pond, (race, _) => {
+    race.give_order(name, order)
+    "ok: {wording.confirmation(order, race.boat(name).hull)}"
+  })
 }
 
 pub fn send_goodbye(socket: net.Conn, reason: listener.EndReason) {

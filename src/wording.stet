@@ -1,0 +1,51 @@
+// What racers are told about their boats.
+import ./boat { Boat, Order }
+import ./film { Film }
+import ./geometry { Heading, cell_size, degree }
+import ./hull { Hull, Outlet }
+import ./motion { Motion, Side }
+import ./race { ticks_per_second }
+
+const compass_points = ["N", "NE", "E", "SE", "S", "SW", "W", "NW"]
+
+// `hull` is as the order left it.
+pub fn confirmation(order: Order, hull: Hull) -> Text {
+  match order {
+    :fold => "you fold a new hull"
+    :cut(outlet, width) => "the {outlet.name} notch is {width} wide"
+    :load => "you have {hull.aboard()} units of soap aboard"
+    :launch(lane) => "you're afloat in lane {lane}. To go forward, type: rear"
+    :release(outlet, _) =>
+      "{hull.notch(outlet).soap} in the {outlet.name} notch, {hull.spare} spare"
+    :wipe => "your notches are clean, {hull.spare} spare"
+    :lift => "your boat is back on the dock"
+  }
+}
+
+pub fn status(boat: Boat, film: Film) -> Text {
+  voyage = boat.voyage else return "ashore\n{supply(boat.hull)}"
+  "{movement(voyage.motion, film)}\n{supply(boat.hull)}"
+}
+
+fn movement(motion: Motion, film: Film) -> Text {
+  speed = F64(motion.speed * ticks_per_second * 100 / cell_size) / 100.0
+  around = Side.all.map(side => "{side.name} {motion.thickness(film, side)}").join(", ")
+  "heading {compass(motion.heading)} at {speed.to_fixed(2)} cells/s | film: {around}"
+}
+
+fn compass(heading: Heading) -> Text {
+  "{heading / degree} ({compass_points[geometry.octant(heading)]})"
+}
+
+fn supply(hull: Hull) -> Text {
+  notches = Outlet.all.map(outlet => {
+    notch = hull.notch(outlet)
+    if notch.width == 0 { return "{outlet.name} uncut" }
+    "{outlet.name} {notch.soap} (width {notch.width})"
+  })
+
+  "soap: {hull.spare} spare | {notches.join(", ")}"
+}
+
+expect compass(359 * degree) == "359 (N)"
+expect compass(113 * degree) == "113 (SE)"
