@@ -2,6 +2,7 @@
 import ./course { Lane }
 import ./film { Film }
 import ./hull { Hull, Outlet, Units, Width }
+import ./laps { Event, Progress, Step }
 import ./motion { Motion }
 import ./refusal { Refusal }
 
@@ -15,7 +16,7 @@ pub type Order =
   | lift
 
 // What a boat has only while it's on the water.
-pub data Voyage { motion: Motion }
+pub data Voyage { motion: Motion, progress: Progress = Progress() }
 
 pub type Boat { pub readonly hull: Hull = Hull(), pub readonly voyage: Voyage? = none }
 
@@ -73,13 +74,15 @@ fn Boat.wipe(edit self) {
 }
 
 // Lets soap out of the notches, and then lets the film move the boat.
-pub fn Boat.advance(edit self, edit film: Film) {
+pub fn Boat.advance(edit self, edit film: Film) -> Event? {
   // The water gains exactly the soap that the boat loses.
   claim film.cells.sum() + @hull.aboard() == (old film.cells).sum() + old @hull.aboard()
 
-  edit voyage = @voyage else return
-  _ = seep(edit @hull, voyage.motion, edit film)
+  edit voyage = @voyage else return none
+  soap = seep(edit @hull, voyage.motion, edit film)
+  from = voyage.motion.position
   voyage.motion = voyage.motion.advanced(film)
+  voyage.progress.record(Step { from, to: voyage.motion.position, soap })
 }
 
 // Returns how many units reached the water.

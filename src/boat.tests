@@ -6,14 +6,14 @@ test "a hull is cut ashore, and soap is released afloat" {
   boat.obey(:lift)
   expect boat.obey(each(Order.lift, :release(:rear, 1))) fails :ashore
   boat.obey(:fold)
-  expect boat == Boat()
+  expect boat.hull == Hull() and boat.voyage is none
 }
 
 test "a boat that has left the dock can't be loaded until it's lifted out" {
   var boat = launched_boat(), film = Film()
   boat.obey(:release(:rear, 2_000))
   boat.obey(:load)
-  for _ in 0..80 { boat.advance(edit film) }
+  for _ in 0..80 { _ = boat.advance(edit film) }
 
   expect film.cells.sum() == 800
   expect boat.obey(:load) fails :far_from_dock
@@ -25,7 +25,17 @@ test "a boat that has left the dock can't be loaded until it's lifted out" {
 
 test "a boat that releases nothing on clean water stays where it is" {
   var boat = launched_boat(), film = Film()
-  for _ in 0..20 { boat.advance(edit film) }
+  for _ in 0..20 { _ = boat.advance(edit film) }
 
-  expect boat == launched_boat() and film == Film()
+  expect boat.voyage?.motion == course.launch(3)
+  expect boat.hull == launched_boat().hull and film == Film()
+}
+
+test "lifting a boat out gives up its lap" {
+  var boat = launched_boat(), film = Film()
+  boat.obey(:release(:rear, 300))
+  expect List.filled_by(30, _ => boat.advance(edit film)).has(:started)
+  boat.obey(:lift)
+  boat.obey(:launch(3))
+  expect boat.voyage?.progress.has_started == false
 }

@@ -89,6 +89,7 @@ test "a racer prepares a boat, and it runs on between commands" {
     expect send("ann", "rear 200") == "ok: 200 in the rear notch, 4800 spare"
     expect send("ann", "rear 4801") == "no: too little soap, 4800 spare. For more, type: load"
     wait(4s)
+    expect receive("ann") == "* you've crossed the start line, and the clock is running"
     status = send("ann", "status")
     expect status.contains("(E) at 0.8") and status.contains("rear 0 (width 2)")
   })

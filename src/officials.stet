@@ -9,7 +9,7 @@ const tick_length = 1s / ticks_per_second
 pub fn keep_time() {
   var due = Clock.monotonic() + tick_length
   while tasks.sleep(due - Clock.monotonic()) is :woke {
-    tasks.isolated(() => shared_state.change(Pond, (race, _) => race.advance())) catch why {
+    tasks.isolated(() => shared_state.change(Pond, (race, tx) => race.advance(edit tx))) catch why {
       Log.line("a tick failed: {why}")
     }
 

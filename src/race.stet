@@ -1,16 +1,24 @@
 // The state that all connections share. A change runs on a draft, so if it's refused or panics, the
 // race stays as it was.
-import shared_state { SharedState, Table, Visitor }
+import shared_state { SharedState, Table, Tx, Visitor }
+import tasks
 import ./boat { Boat, Order }
 import ./film { Film }
 import ./names { Name }
 import ./refusal { Refusal }
+import ./wording
 
 pub const ticks_per_second = 5
 
+const max_outbox_size = 64 << 10
+const notice_added = tasks.Notify.new()
+
 pub shared port Pond = SharedState<Race>
 
-data Racer { boat: Boat = Boat() }
+// The notices that a racer has yet to be sent. One who lets it overflow is disconnected.
+pub data Outbox { text: Text = "", has_overflowed: Bool = false }
+
+data Racer { boat: Boat = Boat(), outbox: Outbox = Outbox {} }
 
 pub type Race {
   pub readonly tick: Size = 0,
@@ -41,8 +49,43 @@ pub fn Race.give_order(edit self, name: Name, order: Order) {
   @racers.at_to_edit(name).boat.obey(order)
 }
 
-pub fn Race.advance(edit self) {
+pub fn Race.advance(edit self, edit tx: Tx) {
   @tick += 1
-  for name in @racers.keys() { @racers.at_to_edit(name).boat.advance(edit @film) }
+  for name in @racers.keys() {
+    event = @racers.at_to_edit(name).boat.advance(edit @film) else continue
+    @tell(edit tx, name, wording.event(event))
+  }
+
   @film.advance(@tick)
+}
+
+// ## Notices
+
+// Does nothing if the racer has left.
+pub fn Race.tell(edit self, edit tx: Tx, name: Name, notice: Str) {
+  edit racer = @racers.get_to_edit(name) else return
+  if racer.outbox.text.size >= max_outbox_size {
+    racer.outbox.has_overflowed = true
+  } else {
+    racer.outbox.text.add("* {notice}\n")
+  }
+
+  tx.wake_all(notices_for(name))
+}
+
+pub fn notices_for(name: Name) -> tasks.Notify { notice_added.derive_from_text(name) }
+
+pub fn Race.has_notices(self, name: Name) -> Bool { not @racers.at(name).outbox.text.is_empty() }
+
+pub fn Race.take_outbox(edit self, name: Name) -> Outbox {
+  replace(edit @racers.at_to_edit(name).outbox, Outbox {})
+}
+
+test "an outbox that's never emptied stops growing" {
+  var race = Race {}, tx = Tx.for_test()
+  race.join("ann")
+  for _ in 0..1_000 { race.tell(edit tx, "ann", "x".repeat(125)) }
+
+  outbox = race.take_outbox("ann")
+  expect outbox.has_overflowed and outbox.text.size == 65_536
 }

@@ -5,7 +5,7 @@ import server/listener
 import ./boat { Order }
 import ./names { Name }
 import ./protocol { Command }
-import ./race { Pond }
+import ./race { Outbox, Pond, notices_for }
 import ./refusal { Refusal }
 import ./wording
 
@@ -38,10 +38,28 @@ pub fn handle_connection(edit connection: listener.Connection) {
   var session = Session {}
   connection.send("{welcome}\n")
   while not session.is_over {
+    outbox = session.take_outbox()
+    connection.send(outbox.text)
+    if outbox.has_overflowed { return connection.send("* you've fallen too far behind\n") }
+
     connection.mark_idle()  // A shutdown doesn't wait for a connection that is between commands.
-    line = connection.read_line(max_line_size)
+    line = session.read_line(edit connection) else continue
     connection.send("{session.respond(line)}\n")
   }
+}
+
+// Returns none if there's something to send first.
+fn Session.read_line(self, edit connection: listener.Connection) -> List<u8>? {
+  seat = @seat else return connection.read_line(max_line_size)
+  connection.read_line_or(max_line_size, notices_for(seat.name), () => has_notices(seat.name))
+}
+
+fn has_notices(name: Name) -> Bool { shared_state.read(Pond, race => race.has_notices(name)) }
+
+fn Session.take_outbox(self) -> Outbox {
+  seat = @seat else return Outbox {}
+  if not has_notices(seat.name) { return Outbox {} }  // A change would copy the film.
+  shared_state.change(Pond, (race, _) => race.take_outbox(seat.name))
 }
 
 fn Session.respond(edit self, line: [u8]) -> Text {

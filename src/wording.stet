@@ -3,6 +3,7 @@ import ./boat { Boat, Order }
 import ./film { Film }
 import ./geometry { Heading, cell_size, degree }
 import ./hull { Hull, Outlet }
+import ./laps { Event, Lap }
 import ./motion { Motion, Side }
 import ./race { ticks_per_second }
 
@@ -21,6 +22,19 @@ pub fn confirmation(order: Order, hull: Hull) -> Text {
     :lift => "your boat is back on the dock"
   }
 }
+
+pub fn event(what: Event) -> Text {
+  match what {
+    :started => "you've crossed the start line, and the clock is running"
+    :passed(gate, so_far) => "gate {gate} in {lap(so_far)}"
+    :missed(gate) => "that doesn't count, since you haven't been through gate {gate}"
+    :finished(whole) => "LAP in {lap(whole)}! The next has begun, so load while you're by the dock"
+  }
+}
+
+pub fn lap(measured: Lap) -> Text { "{seconds(measured.ticks)} with {measured.soap} soap" }
+
+fn seconds(ticks: Size) -> Text { "{(F64(ticks) / F64(ticks_per_second)).to_fixed(1)}s" }
 
 pub fn status(boat: Boat, film: Film) -> Text {
   voyage = boat.voyage else return "ashore\n{supply(boat.hull)}"
@@ -49,3 +63,4 @@ fn supply(hull: Hull) -> Text {
 
 expect compass(359 * degree) == "359 (N)"
 expect compass(113 * degree) == "113 (SE)"
+expect lap(Lap { ticks: 362, soap: 4_100 }) == "72.4s with 4100 soap"

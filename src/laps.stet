@@ -1,0 +1,84 @@
+// Follows a boat through the gates, and measures its laps.
+import ./course { gates, start_line }
+import ./geometry { Point }
+
+// What a boat did in one tick.
+pub data Step { from: Point, to: Point, soap: Size }
+
+pub data Lap { ticks: Size, soap: Size }
+
+// Gates are numbered from 1 here, as they are on the map.
+pub type Event = started | passed(gate: Size, so_far: Lap) | missed(gate: Size) | finished(Lap)
+
+pub type Progress {
+  pub readonly has_started: Bool = false,
+  pub readonly so_far: Lap = Lap { ticks: 0, soap: 0 },
+  splits: List<Size> = [],  // For each gate that's been passed, how many steps came before it.
+  steps: ProofOnly<List<Step>> = proof_only([]),  // Every step since the lap began.
+}
+  claim @so_far.ticks == @steps.size and @so_far.soap == @steps.sum(step => step.soap)
+
+  // The gates that count as passed were each crossed in this lap, one after another.
+  claim @splits.size <= gates.size
+  claim every gate, at in @splits { at < @steps.size and @steps[at].crosses(gates[gate]) }
+  claim every gate in 1..@splits.size { @splits[gate - 1] < @splits[gate] }
+
+pub fn Progress.new() -> Progress { Progress {} }
+
+fn Step.crosses(self, gate: course.Gate) -> Bool { gate.is_crossed(@from, @to) }
+
+pub fn Progress.next_gate(self) -> course.Gate {
+  if @has_started and @splits.size < gates.size { gates[@splits.size] } else { start_line }
+}
+
+// Call this once for each tick. The step that finishes a lap starts the next.
+pub fn Progress.record(edit self, step: Step) -> Event? {
+  // A lap ends exactly when the boat comes back to the start line with every gate passed.
+  claim (result is some(:finished(_)))
+    == (old @has_started and old @splits.size == gates.size and step.crosses(start_line))
+
+  // Its time and its soap are those of all its steps.
+  claim if result is some(:finished(lap)) {
+    lap.ticks == (old @steps).size + 1
+      and lap.soap == (old @steps).sum(each => each.soap) + step.soap
+  }
+
+  // A lap begins only at the start line, and no step is left out of it.
+  claim if result is some(:started | :finished(_)) {
+    step.crosses(start_line) and @has_started and @steps.size == 0
+  } else {
+    @has_started == old @has_started and (not @has_started or @steps == old @steps + [step])
+  }
+
+  // Crossing the next gate always counts.
+  claim if old @has_started
+      and old @splits.size < gates.size
+      and step.crosses(gates[old @splits.size]) {
+    @splits.size == old @splits.size + 1
+  }
+
+  if not @has_started {
+    if not step.crosses(start_line) { return none }
+    self = Progress { has_started: true }
+    return :started
+  }
+
+  lap = Lap { ticks: @so_far.ticks + 1, soap: @so_far.soap + step.soap }
+  @so_far = lap
+  @steps = proof_only(@steps + [step])
+
+  passed = @splits.size
+  if passed == gates.size {
+    if not step.crosses(start_line) { return none }
+    self = Progress { has_started: true }
+    return :finished(lap)
+  }
+
+  if step.crosses(gates[passed]) {
+    @splits.push(lap.ticks - 1)
+    return :passed(passed + 1, lap)
+  }
+
+  is_too_soon = step.crosses(start_line) or gates[passed + 1..].any(gate => step.crosses(gate))
+  if is_too_soon { :missed(passed + 1) } else { none }
+}
