@@ -54,6 +54,12 @@ pub fn Gate.cells(self) -> List<chart.Cell> {
   })
 }
 
+pub fn Gate.middle(self) -> Point {
+  cells = @cells()
+  (first, last) = (geometry.center_of(cells[0]), geometry.center_of(cells[cells.size - 1]))
+  Point { x: (first.x + last.x) / 2, y: (first.y + last.y) / 2 }
+}
+
 test "a gate is crossed on just the cells that it covers, and only once by a boat that stops on it" {
   for gate in gates[..] + [start_line] {
     heading = geometry.turned(90 * degree, Int(gate.way) * 90 * degree)

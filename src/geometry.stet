@@ -43,6 +43,17 @@ fn part_of_cell(fraction: F64) -> Int {
 // A positive angle turns to the right.
 pub fn turned(heading: Heading, angle: Int) -> Heading { (heading + angle).floor_mod(full_turn) }
 
+pub fn Point.cells_to(self, other: Point) -> Int {
+  ((other.x - @x).pow(2) + (other.y - @y).pow(2)).isqrt() / cell_size
+}
+
+// The whole degrees by which to turn from `heading` to face `other`. Left is negative.
+pub fn Point.degrees_to(self, heading: Heading, other: Point) -> Int {
+  exact = F64(other.x - @x).atan2(F64(@y - other.y)).to_degrees()
+  bearing = exact.round().to_int() else panic("an angle isn't finite")
+  (bearing - heading / degree + 180).floor_mod(360) - 180
+}
+
 // The nearest of the eight compass points, counted clockwise from north.
 pub fn octant(heading: Heading) -> Int { turned(heading, full_turn / 16) / (full_turn / 8) }
 
@@ -50,3 +61,6 @@ expect Point { x: 0, y: 0 }.moved(0, 50) == Point { x: 0, y: -50 }
 expect Point { x: 0, y: 0 }.moved(120 * degree, 1_000) == Point { x: 866, y: 500 }
 expect turned(10 * degree, -20 * degree) == 350 * degree
 expect not Point { x: -1, y: 80_000 }.is_on_water()
+expect Point { x: 0, y: 0 }.cells_to(Point { x: 30_000, y: -40_000 }) == 5
+expect Point { x: 0, y: 0 }.degrees_to(350 * degree, Point { x: 9, y: -9 }) == 55
+expect Point { x: 0, y: 0 }.degrees_to(10 * degree, Point { x: -9, y: 0 }) == -100

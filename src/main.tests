@@ -108,3 +108,22 @@ test "racers who give orders at once steer only their own boats" {
     ]
   })
 }
+
+test "the map shows each racer their own boat, and everyone the same film" {
+  with_server(() => {
+    launch("ann", lane: 1)
+    launch("bo", lane: 6)
+    mine = send("ann", "map")
+    expect mine.lines()[1]
+      == "################      @>  S                             ################"
+    expect mine.lines()[6].contains("b>  S")
+    expect mine.ends_with("gate S: 3 cells, 51 degrees to your right | lap: not started")
+
+    _ = send("bo", "rear 500")
+    wait(10s)
+    connect("visitor")
+    theirs = send("visitor", "")
+    expect theirs.lines()[1].contains("a>  S") and theirs.lines()[6].contains("++++")
+    expect mine.lines().size <= 23 and mine.lines().all(line => line.size <= 80)
+  })
+}

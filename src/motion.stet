@@ -37,6 +37,8 @@ pub fn Motion.at_rest(position: Point, heading: Heading) -> Motion {
   Motion { position, heading }
 }
 
+pub fn Motion.cell(self) -> Cell { @position.water_cell() else panic("a boat is on land") }
+
 // A film is even if it's as thick on every cell of water as it is on this one.
 const sample_cell = chart.cell_at(8, 1)
 
@@ -119,7 +121,7 @@ fn Motion.patch(self, side: Side) -> Patch {
   claim chart.is_water(result.upper_left) and chart.is_water(result.upper_right)
   claim chart.is_water(result.lower_left) and chart.is_water(result.lower_right)
 
-  under = @position.water_cell() else panic("a boat is on land")
+  under = @cell()
   point = @position.moved(geometry.turned(@heading, side.angle), reach)
   (x, y) = (point.x - cell_size / 2, point.y - cell_size / 2)
   Patch {

@@ -9,7 +9,7 @@ const default_lane = 3
 const default_rear_dab = 500
 const default_side_dab = 50
 
-pub type Command = join(Name) | order(Order) | status | help | quit
+pub type Command = join(Name) | order(Order) | status | map | help | quit
 
 table Verb | form: Str                 | purpose: Str {
   join     | "join NAME"               | "come to the pond, and get a paper boat"
@@ -23,6 +23,7 @@ table Verb | form: Str                 | purpose: Str {
   wipe     | "wipe"                    | "take back the soap that's still in your notches"
   lift     | "lift"                    | "take your boat out, and carry it to the dock"
   status   | "status"                  | "show your boat and the film around it"
+  map      | "map"                     | "show the surface. An empty line does too"
   help     | "help"                    | "show this list"
   quit     | "quit"                    | "go home"
 }
@@ -30,7 +31,7 @@ table Verb | form: Str                 | purpose: Str {
 pub fn parse(line: [u8]) -> Command {
   text = line.utf8_lossy().lower_ascii()
   words = text.words().list()
-  word = words.first() else fail Refusal.unknown_command
+  word = words.first() else return :map
   verb = Verb.from_name(word) else fail Refusal.unknown_command
   parse_arguments(verb, words[1..]) else fail Refusal.usage(verb.form)
 }
@@ -52,6 +53,7 @@ fn parse_arguments(verb: Verb, arguments: [Str]) -> Command? {
     (:wipe, []) => :order(:wipe)
     (:lift, []) => :order(:lift)
     (:status, []) => :status
+    (:map, []) => :map
     (:help, []) => :help
     (:quit, []) => :quit
     else => none

@@ -40,6 +40,8 @@ pub fn Race.join(edit self, name: Name) {
 
 pub fn Race.leave(edit self, name: Name) { @racers.remove(name) }
 
+pub fn Race.names(self) -> List<Name> { @racers.keys() }
+
 pub fn Race.boat(self, name: Name) -> Boat { @racers.at(name).boat }
 
 pub fn Race.give_order(edit self, name: Name, order: Order) {

@@ -7,6 +7,7 @@ import ./names { Name }
 import ./protocol { Command }
 import ./race { Outbox, Pond, notices_for }
 import ./refusal { Refusal }
+import ./surface
 import ./wording
 
 const max_line_size = 1_024
@@ -78,6 +79,7 @@ fn Session.run(edit self, command: Command) -> Text {
       name = @name()
       shared_state.read(Pond, race => wording.status(race.boat(name), race.film))
     }
+    :map => @map()
     :help => protocol.help()
     :quit => {
       @is_over = true
@@ -95,6 +97,15 @@ fn Session.join(edit self, name: Name) -> Text {
 
 // The only way to name a boat, so a connection can't give orders to any but its own.
 fn Session.name(self) -> Name { @seat?.name else fail Refusal.not_joined }
+
+fn Session.map(self) -> Text {
+  viewer = @seat?.name
+  shared_state.read(Pond, race => {
+    picture = surface.draw(race, viewer)
+    name = viewer else return picture
+    "{picture}\n{wording.status(race.boat(name), race.film)}"
+  })
+}
 
 fn give_order(name: Name, order: Order) -> Text {
   shared_state.change(Pond, (race, _) => {

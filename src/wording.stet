@@ -1,5 +1,5 @@
 // What racers are told about their boats.
-import ./boat { Boat, Order }
+import ./boat { Boat, Order, Voyage }
 import ./film { Film }
 import ./geometry { Heading, cell_size, degree }
 import ./hull { Hull, Outlet }
@@ -38,7 +38,22 @@ fn seconds(ticks: Size) -> Text { "{(F64(ticks) / F64(ticks_per_second)).to_fixe
 
 pub fn status(boat: Boat, film: Film) -> Text {
   voyage = boat.voyage else return "ashore\n{supply(boat.hull)}"
-  "{movement(voyage.motion, film)}\n{supply(boat.hull)}"
+  "{movement(voyage.motion, film)}\n{supply(boat.hull)}\n{next_gate(voyage)}"
+}
+
+fn next_gate(voyage: Voyage) -> Text {
+  Voyage { motion, progress } = voyage
+  gate = progress.next_gate()
+  distance = motion.position.cells_to(gate.middle()).with_noun("cell", "cells")
+  turn = motion.position.degrees_to(motion.heading, gate.middle())
+  direction: Text = if turn.abs() < 3 {
+    "dead ahead"
+  } else {
+    "{turn.abs()} degrees to your {if turn > 0 { "right" } else { "left" }}"
+  }
+
+  clock: Text = if progress.has_started { lap(progress.so_far) } else { "not started" }
+  "gate {gate.mark}: {distance}, {direction} | lap: {clock}"
 }
 
 fn movement(motion: Motion, film: Film) -> Text {
