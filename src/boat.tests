@@ -18,9 +18,9 @@ test "a boat that has left the dock can't be loaded until it's lifted out" {
   expect film.cells.sum() == 800
   expect boat.obey(:load) fails :far_from_dock
   boat.obey(:lift)
-  expect boat.hull.spare == 4_200
+  expect boat.hull.spare == 7_200
   boat.obey(:load)
-  expect boat.hull.spare == 5_000
+  expect boat.hull.spare == 8_000
 }
 
 test "a boat that releases nothing on clean water stays where it is" {

@@ -8,7 +8,7 @@ pub const outflow: List<Cell> = [cell_at(9, 16), cell_at(10, 16), cell_at(11, 16
 pub const whole = 1_024
 pub type Parts = Int where 0 <= it < whole
 
-const spring_flow = 110
+const spring_flow = 200
 pub const outflow_per_cell: Parts = spring_flow * springs.size / outflow.size
 
 pub data Stream { from: Cell, to: Cell, flow: Parts }

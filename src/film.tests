@@ -47,12 +47,12 @@ test "the outflow drains as much surface as the springs add" {
   var film = even_film(1_024)
   for cell in current.outflow { film.drain(cell, 0) }
 
-  expect film.drained == 3 * 110
+  expect film.drained == 3 * 200
 }
 
 test "a spring opens a patch of clean water" {
   var film = even_film(100)
-  for tick in 0..150 { film.advance(tick) }
+  for tick in 0..100 { film.advance(tick) }
 
   for spring in current.springs { expect film.cells[spring] < 10 }
   expect film.cells[chart.cell_at(18, 5)] > 80

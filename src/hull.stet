@@ -2,7 +2,7 @@
 import ./motion { Side }
 import ./refusal { Refusal }
 
-pub const capacity = 5_000
+pub const capacity = 8_000
 pub const max_width = 3
 pub const max_total_width = 5
 const flow_per_width = 5  // The units that a notch of width 1 lets out on each tick.

@@ -15,7 +15,7 @@ test "a dab needs a notch, and soap that's spare" {
   expect hull.dab(:rear, 1) fails :too_little_soap(0)
   hull.load()
   expect hull.dab(:left, 1) fails :no_notch(:left)
-  hull.dab(:rear, 4_000)
+  hull.dab(:rear, 7_000)
   hull.load()
   expect hull.dab(:rear, 1_001) fails :too_little_soap(1_000)
 }
@@ -38,5 +38,5 @@ test "wiping a notch saves what hasn't seeped out" {
   hull.dab(:rear, 500)
   _ = hull.seep(:rear)
   hull.wipe(:rear)
-  expect hull.spare == 4_990 and hull.seep(:rear) == 0
+  expect hull.spare == 7_990 and hull.seep(:rear) == 0
 }

@@ -81,17 +81,17 @@ test "a racer prepares a boat, and it runs on between commands" {
   with_server(() => {
     join("ann")
     expect send("ann", "cut rear 2") == "ok: the rear notch is 2 wide"
-    expect send("ann", "load") == "ok: you have 5000 units of soap aboard"
+    expect send("ann", "load") == "ok: you have 8000 units of soap aboard"
     expect send("ann", "status")
-      == "ashore\nsoap: 5000 spare | left uncut, right uncut, rear 0 (width 2)"
+      == "ashore\nsoap: 8000 spare | left uncut, right uncut, rear 0 (width 2)"
     expect send("ann", "launch").starts_with("ok: you're afloat in lane 3.")
     expect send("ann", "left") == "no: your hull has no left notch"
-    expect send("ann", "rear 200") == "ok: 200 in the rear notch, 4800 spare"
-    expect send("ann", "rear 4801") == "no: too little soap, 4800 spare. For more, type: load"
+    expect send("ann", "rear 200") == "ok: 200 in the rear notch, 7800 spare"
+    expect send("ann", "rear 7801") == "no: too little soap, 7800 spare. For more, type: load"
     wait(4s)
     expect receive("ann") == "* you've crossed the start line, and the clock is running"
     status = send("ann", "status")
-    expect status.contains("(E) at 0.8") and status.contains("rear 0 (width 2)")
+    expect status.contains("(E) at 0.9") and status.contains("rear 0 (width 2)")
   })
 }
 
@@ -102,8 +102,8 @@ test "racers who give orders at once steer only their own boats" {
     orders = [("ann", "rear 100"), ("bo", "rear 300"), ("visitor", "rear 500")]
     replies = simulate(only: [], () => tasks.map(orders, ((client, line)) => send(client, line)))
     expect replies == [
-      "ok: 100 in the rear notch, 4900 spare",
-      "ok: 300 in the rear notch, 4700 spare",
+      "ok: 100 in the rear notch, 7900 spare",
+      "ok: 300 in the rear notch, 7700 spare",
       "no: you have no boat yet. Type: join NAME",
     ]
   })

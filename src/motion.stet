@@ -8,11 +8,11 @@ import ./geometry { Heading, Point, cell_size, degree }
 const reach = cell_size * 8 / 10
 
 const clean_tension = 10_000
-const halving_thickness = 24  // This many units on a cell halve its tension.
+const halving_thickness = 100  // This many units on a cell halve its tension.
 
 // On each tick, a pull is divided by these, and added to the speed or the spin.
-const mass = 40
-const turning_mass = 14
+const mass = 15
+const turning_mass = 10
 
 pub table Side | angle: Int {
   bow          | 0
@@ -62,7 +62,24 @@ pub fn Motion.advanced(self, film: Film) -> Motion {
   heading = geometry.turned(@heading, spin)
   ahead = @position.moved(heading, speed)
   if ahead.is_on_water() { return Motion { position: ahead, heading, speed, spin } }
-  Motion { position: slide_along_bank(@position, ahead), heading, speed: speed * 7 / 8, spin }
+  Motion {
+    position: slide_along_bank(@position, ahead),
+    heading: glance_off_bank(@position, heading, speed),
+    speed: speed * 7 / 8,
+    spin,
+  }
+}
+
+// A bank knocks the bow toward open water. Otherwise a boat would stay there, in its own soap,
+// until no dab could turn it.
+fn glance_off_bank(position: Point, heading: Heading, speed: Int) -> Heading {
+  is_left_open = is_open(position, heading, -85 * degree)
+  is_right_open = is_open(position, heading, 85 * degree)
+  geometry.turned(heading, if is_left_open and not is_right_open { -speed / 2 } else { speed / 2 })
+}
+
+fn is_open(position: Point, heading: Heading, angle: Int) -> Bool {
+  position.moved(geometry.turned(heading, angle), 2 * cell_size).is_on_water()
 }
 
 fn slide_along_bank(from: Point, toward: Point) -> Point {

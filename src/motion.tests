@@ -21,13 +21,13 @@ test "soap at the rear drives a hull straight ahead" {
   start = hull_at(10, 3)
   hull = after_releasing(start, :rear, 30)
   expect hull.heading == east and hull.position.y == start.position.y
-  expect (hull.position.x - start.position.x) / cell_size == 3
+  expect (hull.position.x - start.position.x) / cell_size == 4
 }
 
 test "soap at one side turns a hull toward the other, by the same amount either way" {
   right_turn = after_releasing(hull_at(10, 3), :left, 5).heading - east
   left_turn = east - after_releasing(hull_at(10, 3), :right, 5).heading
-  expect right_turn / degree == 19 and right_turn == left_turn
+  expect right_turn / degree == 10 and right_turn == left_turn
 }
 
 test "the soapier the water, the less speed the same soap gives" {
@@ -57,9 +57,16 @@ test "an even film moves nothing, even beside a bank" {
   }
 }
 
-test "a hull slides along a bank that it meets at an angle, and stops at one that it faces" {
+test "a hull slides along a bank that it meets, and is turned away from it" {
   sliding = after_releasing(hull_at(10, 1, 60 * degree), :rear, 40)
-  expect sliding.position.x > 12 * cell_size
-  stopped = after_releasing(hull_at(18, 6, 180 * degree), :rear, 40)
-  expect stopped.position.water_cell() == chart.cell_at(18, 6)
+  expect sliding.position.x > 12 * cell_size and sliding.heading > 85 * degree
+  mirrored = after_releasing(hull_at(25, 1, 300 * degree), :rear, 40)
+  expect mirrored.position.x < 24 * cell_size and mirrored.heading < 275 * degree
+}
+
+test "a hull that hits the island head on gets free, and doesn't go through" {
+  start = hull_at(18, 4, 180 * degree)
+  hull = after_releasing(start, :rear, 60)
+  expect hull.position.y < 7 * cell_size
+  expect (hull.position.x - start.position.x).abs() > cell_size
 }

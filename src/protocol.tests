@@ -6,8 +6,8 @@ expect parse("cut left 3") == :order(:cut(:left, 3))
 expect parse(each("cut bow 1", "cut left 0", "cut left 4", "launch 7", "load 5")) fails :usage(_)
 expect parse("left") == :order(:release(:left, 50))
 expect parse("right 1") == :order(:release(:right, 1))
-expect parse("rear 5000") == :order(:release(:rear, 5_000))
-expect parse("rear {each("0", "-5", "1.5", "5001", "99999999999999999999")}") fails :bad_units
+expect parse("rear 8000") == :order(:release(:rear, 8_000))
+expect parse("rear {each("0", "-5", "1.5", "8001", "99999999999999999999")}") fails :bad_units
 
 test "any line is a command, or is refused in printable words" (verb: Verb, rest: List<u8>) {
   _ = parse(concat([verb.name, " ", rest])) catch refusal {

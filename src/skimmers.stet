@@ -1,7 +1,7 @@
 // Skimmers go back and forth along straight lanes, and leave clean water behind them.
 import ./chart { Cell }
 
-const ticks_per_cell = 8
+const ticks_per_cell = 5
 
 data Lane { column: Int, row: Int, east: Int = 0, south: Int = 0, length: Int }
 

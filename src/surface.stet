@@ -8,7 +8,7 @@ import ./race { Race }
 import ./skimmers
 
 const legend = """
-  soap: . 1  .. 3  :: 8  ++ 16  ** 32  %% 64 or more     @ you   a-z others
+  soap: . 1  .. 4  :: 10  ++ 20  ** 50  %% 100 or more   @ you   a-z others
   S start, then gates 1 2 3   == dock   () spring   [] skimmer   VV outflow
   """
 
@@ -17,11 +17,11 @@ const bows = ["^", "/", ">", "\\", "v", "/", "<", "\\"]
 
 table shade(units: Size) -> Str {
   0       => "  "
-  1..=2   => " ."
-  3..=7   => ".."
-  8..=15  => "::"
-  16..=31 => "++"
-  32..=63 => "**"
+  1..=3   => " ."
+  4..=9   => ".."
+  10..=19 => "::"
+  20..=49 => "++"
+  50..=99 => "**"
   else    => "%%"
 }
 

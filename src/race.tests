@@ -1,0 +1,66 @@
+// Whole races, sailed by pilots who type no faster than a person does.
+import ./hull { Outlet }
+import ./laps { Lap }
+
+const ticks_per_look = 3 * ticks_per_second
+
+// Keeps the rear notch wet, and steers for the middle of the next gate, whatever the film is like.
+fn steer(edit boat: Boat) {
+  if boat.can_load() { boat.obey(:load) }
+  if boat.hull.spare < 500 {
+    boat.obey(:lift)
+    boat.obey(:load)
+    boat.obey(:launch(3))
+  }
+
+  if boat.hull.notch(:rear).soap < 300 { boat.obey(:release(:rear, 300)) }
+  voyage = boat.voyage else panic("the pilot's boat is ashore")
+  turn =
+    voyage.motion.position.degrees_to(voyage.motion.heading, voyage.progress.next_gate().middle())
+  outlet: Outlet = if turn > 0 { :left } else { :right }
+  if turn.abs() > 10 and boat.hull.notch(outlet).soap == 0 {
+    boat.obey(:release(outlet, min(2 * turn.abs(), 150)))
+  }
+}
+
+// Returns the laps that are finished in ten minutes. The widths are left, right and rear.
+fn laps_sailed(boat_count: Size, widths: [Int]) -> List<Lap> {
+  var film = Film(), boats = List.filled(boat_count, Boat()), sailed = List<Lap>()
+  for index, edit boat in boats {
+    for outlet in Outlet.all { boat.obey(:cut(outlet, widths[Int(outlet)])) }
+    boat.obey(:launch((index + 2) % 6 + 1))
+  }
+
+  for tick in 0..600 * ticks_per_second {
+    for index, edit boat in boats {
+      if (tick + index) % ticks_per_look == 0 { steer(edit boat) }
+      if boat.advance(edit film) is some(:finished(lap)) { sailed.push(lap) }
+    }
+
+    film.advance(tick)
+  }
+
+  sailed
+}
+
+fn average(sailed: [Lap]) -> Lap {
+  Lap {
+    ticks: sailed.sum(lap => lap.ticks) / sailed.size,
+    soap: sailed.sum(lap => lap.soap) / sailed.size,
+  }
+}
+
+test "the first hull that's suggested goes on lapping an empty pond" {
+  expect laps_sailed(1, [2, 1, 2]).size == 7
+}
+
+test "a wider rear notch is faster, and uses more soap" {
+  (narrow, wide) = (average(laps_sailed(1, [2, 1, 1])), average(laps_sailed(1, [2, 1, 2])))
+  expect wide.ticks < narrow.ticks and wide.soap > narrow.soap
+}
+
+test "four boats spoil the water for each other, but can still lap" {
+  (alone, crowded) = (laps_sailed(1, [2, 2, 1]), laps_sailed(4, [2, 2, 1]))
+  expect crowded.size >= 12
+  expect average(crowded).ticks > average(alone).ticks * 5 / 4
+}
