@@ -60,6 +60,8 @@ pub Board is store.Tables
 
 pub const database = saved_state.Database<Board>.new()
 
+pub fn Board.new() -> Board { Board {} }
+
 pub Board is saved_state.Stored {
   fn rules(before: Board, after: Board, edit tx: saved_state.Tx) {
     only_improves = after.bests.all_changes(before.bests, (_, earlier, later) => {

@@ -1,4 +1,4 @@
-// pond --listen HOST:PORT
+// pond --listen HOST:PORT [--data DIR]
 //
 // An endless race of soap boats, for players with a line-by-line client. README.md has the
 // commands.
@@ -6,18 +6,25 @@ import cli
 import net
 import tasks
 import server/listener
+import server/saved_state
+import ./board { database }
 import ./officials
 import ./race { Pond }
 import ./talk
 
 data Options is cli.Cli {
   listen: net.Address,  // where players connect
+  data: cli.File?,      // the folder that holds the posted laps (data by default)
 }
 
-// The exit code is 2 for a bad option, and 1 for any other failure.
+// The exit code is 2 for a bad option, 3 if the data is in use, 4 if it's damaged, and 1 for any
+// other failure.
 fn main() {
   options = cli.read<Options>("pond")
-  with Pond = race.new() { serve(options.listen) }
+  data: Path = options.data?.path() else "data"
+  with saved_state.Store = database.open_in(data, saved_state.Options {}), Pond = race.new() {
+    database.upkeep().run(() => serve(options.listen))
+  }
 }
 
 fn serve(address: net.Address) {
@@ -28,7 +35,7 @@ fn serve(address: net.Address) {
     port => Console.line("listening on {address.line_with_port(port)}"),
     connection => talk.handle_connection(edit connection),
     talk.send_goodbye,
-    background: officials.keep_time,
+    background: officials.run,
   )
   if not has_listened { tasks.quit(1) }
 }

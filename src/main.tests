@@ -1,6 +1,8 @@
-// These tests run the real main on a simulated network and clock.
+// These tests run the real main on a simulated network, disk and clock.
 import tasks
-import server/scenarios { checkpoint, close, send_sigterm, wait, write_bytes }
+import server/scenarios {
+  checkpoint, close, power_loss, send_sigterm, set_disk_fault, start, wait, write_bytes,
+}
 
 with scenarios
 
@@ -125,5 +127,80 @@ test "the map shows each racer their own boat, and everyone the same film" {
     theirs = send("visitor", "")
     expect theirs.lines()[1].contains("a>  S") and theirs.lines()[6].contains("++++")
     expect mine.lines().size <= 23 and mine.lines().all(line => line.size <= 80)
+  })
+}
+
+// Steers by the status alone, every three seconds, and returns all that was heard.
+fn sail_until(name: Str, is_done: fn(Str) -> Bool) -> Text {
+  var heard = ""
+  for _ in 0..60 {
+    status = send(name, "rear 150\nstatus")
+    heard.add("{status}\n")
+    if is_done(heard) { return heard }
+    if status.cut_text(" degrees to your ") is (before, some(after)) {
+      degrees = before.words().last()?.to_int() else panic("the status has no angle")
+      side = if after.starts_with("right") { "left" } else { "right" }
+      if degrees > 10 { heard.add(send(name, "{side} {min(2 * degrees, 150)}")) }
+    }
+
+    wait(2800ms)
+  }
+
+  panic("the pilot is lost")
+}
+
+fn sail_lap(name: Str) -> Text { sail_until(name, heard => heard.contains("posted")) }
+
+fn lap_in(heard: Str) -> Text {
+  rest = heard.cut_text("* LAP in ").1 else panic("no lap was finished")
+  rest.cut('!').0
+}
+
+test "a lap goes through each gate, is announced to everyone, and survives a power failure" {
+  with_server(() => {
+    launch("ann")
+    join("bo")
+    expect send("bo", "board") == "no laps have been posted yet"
+    heard = sail_lap("ann")
+    gates = heard.split_text("* gate ").list()[1..].map(rest => Text(rest[..1]))
+    expect gates == ["1", "2", "3"]
+    expect receive("bo") == "* ann posted {lap_in(heard)}"
+
+    power_loss()
+    start([])
+    connect("later")
+    expect send("later", "board soap") == "best laps by soap\n 1. ann              {lap_in(heard)}"
+  })
+}
+
+test "if the disk is full, the racer is told so, and the race goes on" {
+  with_server(() => {
+    launch("ann")
+    set_disk_fault(:full)
+    expect sail_lap("ann").contains("* your lap couldn't be posted")
+    expect send("ann", "board") == "no laps have been posted yet"
+
+    set_disk_fault(:ok)
+    _ = send("ann", "lift\nload\nlaunch")
+    expect sail_lap("ann").contains("* ann posted")
+  })
+}
+
+test "whatever fails at the finish, a lap that's announced as posted is on the board" {
+  set_time_limit(120s)
+  with_server(() => {
+    launch("ann")
+    _ = sail_until("ann", heard => {
+      heard.cut_text("* gate 3").1 is some(since)
+        and [1, 2, 3].any(n => since.contains("gate S: {n} cell"))
+    })
+
+    heard = simulate(() => {
+      wait(8s)
+      receive("ann")
+    })
+
+    standings = send("later", "board")
+    if heard.contains("* ann posted") { expect standings.contains(lap_in(heard)) }
   })
 }

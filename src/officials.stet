@@ -1,18 +1,56 @@
 // The background work that keeps the race going.
 import shared_state
 import tasks
+import server/rules
+import ./board { Standing, database }
 import ./race { Pond, ticks_per_second }
+import ./wording
 
 const tick_length = 1s / ticks_per_second
+const ticked = tasks.Notify.new()
+
+pub fn run() { _ = tasks.all(keep_time, keep_score) }
 
 // If the machine stalls, the race pauses with it, and doesn't rush to catch up.
-pub fn keep_time() {
+fn keep_time() {
   var due = Clock.monotonic() + tick_length
   while tasks.sleep(due - Clock.monotonic()) is :woke {
     tasks.isolated(() => shared_state.change(Pond, (race, tx) => race.advance(edit tx))) catch why {
       Log.line("a tick failed: {why}")
     }
 
+    ticked.wake_all()
     due = max(due + tick_length, Clock.monotonic() + tick_length / 2)
   }
+}
+
+fn keep_score() {
+  tasks.workers(
+    max_tasks: 1,
+    () => ticked.wait_for_item(() => shared_state.change(Pond, (race, _) => race.take_unposted())),
+    standing => post(standing),
+  )
+}
+
+// A lap is announced only once the board has it on disk.
+fn post(standing: Standing) {
+  Standing { name, lap } = standing
+  is_best = database.change(rules.no_caller(), (board, _) => board.post(name, lap)) catch e {
+    Log.line("can't post a lap: {e}")
+    notice = if e.had_no_effect() {
+      "your lap couldn't be posted"
+    } else {
+      "your lap may not have been posted"
+    }
+
+    return shared_state.change(Pond, (race, tx) => race.tell(edit tx, name, notice))
+  }
+
+  shared_state.change(Pond, (race, tx) => {
+    if is_best {
+      race.tell_everyone(edit tx, "{name} posted {wording.lap(lap)}")
+    } else {
+      race.tell(edit tx, name, "that doesn't beat your posted laps")
+    }
+  })
 }

@@ -1,5 +1,6 @@
 // Reads a player's line as a command.
 import ./boat { Order }
+import ./board { Ranking }
 import ./course { Lane }
 import ./hull { Outlet, Units, Width }
 import ./names { Name }
@@ -9,7 +10,7 @@ const default_lane = 3
 const default_rear_dab = 500
 const default_side_dab = 50
 
-pub type Command = join(Name) | order(Order) | status | map | help | quit
+pub type Command = join(Name) | order(Order) | status | map | board(Ranking) | help | quit
 
 table Verb | form: Str                 | purpose: Str {
   join     | "join NAME"               | "come to the pond, and get a paper boat"
@@ -24,6 +25,7 @@ table Verb | form: Str                 | purpose: Str {
   lift     | "lift"                    | "take your boat out, and carry it to the dock"
   status   | "status"                  | "show your boat and the film around it"
   map      | "map"                     | "show the surface. An empty line does too"
+  board    | "board [time|soap]"       | "show the fastest laps, or the thriftiest"
   help     | "help"                    | "show this list"
   quit     | "quit"                    | "go home"
 }
@@ -54,6 +56,8 @@ fn parse_arguments(verb: Verb, arguments: [Str]) -> Command? {
     (:lift, []) => :order(:lift)
     (:status, []) => :status
     (:map, []) => :map
+    (:board, []) => :board(:time)
+    (:board, [ranking]) => :board(try Ranking.from_name(ranking))
     (:help, []) => :help
     (:quit, []) => :quit
     else => none

@@ -1,8 +1,9 @@
 // The state that all connections share. A change runs on a draft, so if it's refused or panics, the
 // race stays as it was.
-import shared_state { SharedState, Table, Tx, Visitor }
+import shared_state { Queue, SharedState, Table, Tx, Visitor }
 import tasks
 import ./boat { Boat, Order }
+import ./board { Standing }
 import ./film { Film }
 import ./names { Name }
 import ./refusal { Refusal }
@@ -24,9 +25,14 @@ pub type Race {
   pub readonly tick: Size = 0,
   pub readonly film: Film = Film(),
   racers: Table<Name, Racer> = Table(),
+  // A lap waits here, so that a slow disk can't hold up a tick.
+  unposted: Queue<Standing> = Queue(),
 }
 
-fn Race.visit_tables(edit self, edit visitor: Visitor) { @racers.visit(edit visitor) }
+fn Race.visit_tables(edit self, edit visitor: Visitor) {
+  @racers.visit(edit visitor)
+  @unposted.visit(edit visitor)
+}
 
 pub fn new() -> SharedState<Race> { shared_state.new(Race {}, Race.visit_tables) }
 
@@ -56,10 +62,13 @@ pub fn Race.advance(edit self, edit tx: Tx) {
   for name in @racers.keys() {
     event = @racers.at_to_edit(name).boat.advance(edit @film) else continue
     @tell(edit tx, name, wording.event(event))
+    if event is :finished(lap) { @unposted.push_back(Standing { name, lap }) }
   }
 
   @film.advance(@tick)
 }
+
+pub fn Race.take_unposted(edit self) -> Standing? { @unposted.pop_front() }
 
 // ## Notices
 
@@ -73,6 +82,10 @@ pub fn Race.tell(edit self, edit tx: Tx, name: Name, notice: Str) {
   }
 
   tx.wake_all(notices_for(name))
+}
+
+pub fn Race.tell_everyone(edit self, edit tx: Tx, notice: Str) {
+  for name in @racers.keys() { @tell(edit tx, name, notice) }
 }
 
 pub fn notices_for(name: Name) -> tasks.Notify { notice_added.derive_from_text(name) }

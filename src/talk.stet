@@ -3,6 +3,7 @@ import net
 import shared_state
 import server/listener
 import ./boat { Order }
+import ./board { database }
 import ./names { Name }
 import ./protocol { Command }
 import ./race { Outbox, Pond, notices_for }
@@ -80,6 +81,7 @@ fn Session.run(edit self, command: Command) -> Text {
       shared_state.read(Pond, race => wording.status(race.boat(name), race.film))
     }
     :map => @map()
+    :board(ranking) => wording.standings(database.state(), ranking, @seat?.name)
     :help => protocol.help()
     :quit => {
       @is_over = true

@@ -1,12 +1,15 @@
-// What racers are told about their boats.
+// What racers are told about their boats and their laps.
 import ./boat { Boat, Order, Voyage }
+import ./board { Board, Ranking }
 import ./film { Film }
 import ./geometry { Heading, cell_size, degree }
 import ./hull { Hull, Outlet }
 import ./laps { Event, Lap }
 import ./motion { Motion, Side }
+import ./names { Name }
 import ./race { ticks_per_second }
 
+const places_shown = 10
 const compass_points = ["N", "NE", "E", "SE", "S", "SW", "W", "NW"]
 
 // `hull` is as the order left it.
@@ -74,6 +77,39 @@ fn supply(hull: Hull) -> Text {
   })
 
   "soap: {hull.spare} spare | {notches.join(", ")}"
+}
+
+// The viewer's own lap comes last, if it isn't among the leaders.
+pub fn standings(board: Board, ranking: Ranking, viewer: Name?) -> Text {
+  leaders = board.leaders(ranking, places_shown)
+  if leaders.is_empty() { return "no laps have been posted yet" }
+
+  var text = "best laps by {ranking.name}"
+  for index, leader in leaders {
+    text.add(standing_line("{index + 1}.", leader.name, leader.lap))
+  }
+
+  if viewer is some(name) and not leaders.any(leader => leader.name == name) {
+    if board.best_of(name, ranking) is some(best) { text.add(standing_line("...", name, best)) }
+  }
+
+  text
+}
+
+fn standing_line(place: Str, name: Name, best: Lap) -> Text {
+  "\n{place.pad_start(3)} {name.pad_end(names.max_size)} {lap(best)}"
+}
+
+test "the standings show ten places, and the viewer" {
+  var board = Board()
+  for i in 1..=12 {
+    _ = board.post("r{i}", Lap { ticks: 400 + i, soap: 900 - i })
+  }
+
+  lines = standings(board, :time, "r12").lines().map(line => Text(line))
+  expect lines[10..]
+    == ["10. r10              82.0s with 890 soap", "... r12              82.4s with 888 soap"]
+  expect standings(board, :soap, "r12") == standings(board, :soap, none)
 }
 
 expect compass(359 * degree) == "359 (N)"
