@@ -130,6 +130,29 @@ test "the map shows each racer their own boat, and everyone the same film" {
   })
 }
 
+test "a watcher gets the map at a steady pace, until they stop it" {
+  with_server(() => {
+    connect("visitor")
+    expect send("visitor", "watch 3").count("outflow") == 1
+    wait(10s)
+    expect receive("visitor").count("outflow") == 3
+    expect send("visitor", "watch off") == "ok: no more maps"
+    wait(10s)
+    expect receive("visitor") == ""
+  })
+}
+
+test "a racer who stops reading holds up nobody, and loses their place" {
+  with_server(() => {
+    join("bo")
+    _ = send("bo", "watch 1")
+    launch("ann")
+    expect sail_lap("ann").contains("* ann posted")
+    wait(1m)
+    expect send("other", "join bo").contains("ok: hello, bo")
+  })
+}
+
 // Steers by the status alone, every three seconds, and returns all that was heard.
 fn sail_until(name: Str, is_done: fn(Str) -> Bool) -> Text {
   var heard = ""

@@ -7,7 +7,9 @@ import ./race { Pond, ticks_per_second }
 import ./wording
 
 const tick_length = 1s / ticks_per_second
-const ticked = tasks.Notify.new()
+
+// Everything that waits for the race to move on is woken by this.
+pub const ticked = tasks.Notify.new()
 
 pub fn run() { _ = tasks.all(keep_time, keep_score) }
 
@@ -15,7 +17,7 @@ pub fn run() { _ = tasks.all(keep_time, keep_score) }
 fn keep_time() {
   var due = Clock.monotonic() + tick_length
   while tasks.sleep(due - Clock.monotonic()) is :woke {
-    tasks.isolated(() => shared_state.change(Pond, (race, tx) => race.advance(edit tx))) catch why {
+    tasks.isolated(() => shared_state.change(Pond, (race, _) => race.advance())) catch why {
       Log.line("a tick failed: {why}")
     }
 
@@ -43,14 +45,14 @@ fn post(standing: Standing) {
       "your lap may not have been posted"
     }
 
-    return shared_state.change(Pond, (race, tx) => race.tell(edit tx, name, notice))
+    return shared_state.change(Pond, (race, _) => race.tell(name, notice))
   }
 
-  shared_state.change(Pond, (race, tx) => {
+  shared_state.change(Pond, (race, _) => {
     if is_best {
-      race.tell_everyone(edit tx, "{name} posted {wording.lap(lap)}")
+      race.tell_everyone("{name} posted {wording.lap(lap)}")
     } else {
-      race.tell(edit tx, name, "that doesn't beat your posted laps")
+      race.tell(name, "that doesn't beat your posted laps")
     }
   })
 }

@@ -9,8 +9,20 @@ import ./refusal { Refusal }
 const default_lane = 3
 const default_rear_dab = 500
 const default_side_dab = 50
+const default_interval = 2
 
-pub type Command = join(Name) | order(Order) | status | map | board(Ranking) | help | quit
+pub type Interval = Int where 1 <= it <= 60  // In seconds.
+
+pub type Command =
+  | join(Name)
+  | order(Order)
+  | status
+  | map
+  | watch(Interval)
+  | stop_watching
+  | board(Ranking)
+  | help
+  | quit
 
 table Verb | form: Str                 | purpose: Str {
   join     | "join NAME"               | "come to the pond, and get a paper boat"
@@ -25,6 +37,7 @@ table Verb | form: Str                 | purpose: Str {
   lift     | "lift"                    | "take your boat out, and carry it to the dock"
   status   | "status"                  | "show your boat and the film around it"
   map      | "map"                     | "show the surface. An empty line does too"
+  watch    | "watch [1-60|off]"        | "get the map every so many seconds"
   board    | "board [time|soap]"       | "show the fastest laps, or the thriftiest"
   help     | "help"                    | "show this list"
   quit     | "quit"                    | "go home"
@@ -56,6 +69,9 @@ fn parse_arguments(verb: Verb, arguments: [Str]) -> Command? {
     (:lift, []) => :order(:lift)
     (:status, []) => :status
     (:map, []) => :map
+    (:watch, []) => :watch(default_interval)
+    (:watch, ["off"]) => :stop_watching
+    (:watch, [seconds]) => :watch(try Interval.of(try parse_positive(seconds)))
     (:board, []) => :board(:time)
     (:board, [ranking]) => :board(try Ranking.from_name(ranking))
     (:help, []) => :help

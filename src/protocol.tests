@@ -3,7 +3,11 @@ expect parse("join") fails :usage("join NAME")
 expect parse("join a\u{1b}[2J") fails :bad_name
 expect parse("swim") fails :unknown_command
 expect parse("cut left 3") == :order(:cut(:left, 3))
-expect parse(each("cut bow 1", "cut left 0", "cut left 4", "launch 7", "load 5")) fails :usage(_)
+
+expect parse(
+  each("cut bow 1", "cut left 0", "cut left 4", "launch 7", "load 5", "watch 0", "board x")
+) fails :usage(_)
+
 expect parse("left") == :order(:release(:left, 50))
 expect parse("right 1") == :order(:release(:right, 1))
 expect parse("rear 8000") == :order(:release(:rear, 8_000))

@@ -1,7 +1,6 @@
 // The state that all connections share. A change runs on a draft, so if it's refused or panics, the
 // race stays as it was.
-import shared_state { Queue, SharedState, Table, Tx, Visitor }
-import tasks
+import shared_state { Queue, SharedState, Table, Visitor }
 import ./boat { Boat, Order }
 import ./board { Standing }
 import ./film { Film }
@@ -12,7 +11,6 @@ import ./wording
 pub const ticks_per_second = 5
 
 const max_outbox_size = 64 << 10
-const notice_added = tasks.Notify.new()
 
 pub shared port Pond = SharedState<Race>
 
@@ -57,11 +55,11 @@ pub fn Race.give_order(edit self, name: Name, order: Order) {
   @racers.at_to_edit(name).boat.obey(order)
 }
 
-pub fn Race.advance(edit self, edit tx: Tx) {
+pub fn Race.advance(edit self) {
   @tick += 1
   for name in @racers.keys() {
     event = @racers.at_to_edit(name).boat.advance(edit @film) else continue
-    @tell(edit tx, name, wording.event(event))
+    @tell(name, wording.event(event))
     if event is :finished(lap) { @unposted.push_back(Standing { name, lap }) }
   }
 
@@ -73,22 +71,18 @@ pub fn Race.take_unposted(edit self) -> Standing? { @unposted.pop_front() }
 // ## Notices
 
 // Does nothing if the racer has left.
-pub fn Race.tell(edit self, edit tx: Tx, name: Name, notice: Str) {
+pub fn Race.tell(edit self, name: Name, notice: Str) {
   edit racer = @racers.get_to_edit(name) else return
   if racer.outbox.text.size >= max_outbox_size {
     racer.outbox.has_overflowed = true
   } else {
     racer.outbox.text.add("* {notice}\n")
   }
-
-  tx.wake_all(notices_for(name))
 }
 
-pub fn Race.tell_everyone(edit self, edit tx: Tx, notice: Str) {
-  for name in @racers.keys() { @tell(edit tx, name, notice) }
+pub fn Race.tell_everyone(edit self, notice: Str) {
+  for name in @racers.keys() { @tell(name, notice) }
 }
-
-pub fn notices_for(name: Name) -> tasks.Notify { notice_added.derive_from_text(name) }
 
 pub fn Race.has_notices(self, name: Name) -> Bool { not @racers.at(name).outbox.text.is_empty() }
 
@@ -97,9 +91,9 @@ pub fn Race.take_outbox(edit self, name: Name) -> Outbox {
 }
 
 test "an outbox that's never emptied stops growing" {
-  var race = Race {}, tx = Tx.for_test()
+  var race = Race {}
   race.join("ann")
-  for _ in 0..1_000 { race.tell(edit tx, "ann", "x".repeat(125)) }
+  for _ in 0..1_000 { race.tell("ann", "x".repeat(125)) }
 
   outbox = race.take_outbox("ann")
   expect outbox.has_overflowed and outbox.text.size == 65_536

@@ -5,8 +5,9 @@ import server/listener
 import ./boat { Order }
 import ./board { database }
 import ./names { Name }
-import ./protocol { Command }
-import ./race { Outbox, Pond, notices_for }
+import ./officials { ticked }
+import ./protocol { Command, Interval }
+import ./race { Outbox, Pond, ticks_per_second }
 import ./refusal { Refusal }
 import ./surface
 import ./wording
@@ -34,7 +35,9 @@ unique type Seat { name: Name } cleanup leave(name)
 
 fn leave(name: Name) { shared_state.change(Pond, (race, _) => race.leave(name)) }
 
-unique type Session { seat: Seat? = none, is_over: Bool = false }
+data Watch { interval: Interval, next_tick: Size = 0 }
+
+unique type Session { seat: Seat? = none, watch: Watch? = none, is_over: Bool = false }
 
 pub fn handle_connection(edit connection: listener.Connection) {
   var session = Session {}
@@ -43,6 +46,7 @@ pub fn handle_connection(edit connection: listener.Connection) {
     outbox = session.take_outbox()
     connection.send(outbox.text)
     if outbox.has_overflowed { return connection.send("* you've fallen too far behind\n") }
+    if session.take_due_map() is some(map) { connection.send("{map}\n") }
 
     connection.mark_idle()  // A shutdown doesn't wait for a connection that is between commands.
     line = session.read_line(edit connection) else continue
@@ -52,8 +56,23 @@ pub fn handle_connection(edit connection: listener.Connection) {
 
 // Returns none if there's something to send first.
 fn Session.read_line(self, edit connection: listener.Connection) -> List<u8>? {
-  seat = @seat else return connection.read_line(max_line_size)
-  connection.read_line_or(max_line_size, notices_for(seat.name), () => has_notices(seat.name))
+  connection.read_line_or(max_line_size, ticked, () => {
+    @is_map_due() or (@seat is some(seat) and has_notices(seat.name))
+  })
+}
+
+fn Session.is_map_due(self) -> Bool { @watch is some(watch) and current_tick() >= watch.next_tick }
+
+fn current_tick() -> Size { shared_state.read(Pond, race => race.tick) }
+
+// A watcher who falls behind skips ahead, so maps never pile up.
+fn Session.take_due_map(edit self) -> Text? {
+  if not @is_map_due() { return none }
+  if edit @watch is some(watch) {
+    watch.next_tick = current_tick() + watch.interval * ticks_per_second
+  }
+
+  @map()
 }
 
 fn has_notices(name: Name) -> Bool { shared_state.read(Pond, race => race.has_notices(name)) }
@@ -81,6 +100,14 @@ fn Session.run(edit self, command: Command) -> Text {
       shared_state.read(Pond, race => wording.status(race.boat(name), race.film))
     }
     :map => @map()
+    :watch(interval) => {
+      @watch = Watch { interval }
+      "ok: here's the map every {interval}s, until you type: watch off"
+    }
+    :stop_watching => {
+      @watch = none
+      "ok: no more maps"
+    }
     :board(ranking) => wording.standings(database.state(), ranking, @seat?.name)
     :help => protocol.help()
     :quit => {
