@@ -1,0 +1,77 @@
+#!/usr/bin/env python3
+"""Fills the built server with racers, and checks that the race keeps its pace while one floods it."""
+import os
+import re
+import socket
+import subprocess
+import threading
+import time
+
+PORT = int(os.environ["PORT"])
+MAX_CONNECTIONS = 500
+FLOOD_SIZE = 20_000
+
+
+class Client:
+    def __init__(self):
+        self.socket = socket.create_connection(("127.0.0.1", PORT), timeout=30)
+        self.lines = self.socket.makefile()
+
+    def send(self, text):
+        self.socket.sendall(f"{text}\n".encode())
+
+    def read_until(self, wanted):
+        for line in self.lines:
+            if wanted in line:
+                return line
+        raise AssertionError(f"the connection closed before {wanted!r}")
+
+    def lap_seconds(self):
+        self.send("status")
+        return float(re.search(r"lap: ([\d.]+)s", self.read_until("lap: "))[1])
+
+
+def launch(number):
+    racer = Client()
+    racer.send(f"join r{number}\ncut rear 3\nload\nlaunch {number % 6 + 1}\nrear 8000")
+    racer.read_until("ok: 8000 in the rear notch")
+    return racer
+
+
+def flood(racer):
+    writer = threading.Thread(target=racer.send, args=("map\nwipe\n" * FLOOD_SIZE + "quit",))
+    writer.start()
+    racer.read_until("ok: goodbye")
+    writer.join()
+
+
+def check(server):
+    assert server.stdout.readline().startswith(b"listening")
+    first = launch(2)
+    first.read_until("the clock is running")
+    crowd = [launch(number) for number in range(3, MAX_CONNECTIONS + 2)]
+    Client().read_until("the pond is full")
+
+    began, lap_before = time.monotonic(), first.lap_seconds()
+    for racer in crowd:
+        racer.send("watch 1")
+    flood(crowd.pop())
+    for racer in crowd:
+        for _ in range(3):
+            racer.read_until("VV outflow")
+    raced, elapsed = first.lap_seconds() - lap_before, time.monotonic() - began
+    print(f"the race moved on by {raced:.1f}s in {elapsed:.1f}s")
+    assert elapsed / 2 <= raced <= elapsed + 0.4
+
+    server.terminate()
+    first.read_until("the pond is closing")
+    assert server.wait(10) == 0
+
+
+with subprocess.Popen(
+    [os.environ["PROGRAM"], "--listen", f"127.0.0.1:{PORT}"], stdout=subprocess.PIPE
+) as server:
+    try:
+        check(server)
+    finally:
+        server.kill()
