@@ -78,6 +78,19 @@ pub fn Boat.advance(edit self, edit film: Film) -> Event? {
   // The water gains exactly the soap that the boat loses.
   claim film.cells.sum() + @hull.aboard() == (old film.cells).sum() + old @hull.aboard()
 
+  // A lap in progress is charged this tick and that soap, whether it ends now or goes on.
+  claim if old @voyage is some(before) and before.progress.has_started {
+    spec so_far = before.progress.so_far
+    spec soap = so_far.soap + old @hull.aboard() - @hull.aboard()
+    if result is some(:finished(lap)) {
+      lap.ticks == so_far.ticks + 1 and lap.soap == soap
+    } else {
+      @voyage is some(after)
+        and after.progress.so_far.ticks == so_far.ticks + 1
+        and after.progress.so_far.soap == soap
+    }
+  }
+
   edit voyage = @voyage else return none
   soap = seep(edit @hull, voyage.motion, edit film)
   from = voyage.motion.position

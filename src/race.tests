@@ -1,4 +1,5 @@
 // Whole races, sailed by pilots who type no faster than a person does.
+import ./helpers { launched_boat }
 import ./hull { Outlet }
 import ./laps { Lap }
 
@@ -64,3 +65,34 @@ test "four boats spoil the water for each other, but can still lap" {
   expect crowded.size >= 12
   expect average(crowded).ticks > average(alone).ticks * 5 / 4
 }
+
+type Player = ann | bo
+type Action = order(Player, Order) | rejoin(Player) | wait
+
+test "whatever racers do, the pond accounts for each unit that leaves their boats" (
+  actions: List<Action>,
+) {
+  var race = Race {}, seeped = 0
+  for player in Player.all {
+    race.racers.put(player.name, Racer { boat: launched_boat() })
+  }
+
+  for action in actions {
+    match action {
+      :order(player, order) => race.give_order(player.name, order) catch _ {}
+      :rejoin(player) => {
+        race.leave(player.name)
+        race.join(player.name)
+      }
+      :wait => {
+        before = soap_aboard(race)
+        race.advance()
+        seeped += before - soap_aboard(race)
+      }
+    }
+
+    expect race.film.cells.sum() + race.film.skimmed + race.film.drained == seeped
+  }
+}
+
+fn soap_aboard(race: Race) -> Int { race.names().sum(name => race.boat(name).hull.aboard()) }
