@@ -11,6 +11,12 @@ const default_rear_dab = 500
 const default_side_dab = 50
 const default_interval = 2
 
+const introduction = """
+  Cleaner water pulls your boat, so soap behind it drives it on, and soap does
+  little where the film is thick already. Lap clockwise: S, 1, 2, 3 and S again.
+  A dab is {default_rear_dab} units at the rear, or {default_side_dab} at a side, unless you say otherwise.
+  """
+
 pub type Interval = Int where 1 <= it <= 60  // In seconds.
 
 pub type Command =
@@ -93,5 +99,6 @@ fn parse_positive(word: Str) -> Int? {
 }
 
 pub fn help() -> Text {
-  Verb.all.map(verb => "{verb.form.pad_end(25)}{verb.purpose}").join("\n")
+  commands = Verb.all.map(verb => "{verb.form.pad_end(25)}{verb.purpose}")
+  "{introduction}\n{commands.join("\n")}"
 }

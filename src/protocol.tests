@@ -12,6 +12,7 @@ expect parse("left") == :order(:release(:left, 50))
 expect parse("right 1") == :order(:release(:right, 1))
 expect parse("rear 8000") == :order(:release(:rear, 8_000))
 expect parse("rear {each("0", "-5", "1.5", "8001", "99999999999999999999")}") fails :bad_units
+expect help().lines().size < 24 and help().lines().all(line => line.size <= 80)
 
 test "any line is a command, or is refused in printable words" (verb: Verb, rest: List<u8>) {
   _ = parse(concat([verb.name, " ", rest])) catch refusal {
