@@ -3,6 +3,7 @@
 ## Open questions
 - Should a name have a password? The spec has no accounts, so a name is held only while its racer is connected, as in an arcade. Whoever takes it next can better its posted laps, but can't spoil them.
 - What should outlast a restart? Posted laps do. The film and the boats don't, so a restarted server begins with a new, clean pond.
+- Should the pond grow with the crowd? It has one size, which suits up to about four boats that release soap all the time. Eight of those choke it, until they ease off.
 
 ## Rules that must always hold
 1. **Only differences in the film push my boat.** Evenly soapy water gives it no thrust and no turn, however thick the film is.
@@ -12,3 +13,16 @@
 5. **A lap that I was told is posted stays posted,** until a better one under my name replaces it.
 6. **Spoiled water recovers.** Left alone, the pond becomes clean again.
 7. **Nobody else can steer my boat, or stop the race.**
+
+## Other rules
+- The pond moves in ticks of 0.2 seconds, and laps are timed in ticks. If the server stalls, the race pauses for everyone.
+- A lap's time and soap count from the start line, so the run-up is free. Finishing a lap starts the next.
+- A gate counts only in the direction of the race. A missed gate doesn't end the lap, and the racer can go back for it.
+- Boats pass through each other, and through skimmers. The current carries the film, but not boats.
+- A bank slows a boat that hits it, and turns it toward open water.
+- Soap in a hull isn't in the pond. It's thrown away when the hull is refolded, or its racer disconnects.
+- The board keeps each name's fastest lap and its thriftiest. A tie is settled by the other measure, and then by name. Every racer is told of a new best.
+- If a lap can't be saved, its racer is told, and it isn't tried again.
+- Commands and names ignore case. A name is up to 16 ASCII letters, digits and dashes, and starts with a letter.
+- A line that isn't a command closes the connection, unless it has joined.
+- The server takes 500 connections. It closes one that sends a line of over 1,024 bytes, sends nothing for 30 minutes (even while watching), or stops reading what it's sent.
