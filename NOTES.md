@@ -17,7 +17,7 @@
 ## Other rules
 - The pond moves in ticks of 0.2 seconds, and laps are timed in ticks. If the server stalls, the race pauses for everyone.
 - A lap's time and soap count from the start line, so the run-up is free. Finishing a lap starts the next.
-- A gate counts only in the direction of the race. A missed gate doesn't end the lap, and the racer can go back for it.
+- A gate counts only in the direction of the race, and only if the boat's center meets its line between its ends. A missed gate doesn't end the lap, and the racer can go back for it.
 - Boats pass through each other, and through skimmers. The current carries the film, but not boats.
 - A bank slows a boat that hits it, and turns it toward open water.
 - Soap in a hull isn't in the pond. It's thrown away when the hull is refolded, or its racer disconnects.

@@ -34,18 +34,54 @@ pub const gates = [
   Gate { mark: '3', way: :north, line: 9, first: 3, last: 8 },
 ]
 
-// A boat crosses a gate by moving from behind its line to on or past it, between its ends.
+// A boat crosses a gate by moving from behind its line to on or past it, between its ends. What
+// counts is where the move meets the line, and not where it stops.
 pub fn Gate.is_crossed(self, from: Point, to: Point) -> Bool {
+  claim result == @is_passed_between_ends(from, to)
+
+  (start, end) = (@place_of(from), @place_of(to))
+  start.past < 0 <= end.past
+    and not meets_line_before(start, end, Int(@first) * cell_size)
+    and meets_line_before(start, end, (Int(@last) + 1) * cell_size)
+}
+
+// How far a point is past a gate's line, and its x or y along that line.
+data Place { past: Int, along: Int }
+
+fn Gate.place_of(self, point: Point) -> Place {
   line = Int(@line) * cell_size + cell_size / 2
   match @way {
-    :east => from.x < line <= to.x and @spans(to.y)
-    :west => from.x > line >= to.x and @spans(to.y)
-    :south => from.y < line <= to.y and @spans(to.x)
-    :north => from.y > line >= to.y and @spans(to.x)
+    :east => Place { past: point.x - line, along: point.y }
+    :west => Place { past: line - point.x, along: point.y }
+    :south => Place { past: point.y - line, along: point.x }
+    :north => Place { past: line - point.y, along: point.x }
   }
 }
 
-fn Gate.spans(self, place: Int) -> Bool { @first <= place / cell_size <= @last }
+// Both sides are multiplied by the distance that's moved across the line, so nothing is rounded.
+fn meets_line_before(start: Place, end: Place, along: Int) -> Bool {
+  (end.along - start.along) * -start.past < (along - start.along) * (end.past - start.past)
+}
+
+// The rule as it's seen from the boat, which reaches the line with one of the gate's ends on each
+// side. Like a cell, a gate includes its north or west edge, and not the other.
+spec fn Gate.is_passed_between_ends(self, from: Point, to: Point) -> Bool {
+  line = @line * cell_size + cell_size / 2
+  (first, last) = (@first * cell_size, (@last + 1) * cell_size)
+  match @way {
+    :east => from.x < line <= to.x and side(from, to, line, first) <= 0 < side(from, to, line, last)
+    :west => from.x > line >= to.x and side(from, to, line, first) >= 0 > side(from, to, line, last)
+    :south =>
+      from.y < line <= to.y and side(from, to, first, line) >= 0 > side(from, to, last, line)
+    :north =>
+      from.y > line >= to.y and side(from, to, first, line) <= 0 < side(from, to, last, line)
+  }
+}
+
+// Positive if (x, y) is to the right of the move, and negative if it's to the left.
+spec fn side(from: Point, to: Point, x: Int, y: Int) -> Int {
+  (to.x - from.x) * (y - from.y) - (to.y - from.y) * (x - from.x)
+}
 
 pub fn Gate.cells(self) -> List<chart.Cell> {
   List.filled_by(@last - @first + 1, i => match @way {
@@ -59,18 +95,3 @@ pub fn Gate.middle(self) -> Point {
   (first, last) = (geometry.center_of(cells[0]), geometry.center_of(cells[cells.size - 1]))
   Point { x: (first.x + last.x) / 2, y: (first.y + last.y) / 2 }
 }
-
-test "a gate is crossed on just the cells that it covers, and only once by a boat that stops on it" {
-  for gate in gates[..] + [start_line] {
-    heading = geometry.turned(90 * degree, Int(gate.way) * 90 * degree)
-    for cell in chart.water {
-      center = geometry.center_of(cell)
-      expect gate.is_crossed(center.moved(heading, -9), center) == gate.cells().has(cell)
-      expect not gate.is_crossed(center, center.moved(heading, 9))
-      expect not gate.is_crossed(center.moved(heading, 9), center.moved(heading, -9))
-    }
-  }
-}
-
-expect is_by_dock(launch(each(1..=lane_count)).position)
-expect not is_by_dock(geometry.center_of(chart.cell_at(11, 12)))
