@@ -29,6 +29,8 @@ pub fn Point.water_cell(self) -> Cell? {
 pub fn Point.is_on_water(self) -> Bool { @water_cell() is not none }
 
 pub fn Point.moved(self, heading: Heading, distance: Int) -> Point {
+  claim (result.x - @x).abs() <= distance.abs() and (result.y - @y).abs() <= distance.abs()
+
   angle = (F64(heading) / F64(degree)).to_radians()
   Point {
     x: @x + distance * part_of_cell(angle.sin()) / cell_size,
@@ -37,7 +39,8 @@ pub fn Point.moved(self, heading: Heading, distance: Int) -> Point {
 }
 
 fn part_of_cell(fraction: F64) -> Int {
-  (fraction * F64(cell_size)).round().to_int() else panic("a sine isn't finite")
+  (fraction * F64(cell_size)).round().to_int(-cell_size, cell_size)
+    else panic("a sine is out of range")
 }
 
 // A positive angle turns to the right.

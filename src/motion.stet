@@ -39,24 +39,55 @@ pub fn Motion.at_rest(position: Point, heading: Heading) -> Motion {
 
 pub fn Motion.cell(self) -> Cell { @position.water_cell() else panic("a boat is on land") }
 
-// A film is even if it's as thick on every cell of water as it is on this one.
-const sample_cell = chart.cell_at(8, 1)
+// The water around a hull is the cells whose centers are less than two cells from its own, both
+// from east to west and from north to south. There are 16 at most.
+spec fn Motion.is_near(self, cell: Cell) -> Bool {
+  center = geometry.center_of(cell)
+  chart.is_water(cell)
+    and (center.x - @position.x).abs() < 2 * cell_size
+    and (center.y - @position.y).abs() < 2 * cell_size
+}
 
-spec fn is_even(film: Film) -> Bool {
-  every cell: Cell {
-    if chart.is_water(cell) { film.cells[cell] == film.cells[sample_cell] }
+spec fn Motion.is_in_even(self, film: Film) -> Bool {
+  @position.water_cell() is some(under) and every cell: Cell {
+    if @is_near(cell) { film.cells[cell] == film.cells[under] }
+  }
+}
+
+pub proof fn distant_soap_does_nothing(hull: Motion, one: Film, other: Film) {
+  require every cell: Cell {
+    if hull.is_near(cell) { one.cells[cell] == other.cells[cell] }
+  }
+
+  claim if hull.advanced(one) returns on_one and hull.advanced(other) returns on_other {
+    on_one == on_other
   }
 }
 
 // Moves the hull for one tick.
 pub fn Motion.advanced(self, film: Film) -> Motion {
-  // However thick an even film is, a hull on it only slows down, and one at rest stays as it is.
-  claim if is_even(film) { result.speed == 0 or result.speed.abs() < @speed.abs() }
-  claim if is_even(film) { result.spin == 0 or result.spin.abs() < @spin.abs() }
-  claim if is_even(film) and @speed == 0 and @spin == 0 { result == self }
+  // A film that's even around the hull doesn't pull it, however thick it is, and whatever lies
+  // elsewhere.
+  claim if @is_in_even(film) { result == @pulled(0, 0) }
+
+  // So the hull only slows down, and one at rest stays as it is.
+  claim if @is_in_even(film) { result.speed == 0 or result.speed.abs() < @speed.abs() }
+  claim if @is_in_even(film) { result.spin == 0 or result.spin.abs() < @spin.abs() }
+  claim if @is_in_even(film) and @speed == 0 and @spin == 0 { result == self }
+
+  // If it isn't spinning already, only a bank in its way can turn it.
+  claim if @is_in_even(film) and @spin == 0 and result.heading != @heading {
+    any distance in -@speed.abs()..@speed.abs() {
+      not @position.moved(@heading, distance).is_on_water()
+    }
+  }
 
   thrust = @tension(film, :bow) - @tension(film, :rear)
   torque = @tension(film, :right) - @tension(film, :left)
+  @pulled(thrust, torque)
+}
+
+fn Motion.pulled(self, thrust: Int, torque: Int) -> Motion {
   speed = @speed * 15 / 16 + thrust / mass
   spin = @spin / 2 + torque / turning_mass
   heading = geometry.turned(@heading, spin)
@@ -90,7 +121,7 @@ fn slide_along_bank(from: Point, toward: Point) -> Point {
 }
 
 fn Motion.tension(self, film: Film, side: Side) -> Int {
-  claim if is_even(film) { result == tension_of(film.cells[sample_cell] * cell_size) }
+  claim if @is_in_even(film) { result == tension_of(film.cells[@cell()] * cell_size) }
 
   tension_of(@patch(side).fine_thickness(film))
 }
@@ -135,8 +166,8 @@ type Offset = Int where 0 <= it < cell_size
 
 // The water under the hull stands in for any land, so a bank can't pull a boat or soak up soap.
 fn Motion.patch(self, side: Side) -> Patch {
-  claim chart.is_water(result.upper_left) and chart.is_water(result.upper_right)
-  claim chart.is_water(result.lower_left) and chart.is_water(result.lower_right)
+  claim @is_near(result.upper_left) and @is_near(result.upper_right)
+  claim @is_near(result.lower_left) and @is_near(result.lower_right)
 
   under = @cell()
   point = @position.moved(geometry.turned(@heading, side.angle), reach)

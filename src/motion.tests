@@ -57,6 +57,17 @@ test "an even film moves nothing, even beside a bank" {
   }
 }
 
+test "a hull coasts through an even patch as on clean water, though soap is heaped just beyond it" {
+  var film = even_film(each(0, 40))
+  for (column, row) in [(8, 3), (13, 3), (10, 1), (11, 5)] {
+    film.add(chart.cell_at(column, row), 9_000)
+  }
+
+  hull = Motion { position: Point { x: 109_000, y: 35_000 }, heading: east, speed: 1_600 }
+  expect hull.advanced(film)
+    == Motion { position: Point { x: 110_500, y: 35_000 }, heading: east, speed: 1_500 }
+}
+
 test "a hull slides along a bank that it meets, and is turned away from it" {
   sliding = after_releasing(hull_at(10, 1, 60 * degree), :rear, 40)
   expect sliding.position.x > 12 * cell_size and sliding.heading > 85 * degree
