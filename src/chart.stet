@@ -47,6 +47,10 @@ pub fn neighbors(cell: Cell) -> List<Cell> {
   [-columns, -1, 1, columns].map(step => Cell(cell + step)).filter(next => is_water(next))
 }
 
+pub fn are_neighbors(one: Cell, other: Cell) -> Bool {
+  is_water(one) and is_water(other) and ((one - other).abs() == 1 or (one - other).abs() == columns)
+}
+
 // Each pair of neighbors, once.
 pub const borders: List<(Cell, Cell)> = water.flat_map(cell => {
   neighbors(cell).filter(next => next > cell).map(next => (cell, next))

@@ -17,12 +17,23 @@ pub type Film {
   // No soap appears or vanishes.
   claim @cells.sum() + @skimmed + @drained == @released
 
+  // Soap never washes up on land, where nothing would clear it.
+  claim every cell: Cell { chart.is_water(cell) or @cells[cell] == 0 }
+
+  // Only a tick takes soap off any cell.
+  claim every pub method except [advance] { @has_lost_nothing_since(old self) }
+
+pub spec fn Film.has_lost_nothing_since(self, earlier: Film) -> Bool {
+  @skimmed == earlier.skimmed
+    and @drained == earlier.drained
+    and every cell: Cell { @cells[cell] >= earlier.cells[cell] }
+}
+
 pub fn Film.new() -> Film { Film {} }
 
 pub fn Film.add(edit self, cell: Cell, units: Size) {
   require chart.is_water(cell)
   claim @released == old @released + units
-  claim @skimmed == old @skimmed and @drained == old @drained
 
   @cells[cell] += units
   @released += units
@@ -33,10 +44,31 @@ pub fn Film.advance(edit self, tick: Size) {
   claim @released == old @released
   claim @cells.sum() <= (old @cells).sum()
 
-  @spread(tick)
-  @drift(tick)
+  // Once the water has carried the film along, a skimmer takes all that's under it, and the outflow
+  // may take some. No other cell loses any.
+  claim every cell: Cell {
+    spec carried = (old self).carried(tick).cells[cell]
+    if skimmers.cells_at(tick).has(cell) {
+      @cells[cell] == 0
+    } else if current.outflow.has(cell) {
+      @cells[cell] <= carried
+    } else {
+      @cells[cell] == carried
+    }
+  }
+
+  self = @carried(tick)
   for cell in skimmers.cells_at(tick) { @skim(cell) }
   for cell in current.outflow { @drain(cell, tick) }
+}
+
+fn Film.carried(take self, tick: Size) -> Film {
+  // Spreading and drifting only move soap around.
+  claim result.cells.sum() == (old @cells).sum()
+
+  @spread(tick)
+  @drift(tick)
+  self
 }
 
 fn Film.spread(edit self, tick: Size) {
@@ -71,6 +103,7 @@ fn Film.drain(edit self, cell: Cell, tick: Size) {
 
 fn Film.move(edit self, from: Cell, to: Cell, units: Size) {
   proved require units <= @cells[from]
+  proved require chart.are_neighbors(from, to)
 
   @cells[from] -= units
   @cells[to] += units

@@ -1,3 +1,4 @@
+import ./geometry
 import ./helpers { even_film }
 
 test "a dab spreads evenly, and lingers where it fell" {
@@ -41,6 +42,18 @@ test "a skimmer takes all that's under it, and the outflow a part" {
   film.advance(0)
   expect chart.water.filter(cell => film.cells[cell] == 0) == skimmers.cells_at(0).sorted()
   expect film.skimmed > 0 and film.drained > 0
+}
+
+test "a heap of any size loses nothing, unless it's by a skimmer or the outflow" {
+  units = each(1, 2_500, 4_000_000)
+  exits = (skimmers.cells_at(70) + current.outflow).map(cell => geometry.center_of(cell))
+  var film = Film()
+  for cell in chart.water {
+    if exits.all(exit => exit.cells_to(geometry.center_of(cell)) >= 7) { film.add(cell, units) }
+  }
+
+  film.advance(70)
+  expect film.released >= 50 * units and film.cells.sum() == film.released
 }
 
 test "the outflow drains as much surface as the springs add" {

@@ -139,7 +139,7 @@ pub fn Motion.thickness(self, film: Film, side: Side) -> Int {
 
 pub fn Motion.release(self, edit film: Film, side: Side, units: Size) {
   claim film.released == old film.released + units
-  claim film.skimmed == old film.skimmed and film.drained == old film.drained
+  claim film.has_lost_nothing_since(old film)
 
   patch = @patch(side)
   lower = share(units, patch.south)
