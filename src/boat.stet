@@ -1,6 +1,7 @@
 // One racer's boat: the orders that it takes, and what happens to it on each tick.
 import ./course { Lane }
 import ./film { Film }
+import ./geometry
 import ./hull { Hull, Outlet, Units, Width }
 import ./laps { Event, Progress, Step }
 import ./motion { Motion }
@@ -19,12 +20,32 @@ pub type Order =
 pub data Voyage { motion: Motion, progress: Progress = Progress() }
 
 pub type Boat { pub readonly hull: Hull = Hull(), pub readonly voyage: Voyage? = none }
+  // While a boat stays afloat, only a tick changes its motion or its lap.
+  claim every pub method except [advance] {
+    old @voyage is none or @voyage is none or identical(@voyage, old @voyage)
+  }
 
 pub fn Boat.new() -> Boat { Boat {} }
 
 pub fn Boat.obey(edit self, order: Order) {
-  // Soap comes aboard only by loading.
+  // Soap comes aboard only by loading, and is thrown away only with the hull.
   claim order is :load or @hull.aboard() <= old @hull.aboard()
+  claim order is :fold or @hull.aboard() >= old @hull.aboard()
+
+  // A boat leaves the water just when it's lifted, and enters it just when it's launched.
+  claim (@voyage is none)
+    == if old @voyage is none { order is not :launch(_) } else { order is :lift }
+
+  // It starts at rest by the dock, behind the start line, with nothing kept from an earlier lap.
+  claim if old @voyage is none and @voyage is some(launched) {
+    launched.motion.speed == 0
+      and launched.motion.spin == 0
+      and course.is_by_dock(launched.motion.position)
+      and launched.motion.position.x < course.start_line.line * geometry.cell_size
+      and not launched.progress.has_started
+  }
+
+  claim if fails { identical(self, old self) }
 
   match order {
     :fold => {

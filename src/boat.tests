@@ -31,6 +31,24 @@ test "a boat that releases nothing on clean water stays where it is" {
   expect boat.hull == launched_boat().hull and film == Film()
 }
 
+test "orders in mid-lap are taken, and leave the boat where it is" {
+  var boat = launched_boat(), film = Film()
+  boat.obey(:release(:rear, 500))
+  expect List.filled_by(30, _ => boat.advance(edit film)).has(:started)
+  before = boat.voyage else panic("the boat is ashore")
+  boat.obey(each(Order.wipe, :load, :release(:left, 50)))
+  expect boat.voyage?.motion == before.motion
+  expect boat.voyage?.progress.so_far == before.progress.so_far
+}
+
+test "wiping or lifting a boat empties every notch" {
+  var boat = launched_boat()
+  for outlet in Outlet.all { boat.obey(:release(outlet, 100)) }
+
+  boat.obey(each(Order.wipe, :lift))
+  expect boat.hull == launched_boat().hull
+}
+
 test "lifting a boat out gives up its lap" {
   var boat = launched_boat(), film = Film()
   boat.obey(:release(:rear, 300))
