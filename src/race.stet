@@ -26,6 +26,21 @@ pub type Race {
   // A lap waits here, so that a slow disk can't hold up a tick.
   unposted: Queue<Standing> = Queue(),
 }
+  // Only a tick changes the clock or the film, whoever comes, goes or gives an order.
+  claim every pub method except [advance] { @tick == old @tick and identical(@film, old @film) }
+
+  // Nothing else touches a boat. Each of these four says what it does to every boat.
+  claim every pub method except [join, leave, give_order, advance] {
+    every name: Name { @has_same_boat_as(old self, name) }
+  }
+
+  // Only a tick sends laps to the board, and they stay in line even if their racers leave.
+  claim every pub method except [advance, take_unposted] { identical(@unposted, old @unposted) }
+
+// This is also true if the racer is in neither race.
+spec fn Race.has_same_boat_as(self, earlier: Race, name: Name) -> Bool {
+  identical(@racers.get(name)?.boat, earlier.racers.get(name)?.boat)
+}
 
 fn Race.visit_tables(edit self, edit visitor: Visitor) {
   @racers.visit(edit visitor)
@@ -37,20 +52,39 @@ pub fn new() -> SharedState<Race> { shared_state.new(Race {}, Race.visit_tables)
 pub fn Race.join(edit self, name: Name) {
   // Nobody can take over the boat of a racer who is here.
   claim fails == (old @racers).has(name)
+  claim if fails {
+    @has_same_boat_as(old self, name)
+  } else {
+    identical(@racers.get(name)?.boat, Boat())
+  }
+
+  claim every other: Name { other == name or @has_same_boat_as(old self, other) }
 
   if @racers.has(name) { fail Refusal.name_taken }
   @racers.put(name, Racer {})
 }
 
-pub fn Race.leave(edit self, name: Name) { @racers.remove(name) }
+pub fn Race.leave(edit self, name: Name) {
+  claim not @racers.has(name)
+  claim every other: Name { other == name or @has_same_boat_as(old self, other) }
+
+  @racers.remove(name)
+}
 
 pub fn Race.names(self) -> List<Name> { @racers.keys() }
 
 pub fn Race.boat(self, name: Name) -> Boat { @racers.at(name).boat }
 
 pub fn Race.give_order(edit self, name: Name, order: Order) {
-  // No command can put soap on the water at once, or take any off it.
-  claim identical(@film, old @film)
+  // An order changes no boat but its racer's.
+  claim every other: Name { other == name or @has_same_boat_as(old self, other) }
+
+  // Nor does it move that one on the water, or change its lap.
+  claim if (old @racers).get(name) is some(racer)
+      and racer.boat.voyage is not none
+      and order is not :lift {
+    @racers.get(name) is some(now) and identical(now.boat.voyage, racer.boat.voyage)
+  }
 
   @racers.at_to_edit(name).boat.obey(order)
 }

@@ -96,3 +96,17 @@ test "whatever racers do, the pond accounts for each unit that leaves their boat
 }
 
 fn soap_aboard(race: Race) -> Int { race.names().sum(name => race.boat(name).hull.aboard()) }
+
+test "soap outlasts the last racer, until the empty pond has cleared it" {
+  var race = Race {}
+  race.racers.put("ann", Racer { boat: launched_boat() })
+  race.give_order("ann", :release(:rear, 500))
+  for _ in 0..50 { race.advance() }
+
+  left_behind = race.film
+  race.leave("ann")
+  expect race.film == left_behind and race.film.cells.sum() > 400
+  for _ in 0..15_000 { race.advance() }
+
+  expect race.film.cells.sum() == 0 and race.film.skimmed + race.film.drained == 500
+}
