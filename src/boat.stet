@@ -3,7 +3,7 @@ import ./course { Lane }
 import ./film { Film }
 import ./geometry
 import ./hull { Hull, Outlet, Units, Width }
-import ./laps { Event, Progress, Step }
+import ./laps { Event, Lap, Progress, Step }
 import ./motion { Motion }
 import ./refusal { Refusal }
 
@@ -94,10 +94,45 @@ fn Boat.wipe(edit self) {
   for outlet in Outlet.all { @hull.wipe(outlet) }
 }
 
+// A boat that's ashore stays as it is. One that's afloat is moved once by the film, and its lap
+// records that very move, with the soap that left the hull.
+pub spec fn Boat.is_one_tick_after(self, earlier: Boat, film: Film) -> Bool {
+  before = earlier.voyage else return identical(self, earlier)
+  after = @voyage else return false
+  soap = earlier.hull.aboard() - @hull.aboard()
+  soap >= 0
+    and after.motion == before.motion.advanced(film)
+    and identical(after.progress, before.progress.after(Step {
+      from: before.motion.position,
+      to: after.motion.position,
+      soap,
+    }))
+}
+
+// Whether the boat had passed every gate a tick earlier, and has now crossed the start line.
+pub spec fn Boat.has_finished_since(self, earlier: Boat) -> Bool {
+  earlier.voyage is some(before)
+    and @voyage is some(after)
+    and before.progress.has_passed_every_gate()
+    and course.start_line.is_crossed(before.motion.position, after.motion.position)
+}
+
+// Whether the lap is the one that was under way a tick earlier, with this tick and its soap added.
+pub spec fn Boat.has_sailed(self, lap: Lap, earlier: Boat) -> Bool {
+  earlier.voyage is some(before)
+    and lap.ticks == before.progress.so_far.ticks + 1
+    and lap.soap == before.progress.so_far.soap + earlier.hull.aboard() - @hull.aboard()
+}
+
 // Lets soap out of the notches, and then lets the film move the boat.
 pub fn Boat.advance(edit self, edit film: Film) -> Event? {
   // The water gains exactly the soap that the boat loses.
   claim film.cells.sum() + @hull.aboard() == (old film.cells).sum() + old @hull.aboard()
+  claim film.has_lost_nothing_since(old film)
+
+  claim @is_one_tick_after(old self, film)
+  claim (result is some(:finished(_))) == @has_finished_since(old self)
+  claim if result is some(:finished(lap)) { @has_sailed(lap, old self) }
 
   // A lap in progress is charged this tick and that soap, whether it ends now or goes on.
   claim if old @voyage is some(before) and before.progress.has_started {

@@ -27,6 +27,16 @@ pub fn Progress.new() -> Progress { Progress {} }
 
 fn Step.crosses(self, gate: course.Gate) -> Bool { gate.is_crossed(@from, @to) }
 
+pub spec fn Progress.has_passed_every_gate(self) -> Bool {
+  @has_started and @splits.size == gates.size
+}
+
+// What `record` would make of the step, for claims, which can't edit.
+pub fn Progress.after(take self, step: Step) -> Progress {
+  _ = @record(step)
+  self
+}
+
 pub fn Progress.next_gate(self) -> course.Gate {
   if @has_started and @splits.size < gates.size { gates[@splits.size] } else { start_line }
 }
@@ -35,7 +45,7 @@ pub fn Progress.next_gate(self) -> course.Gate {
 pub fn Progress.record(edit self, step: Step) -> Event? {
   // A lap ends exactly when the boat comes back to the start line with every gate passed.
   claim (result is some(:finished(_)))
-    == (old @has_started and old @splits.size == gates.size and step.crosses(start_line))
+    == (old @has_passed_every_gate() and step.crosses(start_line))
 
   // Its time and its soap are those of all its steps.
   claim if result is some(:finished(lap)) {
@@ -50,7 +60,10 @@ pub fn Progress.record(edit self, step: Step) -> Event? {
     @has_started == old @has_started and (not @has_started or @steps == old @steps + [step])
   }
 
-  // Crossing the next gate always counts.
+  // Crossing the start line or the next gate always counts, and a gate stays passed until the
+  // finish.
+  claim (result is some(:started)) == (not old @has_started and step.crosses(start_line))
+  claim result is some(:started | :finished(_)) or @splits.size >= old @splits.size
   claim if old @has_started
       and old @splits.size < gates.size
       and step.crosses(gates[old @splits.size]) {
