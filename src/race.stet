@@ -4,6 +4,7 @@ import shared_state { Queue, SharedState, Table, Visitor }
 import ./boat { Boat, Order }
 import ./board { Standing }
 import ./film { Film }
+import ./laps { Lap }
 import ./names { Name }
 import ./refusal { Refusal }
 import ./wording
@@ -71,7 +72,14 @@ pub fn Race.leave(edit self, name: Name) {
   @racers.remove(name)
 }
 
-pub fn Race.names(self) -> List<Name> { @racers.keys() }
+pub fn Race.names(self) -> List<Name> {
+  claim every name: Name { result.has(name) == @racers.has(name) }
+  claim every at in 0..result.size {
+    every other in 0..at { result[other] != result[at] }
+  }
+
+  @racers.keys()
+}
 
 pub fn Race.boat(self, name: Name) -> Boat { @racers.at(name).boat }
 
@@ -89,15 +97,110 @@ pub fn Race.give_order(edit self, name: Name, order: Order) {
   @racers.at_to_edit(name).boat.obey(order)
 }
 
+// ## Ticks
+
 pub fn Race.advance(edit self) {
-  @tick += 1
-  for name in @racers.keys() {
-    event = @racers.at_to_edit(name).boat.advance(edit @film) else continue
-    @tell(name, wording.event(event))
-    if event is :finished(lap) { @unposted.push_back(Standing { name, lap }) }
+  claim @tick == old @tick + 1
+  claim every name: Name { @has_moved_once_since(old self, name) }
+
+  // The laps that are put in line for the board are just those that were finished, once each, and
+  // under their own racers' names.
+  claim every Race.send_to_board(_, sent) returned _ { @has_earned(sent, old self) }
+  claim every name: Name {
+    if @has_finished_since(old self, name) {
+      any Race.send_to_board(_, sent) returned _ { sent.name == name }
+    }
   }
 
+  claim before Race.send_to_board(_, next) {
+    every Race.send_to_board(_, sent) returned _ { sent.name != next.name }
+  }
+
+  @tick += 1
+  names = @names()
+  for done, name in names {
+    invariant every each: Name {
+      if names[..done].has(each) {
+        @has_moved_once_since(old self, each)
+      } else {
+        @has_same_boat_as(old self, each)
+      }
+    }
+
+    invariant @film.has_lost_nothing_since(old @film)
+    invariant every Race.send_to_board(_, sent) returned _ {
+      names[..done].has(sent.name) and @has_earned(sent, old self)
+    }
+
+    invariant every each in names[..done] {
+      if @has_finished_since(old self, each) {
+        any Race.send_to_board(_, sent) returned _ { sent.name == each }
+      }
+    }
+
+    prove not names[..done].has(name)
+    spec earlier = self
+    finished = @advance_boat(name)
+    proof earlier_film_will_do(earlier.boat(name), @boat(name), earlier.film, old @film)
+    prove @has_moved_once_since(old self, name)
+    if finished is some(lap) { @send_to_board(Standing { name, lap }) }
+  }
+
+  prove names[..names.size] == names
+  prove every name: Name { @has_moved_once_since(old self, name) }
   @film.advance(@tick)
+}
+
+// Returns the lap that the boat finishes, if it does.
+fn Race.advance_boat(edit self, name: Name) -> Lap? {
+  claim @has_moved_once_since(old self, name)
+  claim every other: Name { other == name or @has_same_boat_as(old self, other) }
+  claim @film.has_lost_nothing_since(old @film)
+  claim (result is not none) == @has_finished_since(old self, name)
+  claim if result is some(lap) { @has_earned(Standing { name, lap }, old self) }
+
+  event = try @racers.at_to_edit(name).boat.advance(edit @film)
+  @tell(name, wording.event(event))
+  if event is :finished(lap) { lap } else { none }
+}
+
+fn Race.send_to_board(edit self, standing: Standing) {
+  // It goes to the back of the line, and the laps that are waiting keep their places.
+  claim @unposted.get((old @unposted).size()) == standing
+  claim every at in 0..(old @unposted).size() { @unposted.get(at) == (old @unposted).get(at) }
+
+  @unposted.push_back(standing)
+}
+
+spec fn Race.has_moved_once_since(self, earlier: Race, name: Name) -> Bool {
+  before = earlier.racers.get(name) else return not @racers.has(name)
+  @racers.get(name) is some(after) and is_moved_once(before.boat, after.boat, earlier.film)
+}
+
+// A boat feels the film that the tick began with, and whatever has been released since.
+spec fn is_moved_once(before: Boat, after: Boat, film: Film) -> Bool {
+  opaque
+  any felt: Film {
+    felt.has_lost_nothing_since(film) and after.is_one_tick_after(before, felt)
+  }
+}
+
+proof fn earlier_film_will_do(before: Boat, after: Boat, film: Film, earlier: Film) {
+  require is_moved_once(before, after, film) and film.has_lost_nothing_since(earlier)
+  claim is_moved_once(before, after, earlier)
+}
+
+spec fn Race.has_finished_since(self, earlier: Race, name: Name) -> Bool {
+  earlier.racers.get(name) is some(before)
+    and @racers.get(name) is some(after)
+    and after.boat.has_finished_since(before.boat)
+}
+
+spec fn Race.has_earned(self, standing: Standing, earlier: Race) -> Bool {
+  earlier.racers.get(standing.name) is some(before)
+    and @racers.get(standing.name) is some(after)
+    and after.boat.has_finished_since(before.boat)
+    and after.boat.has_sailed(standing.lap, before.boat)
 }
 
 pub fn Race.take_unposted(edit self) -> Standing? { @unposted.pop_front() }

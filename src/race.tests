@@ -24,14 +24,18 @@ fn steer(edit boat: Boat) {
   }
 }
 
-// Returns the laps that are finished in ten minutes. The widths are left, right and rear.
-fn laps_sailed(boat_count: Size, widths: [Int]) -> List<Lap> {
-  var film = Film(), boats = List.filled(boat_count, Boat()), sailed = List<Lap>()
-  for index, edit boat in boats {
-    for outlet in Outlet.all { boat.obey(:cut(outlet, widths[Int(outlet)])) }
-    boat.obey(:launch((index + 2) % 6 + 1))
-  }
+// The widths are left, right and rear.
+fn boat_with(widths: [Int], lane: Int) -> Boat {
+  var boat = Boat()
+  for outlet in Outlet.all { boat.obey(:cut(outlet, widths[Int(outlet)])) }
+  boat.obey(:launch(lane))
+  boat
+}
 
+// Returns the laps that are finished in ten minutes.
+fn laps_sailed(boat_count: Size, widths: [Int]) -> List<Lap> {
+  var film = Film(), sailed = List<Lap>()
+  var boats = List.filled_by(boat_count, index => boat_with(widths, (index + 2) % 6 + 1))
   for tick in 0..600 * ticks_per_second {
     for index, edit boat in boats {
       if (tick + index) % ticks_per_look == 0 { steer(edit boat) }
@@ -109,4 +113,54 @@ test "soap outlasts the last racer, until the empty pond has cleared it" {
   for _ in 0..15_000 { race.advance() }
 
   expect race.film.cells.sum() == 0 and race.film.skimmed + race.film.drained == 500
+}
+
+// The boats are sailed twice: in a Race, and by hand on a film of their own.
+test "a race of three agrees with a plain loop, and its laps wait in order though their racers leave" {
+  var race = Race {}, film = Film(), finished = List<Standing>()
+  for name in ["ann", "bo", "cy"] { race.join(name) }
+
+  names = race.names()
+  var boats = List.filled_by(3, index => boat_with([2, 2, 1], 2 * index + 1))
+  for tick in 1..=300 * ticks_per_second {
+    if tick % ticks_per_look == 1 {
+      for index, edit boat in boats {
+        steer(edit boat)
+        race.racers.at_to_edit(names[index]).boat = boat
+      }
+    }
+
+    race.advance()
+    for index, edit boat in boats {
+      name = names[index]
+      if boat.advance(edit film) is some(:finished(lap)) { finished.push(Standing { name, lap }) }
+      expect race.boat(name).voyage?.motion == boat.voyage?.motion
+    }
+
+    film.advance(tick)
+    expect race.film == film
+  }
+
+  expect names.all(name => finished.any(standing => standing.name == name))
+  for name in names { race.leave(name) }
+  for standing in finished { expect race.take_unposted() == standing }
+
+  expect race.take_unposted() is none
+}
+
+test "boats that finish on the same tick each have their lap sent, and only they are told" {
+  var race = Race {}, boat = launched_boat(), film = Film()
+  for tick in 0..120 * ticks_per_second {
+    if tick % ticks_per_look == 0 { steer(edit boat) }
+    for name in ["ann", "bo"] { race.racers.put(name, Racer { boat }) }
+    if boat.advance(edit film) is some(:finished(_)) { break }
+  }
+
+  race.join("cy")
+  race.advance()
+  expect List.filled_by(3, _ => race.take_unposted()).filter_map(sent => sent?.name).sorted()
+    == ["ann", "bo"]
+  for name in ["ann", "bo"] { expect race.take_outbox(name).text.count("LAP in") == 1 }
+
+  expect not race.has_notices("cy")
 }
