@@ -103,6 +103,17 @@ pub fn Race.advance(edit self) {
   claim @tick == old @tick + 1
   claim every name: Name { @has_moved_once_since(old self, name) }
 
+  // The film gains just the soap that the boats lose. It then has its own tick, and that's all.
+  claim @film.released
+    == old @film.released
+      + (old @names()).sum(name => (old self).soap_aboard(name) - @soap_aboard(name))
+  claim before Film.advance(film, tick) {
+    film.has_lost_nothing_since(old @film) and tick == old @tick + 1
+  }
+
+  claim Film.advance.calls.size == 1
+  claim every Film.advance(film, _) returned _ { identical(@film, film) }
+
   // The laps that are put in line for the board are just those that were finished, once each, and
   // under their own racers' names.
   claim every Race.send_to_board(_, sent) returned _ { @has_earned(sent, old self) }
@@ -127,6 +138,9 @@ pub fn Race.advance(edit self) {
       }
     }
 
+    invariant @film.released
+      == old @film.released
+        + names[..done].sum(each => (old self).soap_aboard(each) - @soap_aboard(each))
     invariant @film.has_lost_nothing_since(old @film)
     invariant every Race.send_to_board(_, sent) returned _ {
       names[..done].has(sent.name) and @has_earned(sent, old self)
@@ -143,6 +157,11 @@ pub fn Race.advance(edit self) {
     finished = @advance_boat(name)
     proof earlier_film_will_do(earlier.boat(name), @boat(name), earlier.film, old @film)
     prove @has_moved_once_since(old self, name)
+    proof sum_same(
+      names[..done],
+      each => (old self).soap_aboard(each) - earlier.soap_aboard(each),
+      each => (old self).soap_aboard(each) - @soap_aboard(each),
+    )
     if finished is some(lap) { @send_to_board(Standing { name, lap }) }
   }
 
@@ -156,6 +175,7 @@ fn Race.advance_boat(edit self, name: Name) -> Lap? {
   claim @has_moved_once_since(old self, name)
   claim every other: Name { other == name or @has_same_boat_as(old self, other) }
   claim @film.has_lost_nothing_since(old @film)
+  claim @film.released + @soap_aboard(name) == old @film.released + old @soap_aboard(name)
   claim (result is not none) == @has_finished_since(old self, name)
   claim if result is some(lap) { @has_earned(Standing { name, lap }, old self) }
 
@@ -189,6 +209,8 @@ proof fn earlier_film_will_do(before: Boat, after: Boat, film: Film, earlier: Fi
   require is_moved_once(before, after, film) and film.has_lost_nothing_since(earlier)
   claim is_moved_once(before, after, earlier)
 }
+
+spec fn Race.soap_aboard(self, name: Name) -> Int { @racers.get(name)?.boat.hull.aboard() else 0 }
 
 spec fn Race.has_finished_since(self, earlier: Race, name: Name) -> Bool {
   earlier.racers.get(name) is some(before)
