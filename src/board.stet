@@ -35,6 +35,12 @@ fn Bests.including(self, lap: Lap) -> Bests {
   }
 }
 
+// The rule for replacing posted laps. It's written without `Ranking.score`, which it checks.
+fn Bests.is_as_good_as(self, held: Bests) -> Bool {
+  (@fastest.ticks, @fastest.soap) <= (held.fastest.ticks, held.fastest.soap)
+    and (@thriftiest.soap, @thriftiest.ticks) <= (held.thriftiest.soap, held.thriftiest.ticks)
+}
+
 fn Bests.lap(self, ranking: Ranking) -> Lap {
   match ranking {
     :time => @fastest
@@ -66,17 +72,34 @@ pub Board is saved_state.Stored {
   fn rules(before: Board, after: Board, edit tx: saved_state.Tx) {
     only_improves = after.bests.all_changes(before.bests, (_, earlier, later) => {
       held = earlier else return true
-      later is some(new)
-        and new.fastest.ticks <= held.fastest.ticks
-        and new.thriftiest.soap <= held.thriftiest.soap
+      later is some(new) and new.is_as_good_as(held)
     })
 
-    tx.guard_rule("a posted lap is never removed, or replaced by a worse one", only_improves)
+    is_kept =
+      tx.keeps_rule("a posted lap is never removed, or replaced by a worse one", only_improves)
+    proved require is_kept
   }
 }
 
 // Returns whether the lap is the name's new best, in either ranking.
 pub fn Board.post(edit self, name: Name, lap: Lap) -> Bool {
+  // The name then has this lap or a better one in each ranking, and nothing worse than it had.
+  claim @bests.row(name) is some(now) and now.is_as_good_as(Bests { fastest: lap, thriftiest: lap })
+  claim if (old @bests).row(name) is some(earlier) {
+    @bests.row(name) is some(now) and now.is_as_good_as(earlier)
+  }
+
+  // No lap is made up.
+  claim @bests.row(name) is some(now)
+    and (now.fastest == lap or now.fastest == (old @bests).row(name)?.fastest)
+    and (now.thriftiest == lap or now.thriftiest == (old @bests).row(name)?.thriftiest)
+
+  claim every other: Name {
+    other == name or @bests.row(other) == (old @bests).row(other)
+  }
+
+  claim result == (@bests.row(name) != (old @bests).row(name))
+
   held = @bests.get(name)
   bests = held?.including(lap) else Bests { fastest: lap, thriftiest: lap }
   if held == bests { return false }

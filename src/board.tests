@@ -50,3 +50,12 @@ test "the store refuses to lose or worsen a posted lap" {
     thriftiest: worse,
   }))
 }
+
+test "the store refuses a lap that ties in one measure and is worse in the other" {
+  held = Lap { ticks: 400, soap: 50 }
+  worse = each(
+    Bests { fastest: Lap { ticks: 400, soap: 51 }, thriftiest: held },
+    Bests { fastest: held, thriftiest: Lap { ticks: 401, soap: 50 } },
+  )
+  expect not is_allowed(board => board.bests.put("ann", worse))
+}

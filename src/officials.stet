@@ -2,6 +2,7 @@
 import shared_state
 import tasks
 import server/rules
+import server/saved_state
 import ./board { Standing, database }
 import ./race { Pond, ticks_per_second }
 import ./wording
@@ -34,8 +35,14 @@ fn keep_score() {
   )
 }
 
-// A lap is announced only once the board has it on disk.
 fn post(standing: Standing) {
+  claim before board.Board.post(_, name, lap) { name == standing.name and lap == standing.lap }
+
+  // A lap is announced only once the board has it on disk, as a new best.
+  claim before race.Race.tell_everyone {
+    saved_state.Database<board.Board>.change<Bool> returned true
+  }
+
   Standing { name, lap } = standing
   is_best = database.change(rules.no_caller(), (board, _) => board.post(name, lap)) catch e {
     Log.line("can't post a lap: {e}")
