@@ -41,6 +41,22 @@ test "a name is held until its connection ends" {
   })
 }
 
+test "someone who is refused a name can't steer its boat, or free it by leaving" {
+  with_server(() => {
+    launch("ann")
+    status = send("ann", "status")
+    connect("other")
+    expect send("other", "join ann\nlift\nquit").lines() == [
+      "no: someone at the pond has that name",
+      "no: you have no boat yet. Type: join NAME",
+      "ok: goodbye",
+    ]
+
+    wait(10s)
+    expect send("ann", "status") == status
+  })
+}
+
 test "when several ask for a name at once, just one gets it" {
   with_server(() => {
     replies = simulate(only: [], () => tasks.map_index(3, i => send("client-{i}", "join ann")))
@@ -65,6 +81,31 @@ test "a line that's too long ends the connection" {
   with_server(() => {
     join("ann")
     expect send("ann", "x".repeat(2_000)) == "* that line is too long"
+  })
+}
+
+test "a line can have 1,024 bytes, and no more" {
+  with_server(() => {
+    join("ann")
+    expect send("ann", "load".pad_end(1_024)) == "ok: you have 8000 units of soap aboard"
+    reply = write_bytes("ann", "{"load".pad_end(1_025)}\n", 1s)
+    expect reply.bytes() == "* that line is too long\n" and reply.is_closed()
+  })
+}
+
+test "a racer can be quiet for 30 minutes after their last line, whether or not they're watching" {
+  last_line = each("status", "watch 60")
+  with_server(() => {
+    join("ann")
+    wait(20m)
+    _ = send("ann", last_line)
+    wait(29m + 55s)
+    expect not write_bytes("ann", "", 1s).is_closed()
+
+    wait(10s)
+    reply = write_bytes("ann", "", 1s)
+    expect reply.bytes().ends_with("* you've been quiet for too long\n") and reply.is_closed()
+    expect send("other", "join ann").contains("ok: hello, ann")
   })
 }
 
@@ -193,6 +234,59 @@ test "a lap goes through each gate, is announced to everyone, and survives a pow
     start([])
     connect("later")
     expect send("later", "board soap") == "best laps by soap\n 1. ann              {lap_in(heard)}"
+  })
+}
+
+test "a lap's clock keeps real time" {
+  with_server(() => {
+    launch("ann")
+    _ = send("ann", "rear 200")
+    wait(5s)
+    (began, before) = (checkpoint().at, lap_ms("ann"))
+    wait(1m)
+    (ended, after) = (checkpoint().at, lap_ms("ann"))
+    expect (after - before - (ended - began)).abs() <= 200
+  })
+}
+
+fn lap_ms(name: Str) -> Int {
+  status = send(name, "status")
+  clock = status.cut_text("lap: ").1 else panic("the status has no lap")
+  tenths = clock.cut('s').0.replace(".", "").to_int() else panic("the lap hasn't started")
+  100 * tenths
+}
+
+test "while a slow disk saves a lap, the race goes on, and the lap is posted though its racer leaves" {
+  with_server(() => {
+    launch("ann")
+    join("bo")
+    set_disk_fault(:slow(6s))
+    heard = sail_until("ann", so_far => so_far.contains("* LAP"))
+    before = lap_ms("ann")
+    wait(1s)
+    expect lap_ms("ann") >= before + 1_000
+    close("ann")
+    expect receive("bo") == ""
+
+    wait(20s)
+    expect receive("bo") == "* ann posted {lap_in(heard)}"
+    expect send("bo", "board") == "best laps by time\n 1. ann              {lap_in(heard)}"
+  })
+}
+
+test "a lap that's no better leaves the board alone, and only its racer is told" {
+  with_server(() => {
+    launch("ann")
+    best = lap_in(sail_lap("ann"))
+    join("bo")
+
+    // The second lap begins with a long stop, and then a wasteful burst.
+    _ = send("ann", "lift\nload\nlaunch\nrear 200")
+    wait(2m)
+    _ = send("ann", "rear 600")
+    expect sail_lap("ann").contains("* that doesn't beat your posted laps")
+    expect send("bo", "board") == "best laps by time\n 1. ann              {best}"
+    expect send("bo", "board soap") == "best laps by soap\n 1. ann              {best}"
   })
 }
 

@@ -7,7 +7,7 @@ import ./board { database }
 import ./names { Name }
 import ./officials { ticked }
 import ./protocol { Command, Interval }
-import ./race { Outbox, Pond, ticks_per_second }
+import ./race { Outbox, Pond, Race, ticks_per_second }
 import ./refusal { Refusal }
 import ./surface
 import ./wording
@@ -38,6 +38,16 @@ fn leave(name: Name) { shared_state.change(Pond, (race, _) => race.leave(name)) 
 data Watch { interval: Interval, next_tick: Size = 0 }
 
 unique type Session { seat: Seat? = none, watch: Watch? = none, is_over: Bool = false }
+  // A connection gives orders only to the boat whose seat it holds.
+  claim every method {
+    before Race.give_order(_, name, _) { old @seat?.name == name }
+  }
+
+  // It gets a seat only by joining under that name, which fails if anyone else has it.
+  claim every method {
+    @seat?.name == old @seat?.name
+      or (old @seat is none and any Race.join(_, name) returned _ { @seat?.name == name })
+  }
 
 pub fn handle_connection(edit connection: listener.Connection) {
   var session = Session {}
@@ -92,6 +102,9 @@ fn Session.respond(edit self, line: [u8]) -> Text {
 }
 
 fn Session.run(edit self, command: Command) -> Text {
+  // No command that's carried out sends a racer away. Only the end of a connection does that.
+  claim if succeeds { Race.leave never called }
+
   match command {
     :join(name) => @join(name)
     :order(order) => give_order(@name(), order)
