@@ -62,6 +62,13 @@ pub proof fn distant_soap_does_nothing(hull: Motion, one: Film, other: Film) {
   claim if hull.advanced(one) returns on_one and hull.advanced(other) returns on_other {
     on_one == on_other
   }
+
+  // The hull feels the film only through the tension at its four sides.
+  prove every side: Side {
+    if hull.tension(one, side) returns in_one and hull.tension(other, side) returns in_other {
+      in_one == in_other
+    }
+  }
 }
 
 // Moves the hull for one tick.
