@@ -192,6 +192,14 @@ fn Race.send_to_board(edit self, standing: Standing) {
   @unposted.push_back(standing)
 }
 
+pub fn Race.take_unposted(edit self) -> Standing? {
+  claim result == (old @unposted).first()
+
+  @unposted.pop_front()
+}
+
+// ## The terms of a tick's claims
+
 spec fn Race.has_moved_once_since(self, earlier: Race, name: Name) -> Bool {
   before = earlier.racers.get(name) else return not @racers.has(name)
   @racers.get(name) is some(after) and is_moved_once(before.boat, after.boat, earlier.film)
@@ -225,8 +233,6 @@ spec fn Race.has_earned(self, standing: Standing, earlier: Race) -> Bool {
     and after.boat.has_sailed(standing.lap, before.boat)
 }
 
-pub fn Race.take_unposted(edit self) -> Standing? { @unposted.pop_front() }
-
 // ## Notices
 
 // Does nothing if the racer has left.
@@ -256,4 +262,13 @@ test "an outbox that's never emptied stops growing" {
 
   outbox = race.take_outbox("ann")
   expect outbox.has_overflowed and outbox.text.size == 65_536
+}
+
+test "news for a racer who has left isn't kept for the next to take the name" {
+  var race = Race {}
+  race.join("ann")
+  race.leave("ann")
+  race.tell("ann", "your lap couldn't be posted")
+  race.join("ann")
+  expect not race.has_notices("ann")
 }
