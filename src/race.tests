@@ -164,3 +164,13 @@ test "boats that finish on the same tick each have their lap sent, and only they
 
   expect not race.has_notices("cy")
 }
+
+test "on a full pond, a tick gives each boat one turn" {
+  var race = Race {}, boat = launched_boat()
+  boat.obey(:release(:rear, 500))
+  for number in 0..500 { race.racers.put("r{number}", Racer { boat }) }
+
+  race.advance()
+  expect race.names().all(name => race.boat(name).hull.notch(:rear).soap == 490)
+  expect race.film.released == 5_000
+}
