@@ -274,6 +274,36 @@ test "while a slow disk saves a lap, the race goes on, and the lap is posted tho
   })
 }
 
+fn finish_lap(name: Str) -> Text { lap_in(sail_until(name, heard => heard.contains("* LAP"))) }
+
+test "a lap that's waiting behind another's slow save is posted, though the pond closes" {
+  with_server(() => {
+    launch("ann")
+    set_disk_fault(:slow(10m))
+    anns = finish_lap("ann")
+    _ = send("ann", "lift")
+    launch("bo")
+    bos = finish_lap("bo")
+    expect send("bo", "board") == "no laps have been posted yet"
+
+    // The disk recovers two seconds into the shutdown.
+    since = checkpoint()
+    _ = tasks.all(
+      () => send_sigterm(),
+      () => {
+        wait(2s)
+        set_disk_fault(:ok)
+      },
+    )
+    expect since.exit_codes() == [0]
+
+    start([])
+    standings = send("later", "board")
+    expect standings.contains("ann              {anns}")
+    expect standings.contains("bo               {bos}")
+  })
+}
+
 test "a lap that's no better leaves the board alone, and only its racer is told" {
   with_server(() => {
     launch("ann")
