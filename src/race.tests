@@ -1,7 +1,12 @@
 // Whole races, sailed by pilots who type no faster than a person does.
+import tasks
+import server/saved_state
+import server/scenarios { run_command, set_disk_fault, stored_rows }
+import ./board { database }
 import ./helpers { launched_boat }
 import ./hull { Outlet }
 import ./laps { Lap }
+import ./officials
 
 const ticks_per_look = 3 * ticks_per_second
 
@@ -173,4 +178,37 @@ test "on a full pond, a tick gives each boat one turn" {
   race.advance()
   expect race.names().all(name => race.boat(name).hull.notch(:rear).soap == 490)
   expect race.film.released == 5_000
+}
+
+type LapCount = Int where 0 <= it <= 500
+type Milliseconds = Int where 0 <= it <= 1_000
+
+// A main that begins with laps in line, and stops its officials as the listener does at a shutdown.
+fn officiate(waiting: [Standing], open_for: Duration) -> u8 {
+  var race = Race {}
+  for standing in waiting { race.send_to_board(standing) }
+
+  with saved_state.Store = database.open_in("data", saved_state.Options {}),
+      Pond = shared_state.new(race, Race.visit_tables) {
+    database.upkeep()
+      .run(() => tasks.cancel_when(officials.run, () => { _ = tasks.sleep(open_for) }))
+  } catch _ {
+    return 1
+  }
+
+  0
+}
+
+test "however many laps are in line, and whenever the pond closes, each is saved" (
+  count: LapCount,
+  sync_ms: Milliseconds,
+  open_ms: Milliseconds,
+) with scenarios {
+  waiting = List.filled_by(count, i => Standing { name: "r{i}", lap: Lap { ticks: 400, soap: i } })
+  scenarios.run(() => officiate(waiting, Duration.from_ms(open_ms)), autostart: false, () => {
+    set_disk_fault(:slow(Duration.from_ms(sync_ms)))
+    expect run_command("").exit_code == 0
+    expect stored_rows("bests").map(row => row.key).sorted()
+      == waiting.map(standing => Text(standing.name)).sorted()
+  })
 }
