@@ -23,6 +23,7 @@
 - Soap in a hull isn't in the pond. It's thrown away when the hull is refolded, or its racer disconnects.
 - The board keeps each name's fastest lap and its thriftiest. A tie is settled by the other measure, and then by name. Every racer is told of a new best.
 - If a lap can't be saved, its racer is told, and it isn't tried again.
+- At a shutdown, the racers are sent home first, and finished laps then get five seconds to be saved. If one can't be, only the log says so.
 - Commands and names ignore case. A name is up to 16 ASCII letters, digits and dashes, and starts with a letter.
 - A line that isn't a command closes the connection, unless it has joined.
 - The server takes 500 connections. It closes one that sends a line of over 1,024 bytes, sends nothing for 30 minutes (even while watching), or stops reading what it's sent.

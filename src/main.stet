@@ -12,13 +12,13 @@ import ./officials
 import ./race { Pond }
 import ./talk
 
-// Each of these has one way in, so no new command can get around the claims that are made there.
+// These are the only ways in, so no new command can get around the claims that are made there.
 claim never uses race.Race.give_order except [talk.Session.run]
 claim never uses race.Race.leave except [talk.leave]
 claim never uses race.Race.advance except [officials.keep_time]
-claim never uses race.Race.take_unposted except [officials.keep_score]
+claim never uses race.Race.take_unposted except [officials.keep_score, officials.post_last_laps]
 claim never uses board.Board.post except [officials.post]
-claim never uses officials.post except [officials.keep_score]
+claim never uses officials.post except [officials.keep_score, officials.post_last_laps]
 
 data Options is cli.Cli {
   listen: net.Address,  // where players connect

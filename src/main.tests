@@ -304,6 +304,18 @@ test "a lap that's waiting behind another's slow save is posted, though the pond
   })
 }
 
+test "a disk that hangs holds up a shutdown for five seconds, and the lap is logged" {
+  with_server(() => {
+    launch("ann")
+    set_disk_fault(:slow(10m))
+    _ = finish_lap("ann")
+    since = checkpoint()
+    send_sigterm()
+    expect since.exit_codes() == [0] and since.was_logged("can't post a lap")
+    expect 5_000 <= checkpoint().at - since.at < 6_000
+  })
+}
+
 test "a lap that's no better leaves the board alone, and only its racer is told" {
   with_server(() => {
     launch("ann")

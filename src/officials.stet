@@ -12,7 +12,11 @@ const tick_length = 1s / ticks_per_second
 // Everything that waits for the race to move on is woken by this.
 pub const ticked = tasks.Notify.new()
 
-pub fn run() { _ = tasks.all(keep_time, keep_score) }
+// A shutdown cancels this. The race stops at once, but finished laps get five seconds to be saved.
+pub fn run() {
+  _ = tasks.all(keep_time, keep_score)
+  as_cleanup(post_last_laps)
+}
 
 // If the machine stalls, the race pauses with it, and doesn't rush to catch up.
 fn keep_time() {
@@ -30,10 +34,20 @@ fn keep_time() {
 fn keep_score() {
   tasks.workers(
     max_tasks: 1,
-    () => ticked.wait_for_item(() => shared_state.change(Pond, (race, _) => race.take_unposted())),
-    standing => post(standing),
+    () => ticked.wait_for_item(take_unposted),
+    standing => as_cleanup(() => post(standing)),
   )
 }
+
+// These are all posted at once, so that the store can save them in one write.
+fn post_last_laps() {
+  var waiting = List<Standing>()
+  while take_unposted() is some(standing) { waiting.push(standing) }
+
+  _ = tasks.map(waiting, standing => post(standing))
+}
+
+fn take_unposted() -> Standing? { shared_state.change(Pond, (race, _) => race.take_unposted()) }
 
 fn post(standing: Standing) {
   claim before board.Board.post(_, name, lap) { name == standing.name and lap == standing.lap }
