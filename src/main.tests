@@ -77,6 +77,13 @@ test "nonsense disconnects a stranger, but not a racer" {
   })
 }
 
+test "a newcomer who is disconnected for a typing mistake is told to connect again" {
+  with_server(() => {
+    connect("ann")
+    expect send("ann", "jion ann").contains("Connect again")
+  })
+}
+
 test "a line that's too long ends the connection" {
   with_server(() => {
     join("ann")
