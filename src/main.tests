@@ -84,6 +84,34 @@ test "a newcomer who is disconnected for a typing mistake is told to connect aga
   })
 }
 
+type Typed = join | order | misused | nonsense | blank | too_long | quit
+type Conversation = List<Typed> where it.size <= 6
+
+table line_for(typed: Typed) -> Text {
+  :join     => "join ann"
+  :order    => "load"
+  :misused  => "cut bow"
+  :nonsense => "hello"
+  :blank    => ""
+  :too_long => "x".repeat(2_000)
+  :quit     => "quit"
+}
+
+test "whatever is typed, a reply ends with a farewell just when the connection closes" (
+  conversation: Conversation,
+) {
+  with_server(() => {
+    connect("ann")
+    for typed in conversation {
+      reply = write_bytes("ann", "{line_for(typed)}\n", 1s)
+      text = reply.bytes().utf8_lossy()
+      last = text.lines().last() else panic("there's no reply")
+      expect reply.is_closed() == (last == "ok: goodbye" or last.starts_with("* "))
+      if reply.is_closed() { break }
+    }
+  })
+}
+
 test "a line that's too long ends the connection" {
   with_server(() => {
     join("ann")
