@@ -69,7 +69,7 @@ test "nonsense disconnects a stranger, but not a racer" {
   with_server(() => {
     connect("stranger")
     reply = write_bytes("stranger", "EHLO there\njoin bo\n", 1s)
-    expect reply.bytes() == "no: that isn't a command. Try: help\n"
+    expect reply.bytes() == "* that isn't a command, so goodbye. Connect again, and type: help\n"
     expect reply.is_closed()
 
     join("ann")

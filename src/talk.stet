@@ -96,7 +96,11 @@ fn Session.take_outbox(self) -> Outbox {
 fn Session.respond(edit self, line: [u8]) -> Text {
   @run(protocol.parse(line)) catch refusal {
     // A stranger may be speaking another protocol, but a racer has only made a typing mistake.
-    @is_over = refusal is :unknown_command and @seat is none
+    if refusal is :unknown_command and @seat is none {
+      @is_over = true
+      return "* that isn't a command, so goodbye. Connect again, and type: help"
+    }
+
     "no: {refusal.explanation()}"
   }
 }
