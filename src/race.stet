@@ -4,6 +4,7 @@ import shared_state { Queue, SharedState, Table, Visitor }
 import ./boat { Boat, Order }
 import ./board { Standing }
 import ./film { Film }
+import ./hull
 import ./laps { Lap }
 import ./names { Name }
 import ./refusal { Refusal }
@@ -59,6 +60,11 @@ pub fn Race.join(edit self, name: Name) {
     identical(@racers.get(name)?.boat, Boat())
   }
 
+  // A new boat is ashore and empty.
+  claim if succeeds {
+    @soap_aboard(name) == 0 and @racers.get(name)?.boat.voyage is none
+  }
+
   claim every other: Name { other == name or @has_same_boat_as(old self, other) }
 
   if @racers.has(name) { fail Refusal.name_taken }
@@ -93,6 +99,11 @@ pub fn Race.give_order(edit self, name: Name, order: Order) {
       and order is not :lift {
     @racers.get(name) is some(now) and identical(now.boat.voyage, racer.boat.voyage)
   }
+
+  // Soap comes aboard only by loading, and is thrown away only with the hull.
+  claim order is :load or @soap_aboard(name) <= old @soap_aboard(name)
+  claim order is :fold or @soap_aboard(name) >= old @soap_aboard(name)
+  claim if succeeds and order is :load { @soap_aboard(name) == hull.capacity }
 
   @racers.at_to_edit(name).boat.obey(order)
 }
