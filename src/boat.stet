@@ -130,6 +130,9 @@ pub fn Boat.advance(edit self, edit film: Film) -> Event? {
   claim film.cells.sum() + @hull.aboard() == (old film.cells).sum() + old @hull.aboard()
   claim film.has_lost_nothing_since(old film)
 
+  // That soap lands around the hull, so a boat can't spoil water that it hasn't reached.
+  claim if old @voyage is some(before) { before.motion.has_soaped_only_nearby(old film, film) }
+
   claim @is_one_tick_after(old self, film)
   claim (result is some(:finished(_))) == @has_finished_since(old self)
   claim if result is some(:finished(lap)) { @has_sailed(lap, old self) }
@@ -158,6 +161,7 @@ pub fn Boat.advance(edit self, edit film: Film) -> Event? {
 fn seep(edit hull: Hull, motion: Motion, edit film: Film) -> Size {
   claim hull.aboard() == old hull.aboard() - result
   claim film.cells.sum() == (old film.cells).sum() + result
+  claim motion.has_soaped_only_nearby(old film, film)
 
   var total = 0
   for outlet in Outlet.all {

@@ -54,6 +54,10 @@ spec fn Motion.is_in_even(self, film: Film) -> Bool {
   }
 }
 
+pub spec fn Motion.has_soaped_only_nearby(self, before: Film, after: Film) -> Bool {
+  every cell: Cell { @is_near(cell) or after.cells[cell] == before.cells[cell] }
+}
+
 pub proof fn distant_soap_does_nothing(hull: Motion, one: Film, other: Film) {
   require every cell: Cell {
     if hull.is_near(cell) { one.cells[cell] == other.cells[cell] }
@@ -147,6 +151,7 @@ pub fn Motion.thickness(self, film: Film, side: Side) -> Int {
 pub fn Motion.release(self, edit film: Film, side: Side, units: Size) {
   claim film.released == old film.released + units
   claim film.has_lost_nothing_since(old film)
+  claim @has_soaped_only_nearby(old film, film)
 
   patch = @patch(side)
   lower = share(units, patch.south)
