@@ -54,7 +54,7 @@ fn post(standing: Standing) {
 
   // A lap is announced only once the board has it on disk, as a new best.
   claim before race.Race.tell_everyone {
-    saved_state.Database<board.Board>.change<Bool> returned true
+    saved_state.Database<board.Board>.change<Bool> returned true and board.Board.post returned true
   }
 
   Standing { name, lap } = standing
