@@ -59,3 +59,38 @@ test "the store refuses a lap that ties in one measure and is worse in the other
   )
   expect not is_allowed(board => board.bests.put("ann", worse))
 }
+
+type Poster = a | a_ | ab | b | c
+type Measure = short | middling | long
+
+table measured(measure: Measure) -> Size {
+  :short    => 0
+  :middling => 255
+  :long     => 70_000
+}
+
+test "the standings agree with a plain sort of every lap" (
+  posts: List<(Poster, Measure, Measure)>,
+) {
+  var board = Board {}, posted = List<Standing>()
+  for (poster, ticks, soap) in posts {
+    (name, lap) =
+      (poster.name.replace("_", "-"), Lap { ticks: measured(ticks), soap: measured(soap) })
+    _ = board.post(name, lap)
+    posted.push(Standing { name, lap })
+  }
+
+  by_time = posted.sorted_by(each => (each.lap.ticks, each.lap.soap, each.name[..]))
+  by_soap = posted.sorted_by(each => (each.lap.soap, each.lap.ticks, each.name[..]))
+  expect board.leaders(:time, 4) == first_for_each_name(by_time).first_items(4)
+  expect board.leaders(:soap, 4) == first_for_each_name(by_soap).first_items(4)
+}
+
+fn first_for_each_name(standings: [Standing]) -> List<Standing> {
+  var firsts = List<Standing>()
+  for standing in standings {
+    if not firsts.any(first => first.name == standing.name) { firsts.push(standing) }
+  }
+
+  firsts
+}
