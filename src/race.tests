@@ -1,12 +1,15 @@
 // Whole races, sailed by pilots who type no faster than a person does.
+import random
 import tasks
 import server/saved_state
 import server/scenarios { run_command, set_disk_fault, stored_rows }
 import ./board { database }
+import ./chart
 import ./helpers { launched_boat }
 import ./hull { Outlet }
 import ./laps { Lap }
 import ./officials
+import ./surface
 
 const ticks_per_look = 3 * ticks_per_second
 
@@ -105,6 +108,33 @@ test "whatever racers do, the pond accounts for each unit that leaves their boat
 }
 
 fn soap_aboard(race: Race) -> Int { race.names().sum(name => race.boat(name).hull.aboard()) }
+
+type Heaps = List<(u16, u32)> where it.size <= 8
+
+// A tick that panicked would be undone, and would panic again each time that it was tried.
+test "wild steering never stops the race, among heaps of soap of any size" (
+  seed: u64,
+  heaps: Heaps,
+) {
+  var race = Race {}, rng = random.new(seed)
+  for (place, units) in heaps { race.film.add(chart.water[place % chart.water.size], units) }
+  for lane in 1..=6 {
+    race.racers.put("r{lane}", Racer { boat: boat_with([1, 1, 3], lane) })
+  }
+
+  for _ in 0..40 {
+    for name in race.names() {
+      outlet = Outlet.all[rng.below(3)]
+      race.give_order(name, :load) catch :far_from_dock {}
+      race.give_order(name, :release(outlet, rng.below(300) + 1)) catch :too_little_soap(_) {}
+      expect wording.status(race.boat(name), race.film).starts_with("heading")
+    }
+
+    for _ in 0..10 { race.advance() }
+  }
+
+  expect race.tick == 400 and surface.draw(race, "r1").count("@") == 2  // One is in the legend.
+}
 
 test "soap outlasts the last racer, until the empty pond has cleared it" {
   var race = Race {}
