@@ -72,17 +72,17 @@ The numbers are those of the rules in NOTES.md.
 
 1. **Thrust.** A boat's move depends on no soap but that within two cells of it, along each axis. If the film there is even, it gives no thrust, whatever lies elsewhere: speed and spin only die down, a boat at rest stays as it is, and only a bank can turn one that isn't spinning. No order moves a boat that stays afloat, and a boat is never on land.
    *Only tested:* which way an uneven film pushes, how hard, and how a bank turns a boat.
-2. **Soap in the pond.** The soap on the water, the soap skimmed and the soap drained always add up to the soap released. On each tick, the water gains exactly what the boats lose. Soap spreads and drifts only between neighboring cells of water, and leaves only under a skimmer, which takes it all, or at the outflow. Joining, leaving and giving orders don't change the film.
-   *Only tested:* the skimmers' paths, how fast the film spreads and drains, and the map that shows it.
-3. **Soap aboard.** It comes aboard only by loading, and a boat never holds more than its capacity. No order but `fold` throws any away.
+2. **Soap in the pond.** The soap on the water, the soap skimmed and the soap drained always add up to the soap released. On each tick, the water gains exactly what the boats lose, and a boat's soap lands within two cells of it. Spreading and drifting lose none, and leave none on land. Soap leaves only under a skimmer, which takes it all, or at the outflow. Joining, leaving and giving orders don't change the film.
+   *Only tested:* the skimmers' paths, which way and how fast the film spreads, drifts and drains, and the map that shows it.
+3. **Soap aboard.** A racer begins with none, and gets it only by loading, which fills the boat. A boat never holds more than its capacity. No order but `fold` throws any away.
    *Only tested:* where a boat can load, and how fast a notch lets soap out.
-4. **Laps.** A tick moves each floating boat once, and its lap records that move. A move crosses a gate exactly when it meets the gate's line between its ends, in the direction of the race, at any slant. A lap ends exactly when a boat crosses the start line after crossing each gate in order, and its time and soap are those of all its ticks. A launch keeps nothing of an earlier lap. The laps that a tick puts in line for the board are just those that it finished, once each, under their own racers' names.
-   *Only tested:* that the film which moves each boat in a tick is the shared one, that the gates stand on the cells that the map marks, that a tick takes 0.2 seconds, and that each lap in the line reaches the board once.
-5. **The board.** Posting a lap leaves its name with that lap or a better one in each ranking, makes up no lap, and changes no other name's. No save removes a posted lap or worsens it, which is also checked at run time on every save. A lap is announced to everyone only after the store has accepted it as a new best. These proofs take the store's word for what it keeps.
+4. **Laps.** A tick moves each floating boat once, and its lap records that move. A move crosses a gate exactly when it meets the gate's line between its ends, in the direction of the race, at any slant. A lap ends exactly when a boat crosses the start line after crossing each gate in order, and its time and soap are those of all its ticks. A launch keeps nothing of an earlier lap. The laps that a tick sends to wait in line for the board are just those that it finished, once each, under their own racers' names.
+   *Only tested:* that the film which moves each boat in a tick is the shared one, that the gates stand on the cells that the map marks, that a tick takes 0.2 seconds, and that each lap stays in the line until it reaches the board, once, even at a shutdown.
+5. **The board.** Posting a lap leaves its name with that lap or a better one in each ranking, makes up no lap, and changes no other name's. No save removes a posted lap or worsens it, which is also checked at run time on every save. A lap is announced to everyone only after the board has taken it as a new best, and the store has saved that. These proofs take the store's word for what it keeps.
    *Only tested:* that an announced lap survives a crash, what happens when the disk is slow or full, and the order of the standings.
 6. **Recovery.** The pond by itself never adds soap.
    *Only tested:* that it becomes clean in the end, even with nobody there.
 7. **Your own boat.** A name can be taken exactly when no racer at the pond has it. A connection's commands give orders only under the name that it joined with. An order, a join or a leave changes no other racer's boat.
    *Only tested:* that a name is held until its connection ends, that a flood or a client who stops reading doesn't stop the race, and the limits on connections, lines and quiet time.
 
-The proofs cover the calls that return, and don't rule out a panic, which would undo one command or one tick. Reading commands and wording replies are only tested.
+The proofs cover the calls that return, and don't rule out a panic. One in a command would undo it, and end that connection. One in a tick would undo the tick, and would likely recur, so that the race stood still for everyone until its cause was gone. That no orders lead to one is only tested. Reading commands and wording replies are only tested.
