@@ -3,7 +3,10 @@
 ## Open questions
 - Should a name have a password? The spec has no accounts, so a name is held only while its racer is connected, as in an arcade. Whoever takes it next can better its posted laps, but can't spoil them.
 - What should outlast a restart? Posted laps do. The film and the boats don't, so a restarted server begins with a new, clean pond.
-- Should the pond grow with the crowd? It has one size, which suits up to about four boats that release soap all the time. Eight of those choke it, until they ease off.
+- Should the pond grow with the crowd? It has one size. Simple pilots who release soap all the time from the suggested hull finish 38 laps an hour alone, 18 between four, 4 between six and none with eight. Once they stop, it's clean in about ten minutes at most.
+- Should soap be rationed? Loading is free and instant, so one racer who keeps relaunching and dumping soap at the dock cuts such a pilot to one lap an hour, and two leave it none. A wait between loads would limit that, but would also slow a racer who starts again.
+- Should boats that are close together feel just the same film? They take turns within a tick, so a later one feels the soap that an earlier one has just released. Of two that are launched alike in one lane, the later is a quarter of a cell ahead after 12 seconds. They could instead all release first, and then all move.
+- Should visitors give way to racers? Anyone who has sent a line keeps a place for 30 minutes, without joining, so 500 idle visitors shut everyone else out.
 
 ## Rules that must always hold
 1. **Only differences in the film push my boat.** Evenly soapy water gives it no thrust and no turn, however thick the film is.
@@ -12,7 +15,7 @@
 4. **A lap counts only if I passed every gate in order,** and it shows the time and the soap that it really took.
 5. **A lap that I was told is posted stays posted,** until a better one under my name replaces it.
 6. **Spoiled water recovers.** Left alone, the pond becomes clean again.
-7. **Nobody else can steer my boat, or stop the race.**
+7. **Nobody else can steer my boat, or stop the race.** They can spoil my water.
 
 ## Other rules
 - The pond moves in ticks of 0.2 seconds, and laps are timed in ticks. If the server stalls, the race pauses for everyone.
@@ -25,5 +28,5 @@
 - If a lap can't be saved, its racer is told, and it isn't tried again.
 - At a shutdown, the racers are sent home first, and finished laps then get five seconds to be saved. If one can't be, only the log says so.
 - Commands and names ignore case. A name is up to 16 ASCII letters, digits and dashes, and starts with a letter.
-- A line that isn't a command closes the connection, unless it has joined.
-- The server takes 500 connections. It closes one that sends a line of over 1,024 bytes, sends nothing for 30 minutes (even while watching), or stops reading what it's sent.
+- A line that isn't a command closes the connection, with a farewell that says so, unless it has joined.
+- The server takes 500 connections. It closes one that sends a line of over 1,024 bytes, sends nothing for 30 minutes (even while watching), or stops reading what it's sent. When it's full, a newcomer takes the place of one that hasn't sent a line yet. When it's three quarters full, an Internet address that holds half the places gets no more.
