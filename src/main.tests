@@ -24,9 +24,14 @@ fn join(name: Str) {
   expect send(name, "join {name}").starts_with("ok: hello, {name}")
 }
 
-fn launch(name: Str, lane: Int = 3) {
+fn get_ready(name: Str) {
   join(name)
-  expect send(name, "cut rear 2\ncut left 2\ncut right 1\nload\nlaunch {lane}").count("ok:") == 5
+  expect send(name, "cut rear 2\ncut left 2\ncut right 1\nload").count("ok:") == 4
+}
+
+fn launch(name: Str, lane: Int = 3) {
+  get_ready(name)
+  expect send(name, "launch {lane}").starts_with("ok:")
 }
 
 test "a name is held until its connection ends" {
@@ -269,6 +274,24 @@ test "a lap goes through each gate, is announced to everyone, and survives a pow
     start([])
     connect("later")
     expect send("later", "board soap") == "best laps by soap\n 1. ann              {lap_in(heard)}"
+  })
+}
+
+test "racers who only launch aren't carried round by one who sails" {
+  arrivals = each(["ann", "zed", "bo"], ["bo", "ann", "zed"])
+  with_server(() => {
+    for name in arrivals {
+      if name == "bo" { get_ready(name) } else { join(name) }
+      expect send(name, "launch").starts_with("ok:")
+    }
+
+    lap = finish_lap("bo")
+    wait(10s)
+    connect("visitor")
+    for ranking in ["time", "soap"] {
+      expect send("visitor", "board {ranking}")
+        == "best laps by {ranking}\n 1. bo               {lap}"
+    }
   })
 }
 
