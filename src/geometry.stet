@@ -50,6 +50,12 @@ pub fn Point.cells_to(self, other: Point) -> Int {
   ((other.x - @x).pow(2) + (other.y - @y).pow(2)).isqrt() / cell_size
 }
 
+// Whether the points are at least that far apart, in a straight line.
+pub spec fn Point.is_apart_from(self, other: Point, distance: Int) -> Bool {
+  (east, south) = (other.x - @x, other.y - @y)
+  east * east + south * south >= distance * distance
+}
+
 // The whole degrees by which to turn from `heading` to face `other`. Left is negative.
 pub fn Point.degrees_to(self, heading: Heading, other: Point) -> Int {
   exact = F64(other.x - @x).atan2(F64(@y - other.y)).to_degrees()

@@ -4,6 +4,7 @@ import shared_state { Queue, SharedState, Table, Visitor }
 import ./boat { Boat, Order }
 import ./board { Standing }
 import ./film { Film }
+import ./geometry { Point, cell_size }
 import ./hull
 import ./laps { Lap }
 import ./names { Name }
@@ -11,6 +12,7 @@ import ./refusal { Refusal }
 import ./wording
 
 pub const ticks_per_second = 5
+pub const max_racers = 500
 
 const max_outbox_size = 64 << 10
 
@@ -100,12 +102,27 @@ pub fn Race.give_order(edit self, name: Name, order: Order) {
     @racers.get(name) is some(now) and identical(now.boat.voyage, racer.boat.voyage)
   }
 
+  // A boat never starts on another's spot, where the same soap would move them both.
+  claim if (old @names()).size <= max_racers
+      and (old self).position_of(name) is none
+      and @position_of(name) is some(start) {
+    every other: Name {
+      if other != name and @position_of(other) is some(theirs) {
+        start.is_apart_from(theirs, cell_size / 50)
+      }
+    }
+  }
+
   // Soap comes aboard only by loading, and is thrown away only with the hull.
   claim order is :load or @soap_aboard(name) <= old @soap_aboard(name)
   claim order is :fold or @soap_aboard(name) >= old @soap_aboard(name)
   claim if succeeds and order is :load { @soap_aboard(name) == hull.capacity }
 
   @racers.at_to_edit(name).boat.obey(order)
+}
+
+spec fn Race.position_of(self, name: Name) -> Point? {
+  @racers.get(name)?.boat.voyage?.motion.position
 }
 
 // ## Ticks

@@ -7,7 +7,7 @@ import ./board { database }
 import ./names { Name }
 import ./officials { ticked }
 import ./protocol { Command, Interval }
-import ./race { Outbox, Pond, Race, ticks_per_second }
+import ./race { Outbox, Pond, Race, max_racers, ticks_per_second }
 import ./refusal { Refusal }
 import ./surface
 import ./wording
@@ -24,7 +24,7 @@ const first_steps = """
   """
 
 pub const options: listener.Options = listener.Options {
-  max_connections: 500,
+  max_connections: max_racers,
   idle_timeout: 30m,
   shutdown_timeout: 4s,
   files_per_connection: 0,
