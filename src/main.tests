@@ -337,14 +337,17 @@ fn finish_lap(name: Str) -> Text { lap_in(sail_until(name, heard => heard.contai
 test "a lap that's waiting behind another's slow save is posted, though the pond closes" {
   with_server(() => {
     launch("ann")
-    set_disk_fault(:slow(10m))
+    set_disk_fault(:slow(2m))
     anns = finish_lap("ann")
+    save_began = checkpoint().at - lap_ms("ann")
     _ = send("ann", "lift")
     launch("bo")
     bos = finish_lap("bo")
-    expect send("bo", "board") == "no laps have been posted yet"
 
-    // The disk recovers two seconds into the shutdown.
+    // The disk recovers two seconds into the shutdown. That doesn't hurry the save that's under
+    // way, so the shutdown begins three seconds before it's due to end.
+    wait(117s - Duration.from_ms(checkpoint().at - save_began))
+    expect send("bo", "board") == "no laps have been posted yet"
     since = checkpoint()
     _ = tasks.all(
       () => send_sigterm(),
