@@ -16,9 +16,12 @@
 5. **A lap that I was told is posted stays posted,** until a better one under my name replaces it.
 6. **Spoiled water recovers.** Left alone, the pond becomes clean again.
 7. **Nobody else can steer my boat, or stop the race.** They can spoil my water.
+8. **My boat never starts on another's spot,** so nobody's orders carry it round in step with theirs.
 
 ## Other rules
 - The pond moves in ticks of 0.2 seconds, and laps are timed in ticks. If the server stalls, the race pauses for everyone.
+- A lane's mark is the middle of its cell in column 11 of the map, counting from 0. A place is free if no floating boat's center is less than one cell from it.
+- If a launch finds its mark and the three places behind it taken, the boat goes where that lane has most room, in columns 8 to 12. That's at least a fiftieth of a cell from each boat, so a launch is never refused for want of room.
 - A lap's time and soap count from the start line, so the run-up is free. Finishing a lap starts the next.
 - A gate counts only in the direction of the race, and only if the boat's center meets its line between its ends. A missed gate doesn't end the lap, and the racer can go back for it.
 - Boats pass through each other, and through skimmers. The current carries the film, but not boats.

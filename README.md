@@ -53,7 +53,7 @@ The pond runs in real time, and a good lap takes about 75 seconds. Go clockwise 
 | `cut SIDE WIDTH` | Cuts the `left`, `right` or `rear` notch, ashore. Each step of width, from 1 to 3, lets out 25 units a second. The widths can add up to 5. |
 | `fold` | Starts again with a new hull, ashore, since a notch can't be narrowed. |
 | `load` | Fills the boat to 8000 units, ashore or as it passes the dock. |
-| `launch [LANE]` | Puts the boat behind the start line, in lane 1 to 6 from the dock (3 by default). |
+| `launch [LANE]` | Puts the boat behind the start line, in lane 1 to 6 from the dock. By default that's the first of 3, 4, 2, 5, 1 and 6 whose mark is free, or else 3. If the mark is taken, you start at the first free place up to three cells behind it, or else elsewhere in that lane. |
 | `rear [UNITS]` | Puts soap in the rear notch, to go forward (500 by default). |
 | `left [UNITS]`, `right [UNITS]` | Puts soap in that notch, which turns you **the other way** (50 by default). |
 | `wipe` | Takes back what hasn't seeped out yet. |
@@ -84,5 +84,7 @@ The numbers are those of the rules in NOTES.md.
    *Only tested:* that it becomes clean in the end, even with nobody there.
 7. **Your own boat.** A name can be taken exactly when no racer at the pond has it. A connection's commands give orders only under the name that it joined with. An order, a join or a leave changes no other racer's boat.
    *Only tested:* that a name is held until its connection ends, that a flood or a client who stops reading doesn't stop the race, and the limits on connections, lines and quiet time.
+8. **Launching.** With up to 500 racers, a boat starts at least a fiftieth of a cell from every other. It starts at rest, by the dock and behind the start line, and in its lane if one was named.
+   *Only tested:* which lane and place it takes, and that boats which start apart aren't carried round together.
 
 The proofs cover the calls that return, and don't rule out a panic. One in a command would undo it, and end that connection. One in a tick would undo the tick, and would likely recur, so that the race stood still for everyone until its cause was gone. That no orders lead to one is only tested. Reading commands and wording replies are only tested.

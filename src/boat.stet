@@ -1,9 +1,10 @@
 // One racer's boat: the orders that it takes, and what happens to it on each tick.
 import ./course { Lane }
 import ./film { Film }
-import ./geometry
+import ./geometry { Point }
 import ./hull { Hull, Outlet, Units, Width }
 import ./laps { Event, Lap, Progress, Step }
+import ./launching
 import ./motion { Motion }
 import ./refusal { Refusal }
 
@@ -11,7 +12,7 @@ pub type Order =
   | fold
   | cut(Outlet, Width)
   | load
-  | launch(Lane)
+  | launch(Lane?)
   | release(Outlet, Units)
   | wipe
   | lift
@@ -27,7 +28,8 @@ pub type Boat { pub readonly hull: Hull = Hull(), pub readonly voyage: Voyage? =
 
 pub fn Boat.new() -> Boat { Boat {} }
 
-pub fn Boat.obey(edit self, order: Order) {
+// A launch keeps clear of the boats whose centers are in `afloat`.
+pub fn Boat.obey(edit self, order: Order, afloat: [Point] = []) {
   // Soap comes aboard only by loading, and is thrown away only with the hull.
   claim order is :load or @hull.aboard() <= old @hull.aboard()
   claim order is :fold or @hull.aboard() >= old @hull.aboard()
@@ -43,6 +45,10 @@ pub fn Boat.obey(edit self, order: Order) {
       and course.is_by_dock(launched.motion.position)
       and launched.motion.position.x < course.start_line.line * geometry.cell_size
       and not launched.progress.has_started
+  }
+
+  claim if old @voyage is none and @voyage is some(launched) {
+    afloat.size >= launching.spot_count or launching.is_clear(launched.motion.position, afloat)
   }
 
   claim if fails { identical(self, old self) }
@@ -62,7 +68,8 @@ pub fn Boat.obey(edit self, order: Order) {
     }
     :launch(lane) => {
       @check_ashore()
-      @voyage = Voyage { motion: course.launch(lane) }
+      start = launching.place(lane, afloat)
+      @voyage = Voyage { motion: Motion.at_rest(start, course.launch_heading) }
     }
     :release(outlet, units) => {
       @check_afloat()
@@ -76,6 +83,9 @@ pub fn Boat.obey(edit self, order: Order) {
     }
   }
 }
+
+// Returns none if it's ashore.
+pub fn Boat.position(self) -> Point? { @voyage?.motion.position }
 
 pub fn Boat.can_load(self) -> Bool {
   voyage = @voyage else return true

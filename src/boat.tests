@@ -27,7 +27,8 @@ test "a boat that releases nothing on clean water stays where it is" {
   var boat = launched_boat(), film = Film()
   for _ in 0..20 { _ = boat.advance(edit film) }
 
-  expect boat.voyage?.motion == course.launch(3)
+  expect boat.voyage?.motion
+    == Motion.at_rest(Point { x: 115_000, y: 35_000 }, 90 * geometry.degree)
   expect boat.hull == launched_boat().hull and film == Film()
 }
 

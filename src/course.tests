@@ -36,5 +36,4 @@ test "at any slant, a move counts just inside each end of a gate, and not just o
   }
 }
 
-expect is_by_dock(launch(each(1..=lane_count)).position)
 expect not is_by_dock(geometry.center_of(chart.cell_at(11, 12)))

@@ -46,9 +46,12 @@ fn part_of_cell(fraction: F64) -> Int {
 // A positive angle turns to the right.
 pub fn turned(heading: Heading, angle: Int) -> Heading { (heading + angle).floor_mod(full_turn) }
 
-pub fn Point.cells_to(self, other: Point) -> Int {
-  ((other.x - @x).pow(2) + (other.y - @y).pow(2)).isqrt() / cell_size
+pub fn Point.squared_distance_to(self, other: Point) -> Int {
+  (east, south) = (other.x - @x, other.y - @y)
+  east * east + south * south
 }
+
+pub fn Point.cells_to(self, other: Point) -> Int { @squared_distance_to(other).isqrt() / cell_size }
 
 // Whether the points are at least that far apart, in a straight line.
 pub spec fn Point.is_apart_from(self, other: Point, distance: Int) -> Bool {

@@ -178,6 +178,53 @@ test "a racer prepares a boat, and it runs on between commands" {
   })
 }
 
+// Where a racer's own boat is on their map, as a column and a row.
+fn cell_of(name: Str) -> (Int, Int) {
+  map = send(name, "map")
+  for row, line in map.lines() {
+    if line.find('@') is some(at) { return (at / 2, row) }
+  }
+
+  panic("the map has no boat")
+}
+
+fn expect_launch(name: Str, line: Str, lane: Int, column: Int) {
+  get_ready(name)
+  expect send(name, line) == "ok: you're afloat in lane {lane}. To go forward, type: rear"
+  expect cell_of(name) == (column, lane)
+}
+
+test "racers who name no lane get the first whose mark is free, or else lane 3" {
+  with_server(() => {
+    for index, lane in [3, 4, 2, 5, 1, 6] { expect_launch("r{index + 1}", "launch", lane, 11) }
+
+    expect_launch("r7", "launch", 3, 10)
+    expect send("r2", "lift") == "ok: your boat is back on the dock"
+    expect_launch("r8", "launch", 4, 11)
+  })
+}
+
+test "racers who name one lane line up behind its mark, and a fifth still gets in" {
+  with_server(() => {
+    for column in [11, 10, 9, 8] { expect_launch("r{column}", "launch 2", 2, column) }
+
+    get_ready("fifth")
+    expect send("fifth", "launch 2").starts_with("ok: you're afloat in lane 2.")
+    expect cell_of("fifth") == (12, 2)
+    expect send("fifth", "load") == "ok: you have 8000 units of soap aboard"
+  })
+}
+
+test "racers who launch at once get a lane each" {
+  with_server(() => {
+    names = ["ann", "bo", "cy"]
+    for name in names { get_ready(name) }
+
+    _ = simulate(only: [], () => tasks.map(names, name => send(name, "launch")))
+    expect names.map(name => cell_of(name)).sorted() == [(11, 2), (11, 3), (11, 4)]
+  })
+}
+
 test "racers who give orders at once steer only their own boats" {
   with_server(() => {
     for name in ["ann", "bo"] { launch(name) }

@@ -6,7 +6,6 @@ import ./hull { Outlet, Units, Width }
 import ./names { Name }
 import ./refusal { Refusal }
 
-const default_lane = 3
 const default_rear_dab = 500
 const default_side_dab = 50
 const default_interval = 2
@@ -63,7 +62,7 @@ fn parse_arguments(verb: Verb, arguments: [Str]) -> Command? {
     (:cut, [outlet, width]) => :order(:cut(try Outlet.from_name(outlet), try parse_width(width)))
     (:fold, []) => :order(:fold)
     (:load, []) => :order(:load)
-    (:launch, []) => :order(:launch(default_lane))
+    (:launch, []) => :order(:launch(none))
     (:launch, [lane]) => :order(:launch(try Lane.of(try parse_positive(lane))))
     (:rear, []) => :order(:release(:rear, default_rear_dab))
     (:left, []) => :order(:release(:left, default_side_dab))

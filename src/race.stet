@@ -118,7 +118,17 @@ pub fn Race.give_order(edit self, name: Name, order: Order) {
   claim order is :fold or @soap_aboard(name) >= old @soap_aboard(name)
   claim if succeeds and order is :load { @soap_aboard(name) == hull.capacity }
 
-  @racers.at_to_edit(name).boat.obey(order)
+  afloat = if order is :launch(_) { @positions() } else { [] }
+  @racers.at_to_edit(name).boat.obey(order, afloat)
+}
+
+fn Race.positions(self) -> List<Point> {
+  claim result.size <= @names().size
+  claim every name: Name {
+    if @position_of(name) is some(position) { result.has(position) }
+  }
+
+  @names().filter_map(name => @racers.at(name).boat.position())
 }
 
 spec fn Race.position_of(self, name: Name) -> Point? {

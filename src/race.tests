@@ -200,6 +200,19 @@ test "boats that finish on the same tick each have their lap sent, and only they
   expect not race.has_notices("cy")
 }
 
+test "a full pond can launch in one lane, and no two boats share a spot" {
+  var race = Race {}, starts = List<Point>()
+  for number in 0..500 {
+    name = "r{number}"
+    race.join(name)
+    race.give_order(name, :launch(1))
+    start = race.boat(name).position() else panic("the boat is ashore")
+    expect 80_000 <= start.x < 130_000 and 10_000 <= start.y < 20_000
+    expect starts.all(other => (start.x - other.x).pow(2) + (start.y - other.y).pow(2) >= 200 * 200)
+    starts.push(start)
+  }
+}
+
 test "on a full pond, a tick gives each boat one turn" {
   var race = Race {}, boat = launched_boat()
   boat.obey(:release(:rear, 500))

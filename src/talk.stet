@@ -156,7 +156,7 @@ fn Session.map(self) -> Text {
 fn give_order(name: Name, order: Order) -> Text {
   shared_state.change(Pond, (race, _) => {
     race.give_order(name, order)
-    "ok: {wording.confirmation(order, race.boat(name).hull)}"
+    "ok: {wording.confirmation(order, race.boat(name))}"
   })
 }
 

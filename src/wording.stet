@@ -1,6 +1,7 @@
 // What racers are told about their boats and their laps.
 import ./boat { Boat, Order, Voyage }
 import ./board { Board, Ranking }
+import ./course
 import ./film { Film }
 import ./geometry { Heading, cell_size, degree }
 import ./hull { Hull, Outlet }
@@ -12,13 +13,17 @@ import ./race { ticks_per_second }
 const places_shown = 10
 const compass_points = ["N", "NE", "E", "SE", "S", "SW", "W", "NW"]
 
-// `hull` is as the order left it.
-pub fn confirmation(order: Order, hull: Hull) -> Text {
+// `boat` is as the order left it.
+pub fn confirmation(order: Order, boat: Boat) -> Text {
+  hull = boat.hull
   match order {
     :fold => "you fold a new hull"
     :cut(outlet, width) => "the {outlet.name} notch is {width} wide"
     :load => "you have {hull.aboard()} units of soap aboard"
-    :launch(lane) => "you're afloat in lane {lane}. To go forward, type: rear"
+    :launch(_) => {
+      start = boat.position() else panic("a launched boat is ashore")
+      "you're afloat in lane {course.lane_of(start)}. To go forward, type: rear"
+    }
     :release(outlet, _) =>
       "{hull.notch(outlet).soap} in the {outlet.name} notch, {hull.spare} spare"
     :wipe => "your notches are clean, {hull.spare} spare"

@@ -10,6 +10,7 @@ import time
 PORT = int(os.environ["PORT"])
 MAX_CONNECTIONS = 500
 FLOOD_SIZE = 20_000
+RELAUNCHES = 2_000
 
 
 class Client:
@@ -39,7 +40,8 @@ def launch(number):
 
 
 def flood(racer):
-    writer = threading.Thread(target=racer.send, args=("map\nwipe\n" * FLOOD_SIZE + "quit",))
+    lines = "lift\nlaunch 1\n" * RELAUNCHES + "map\nwipe\n" * FLOOD_SIZE + "quit"
+    writer = threading.Thread(target=racer.send, args=(lines,))
     writer.start()
     racer.read_until("ok: goodbye")
     writer.join()

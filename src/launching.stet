@@ -1,0 +1,132 @@
+// Where a launch puts a boat. Boats on one spot would be moved alike, by each other's soap.
+import ./chart
+import ./course { Lane, first_dock_column, start_line }
+import ./geometry { Point, cell_size }
+
+const preferred_lanes: List<Lane> = [3, 4, 2, 5, 1, 6]
+const mark_column = 11
+const max_cells_behind = 3
+
+// A crowded lane is divided into a grid of spots, from the dock's first column up to the start
+// line's. There have to be more spots than racers.
+const spots_per_cell = 11
+const spot_size = cell_size / spots_per_cell
+pub const spot_count = (Int(start_line.line) - first_dock_column) * spots_per_cell * spots_per_cell
+
+// `afloat` has the center of each boat that's on the water, in any order.
+pub fn place(named: Lane?, afloat: [Point]) -> Point {
+  claim course.is_by_dock(result) and result.x < start_line.line * cell_size
+  claim if named is some(lane) { course.lane_of(result) == lane }
+  claim if afloat.size < spot_count { is_clear(result, afloat) }
+
+  lane = named else choose_lane(afloat)
+  for cells in 0..=max_cells_behind {
+    point = behind_mark(lane, cells)
+    if is_free(point, afloat) { return point }
+  }
+
+  clearest_spot(lane, afloat)
+}
+
+fn choose_lane(afloat: [Point]) -> Lane {
+  preferred_lanes.first_where(lane => is_free(behind_mark(lane, 0), afloat)) else preferred_lanes[0]
+}
+
+fn behind_mark(lane: Lane, cells: Int) -> Point {
+  geometry.center_of(chart.cell_at(mark_column - cells, lane))
+}
+
+fn is_free(point: Point, afloat: [Point]) -> Bool {
+  afloat.all(boat => point.squared_distance_to(boat) >= cell_size * cell_size)
+}
+
+// The spot that's farthest from its nearest boat.
+fn clearest_spot(lane: Lane, afloat: [Point]) -> Point {
+  claim course.is_by_dock(result) and result.x < start_line.line * cell_size
+  claim course.lane_of(result) == lane
+  claim if afloat.size < spot_count { is_clear(result, afloat) }
+
+  proof some_spot_is_clear(lane, afloat)
+  var best = 0, most_room = 0
+  for index in 0..spot_count {
+    invariant 0 <= best < spot_count
+    invariant if most_room >= clearance * clearance {
+      is_clear(spot(lane, best), afloat)
+    } else {
+      every earlier in 0..index { not is_clear(spot(lane, earlier), afloat) }
+    }
+
+    room = room_at(spot(lane, index), afloat)
+    if room > most_room { (best, most_room) = (index, room) }
+  }
+
+  spot(lane, best)
+}
+
+// The square of the distance to the nearest boat.
+fn room_at(point: Point, afloat: [Point]) -> Int {
+  claim (result >= clearance * clearance) == is_clear(point, afloat)
+
+  var room = Int.max_value()
+  for boat in afloat { room = min(room, point.squared_distance_to(boat)) }
+
+  room
+}
+
+fn spot(lane: Lane, index: Int) -> Point {
+  require 0 <= index < spot_count
+
+  Point {
+    x: first_dock_column * cell_size + index / spots_per_cell * spot_size + spot_size / 2,
+    y: lane * cell_size + index % spots_per_cell * spot_size + spot_size / 2,
+  }
+}
+
+// ## Why there's always room
+
+const clearance = cell_size / 50
+
+pub spec fn is_clear(point: Point, afloat: [Point]) -> Bool {
+  every boat in afloat { point.is_apart_from(boat, clearance) }
+}
+
+// A boat can't crowd two spots, so it takes as many boats as spots to crowd them all.
+proof fn some_spot_is_clear(lane: Lane, afloat: [Point]) {
+  claim if afloat.size < spot_count {
+    any index in 0..spot_count { is_clear(spot(lane, index), afloat) }
+  }
+
+  if every index in 0..spot_count { not is_clear(spot(lane, index), afloat) } {
+    prove every index in 0..spot_count {
+      every other in 0..index { crowder(lane, index, afloat) != crowder(lane, other, afloat) }
+    } by {
+      crowds_one_spot(lane, index, other, afloat[crowder(lane, index, afloat)])
+    }
+
+    pigeonhole_in_range(
+      range_list(0, spot_count),
+      index => crowder(lane, index, afloat),
+      0,
+      afloat.size,
+    )
+  }
+}
+
+spec fn crowder(lane: Lane, index: Int, afloat: [Point]) -> Int {
+  if not (0 <= index < spot_count) { return -1 }
+  afloat.find_where(boat => not spot(lane, index).is_apart_from(boat, clearance)) else -1
+}
+
+proof fn crowds_one_spot(lane: Lane, one: Int, other: Int, boat: Point) {
+  require 0 <= other < one < spot_count
+  claim spot(lane, one).is_apart_from(boat, clearance)
+    or spot(lane, other).is_apart_from(boat, clearance)
+
+  crowding_is_near(spot(lane, one), boat)
+  crowding_is_near(spot(lane, other), boat)
+}
+
+proof fn crowding_is_near(point: Point, boat: Point) {
+  claim point.is_apart_from(boat, clearance)
+    or ((point.x - boat.x).abs() < clearance and (point.y - boat.y).abs() < clearance)
+}
