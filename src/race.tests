@@ -5,6 +5,7 @@ import server/saved_state
 import server/scenarios { run_command, set_disk_fault, stored_rows }
 import ./board { database }
 import ./chart
+import ./course { Lane }
 import ./helpers { launched_boat }
 import ./hull { Outlet }
 import ./laps { Lap }
@@ -108,6 +109,40 @@ test "whatever racers do, the pond accounts for each unit that leaves their boat
 }
 
 fn soap_aboard(race: Race) -> Int { race.names().sum(name => race.boat(name).hull.aboard()) }
+
+// The racers join in that order, and get ready.
+fn pond_with(names: [Name]) -> Race {
+  var race = Race {}
+  for name in names {
+    race.join(name)
+    for order in [Order.cut(:rear, 2), :cut(:left, 2), :cut(:right, 1), :load] {
+      race.give_order(name, order)
+    }
+  }
+
+  race
+}
+
+fn Race.status(self, name: Name) -> Text { wording.status(@boat(name), @film) }
+
+test "two boats sail the same if their racers swap names" {
+  var one = pond_with(["ann", "zed"]), other = pond_with(["ann", "zed"])
+  seats: List<(Lane, Name, Name)> = [(3, "ann", "zed"), (4, "zed", "ann")]
+  for (lane, name, swapped) in seats {
+    for order in [Order.launch(lane), :release(:rear, 2_000)] {
+      one.give_order(name, order)
+      other.give_order(swapped, order)
+    }
+  }
+
+  for _ in 0..30 * ticks_per_second {
+    one.advance()
+    other.advance()
+    for (_, name, swapped) in seats { expect one.status(name) == other.status(swapped) }
+
+    expect one.film == other.film
+  }
+}
 
 type Heaps = List<(u16, u32)> where it.size <= 8
 
