@@ -144,6 +144,37 @@ test "two boats sail the same if their racers swap names" {
   }
 }
 
+type Lanes = List<Lane?> where 2 <= it.size <= 8
+
+test "the same orders give the same race, whatever the names, and whoever joined first" (
+  lanes: Lanes,
+  seed: u64,
+) {
+  var rng = random.new(seed)
+  names = List.filled_by(lanes.size, seat => Name("r{seat}"))
+  aliases = List.filled_by(lanes.size, seat => Name("x{rng.below(1_000)}-{seat}"))
+  var arrivals = copy aliases
+  rng.shuffle(edit arrivals)
+
+  var one = pond_with(names), other = pond_with(arrivals)
+  for tick in 0..20 * ticks_per_second {
+    for seat, lane in lanes {
+      dab = Order.release(Outlet.all[rng.below(3)], rng.below(20) + 1)
+      order: Order = if tick == 0 { :launch(lane) } else { dab }
+      one.give_order(names[seat], order)
+      other.give_order(aliases[seat], order)
+    }
+
+    one.advance()
+    other.advance()
+    expect one.film == other.film
+    for seat, name in names {
+      expect one.boat(name).voyage?.motion == other.boat(aliases[seat]).voyage?.motion
+      expect one.take_outbox(name) == other.take_outbox(aliases[seat])
+    }
+  }
+}
+
 type Heaps = List<(u16, u32)> where it.size <= 8
 
 // A tick that panicked would be undone, and would panic again each time that it was tried.
