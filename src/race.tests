@@ -79,6 +79,22 @@ test "four boats spoil the water for each other, but can still lap" {
   expect average(crowded).ticks > average(alone).ticks * 5 / 4
 }
 
+// If these changed, new laps couldn't be compared with those that are posted.
+test "a lone boat's laps keep their exact times and soap" {
+  var race = pond_with(["ann"])
+  race.give_order("ann", :launch(none))
+  for tick in 0..300 * ticks_per_second {
+    if tick % ticks_per_look == 0 { steer(edit race.racers.at_to_edit("ann").boat) }
+    race.advance()
+  }
+
+  expect List.filled_by(4, _ => race.take_unposted()).filter_map(sent => sent?.lap) == [
+    Lap { ticks: 394, soap: 4_936 },
+    Lap { ticks: 369, soap: 5_744 },
+    Lap { ticks: 390, soap: 5_684 },
+  ]
+}
+
 type Player = ann | bo
 type Action = order(Player, Order) | rejoin(Player) | wait
 
