@@ -5,7 +5,6 @@
 - What should outlast a restart? Posted laps do. The film and the boats don't, so a restarted server begins with a new, clean pond.
 - Should the pond grow with the crowd? It has one size. Simple pilots who release soap all the time from the suggested hull finish 38 laps an hour alone, 18 between four, 4 between six and none with eight. Once they stop, it's clean in about ten minutes at most.
 - Should soap be rationed? Loading is free and instant, so one racer who keeps relaunching and dumping soap at the dock cuts such a pilot to one lap an hour, and two leave it none. A wait between loads would limit that, but would also slow a racer who starts again.
-- Should boats that are close together feel just the same film? They take turns within a tick, so a later one feels the soap that an earlier one has just released. Of two that are launched alike in one lane, the later is a quarter of a cell ahead after 12 seconds. They could instead all release first, and then all move.
 - Should visitors give way to racers? Anyone who has sent a line keeps a place for 30 minutes, without joining, so 500 idle visitors shut everyone else out.
 
 ## Rules that must always hold
@@ -17,9 +16,11 @@
 6. **Spoiled water recovers.** Left alone, the pond becomes clean again.
 7. **Nobody else can steer my boat, or stop the race.** They can spoil my water.
 8. **My boat never starts on another's spot,** so nobody's orders carry it round in step with theirs.
+9. **What happens on the water never depends on the racers' names, or on who joined first.**
 
 ## Other rules
 - The pond moves in ticks of 0.2 seconds, and laps are timed in ticks. If the server stalls, the race pauses for everyone.
+- In a tick, every boat lets out its soap first, and then all move on that one film.
 - A lane's mark is the middle of its cell in column 11 of the map, counting from 0. A place is free if no floating boat's center is less than one cell from it.
 - If a launch finds its mark and the three places behind it taken, the boat goes where that lane has most room, in columns 8 to 12. That's at least a fiftieth of a cell from each boat, so a launch is never refused for want of room.
 - A lap's time and soap count from the start line, so the run-up is free. Finishing a lap starts the next.

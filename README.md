@@ -77,7 +77,7 @@ The numbers are those of the rules in NOTES.md.
 3. **Soap aboard.** A racer begins with none, and gets it only by loading, which fills the boat. A boat never holds more than its capacity. No order but `fold` throws any away.
    *Only tested:* where a boat can load, and how fast a notch lets soap out.
 4. **Laps.** A tick moves each floating boat once, and its lap records that move. A move crosses a gate exactly when it meets the gate's line between its ends, in the direction of the race, at any slant. A lap ends exactly when a boat crosses the start line after crossing each gate in order, and its time and soap are those of all its ticks. A launch keeps nothing of an earlier lap. The laps that a tick sends to wait in line for the board are just those that it finished, once each, under their own racers' names.
-   *Only tested:* that the film which moves each boat in a tick is the shared one, that the gates stand on the cells that the map marks, that a tick takes 0.2 seconds, and that each lap stays in the line until it reaches the board, once, even at a shutdown.
+   *Only tested:* that the gates stand on the cells that the map marks, that a tick takes 0.2 seconds, and that each lap stays in the line until it reaches the board, once, even at a shutdown.
 5. **The board.** Posting a lap leaves its name with that lap or a better one in each ranking, makes up no lap, and changes no other name's. No save removes a posted lap or worsens it, which is also checked at run time on every save. A lap is announced to everyone only after the board has taken it as a new best, and the store has saved that. These proofs take the store's word for what it keeps.
    *Only tested:* that an announced lap survives a crash, what happens when the disk is slow or full, and the order of the standings.
 6. **Recovery.** The pond by itself never adds soap.
@@ -86,5 +86,7 @@ The numbers are those of the rules in NOTES.md.
    *Only tested:* that a name is held until its connection ends, that a flood or a client who stops reading doesn't stop the race, and the limits on connections, lines and quiet time.
 8. **Launching.** With up to 500 racers, a boat starts at least a fiftieth of a cell from every other. It starts at rest, by the dock and behind the start line, and in its lane if one was named.
    *Only tested:* which lane and place it takes, and that boats which start apart aren't carried round together.
+9. **Names.** In a tick, every boat is moved by the same film: the pond's, once it has gained that tick's soap.
+   *Only tested:* that other names, or another order of joining, give the very same race.
 
 The proofs cover the calls that return, and don't rule out a panic. One in a command would undo it, and end that connection. One in a tick would undo the tick, and would likely recur, so that the race stood still for everyone until its cause was gone. That no orders lead to one is only tested. Reading commands and wording replies are only tested.

@@ -134,15 +134,28 @@ pub spec fn Boat.has_sailed(self, lap: Lap, earlier: Boat) -> Bool {
     and lap.soap == before.progress.so_far.soap + earlier.hull.aboard() - @hull.aboard()
 }
 
-// Lets soap out of the notches, and then lets the film move the boat.
-pub fn Boat.advance(edit self, edit film: Film) -> Event? {
-  // The water gains exactly the soap that the boat loses.
-  claim film.cells.sum() + @hull.aboard() == (old film.cells).sum() + old @hull.aboard()
+// The soap that goes from the boat to the water on the next tick.
+pub spec fn Boat.flow(self) -> Int {
+  if @voyage is none { 0 } else { @hull.flow(:left) + @hull.flow(:right) + @hull.flow(:rear) }
+}
+
+// The first half of a tick, which puts on the water the soap that `advance` takes from the hull.
+pub fn Boat.release_soap(self, edit film: Film) {
+  claim film.cells.sum() == (old film.cells).sum() + @flow()
   claim film.has_lost_nothing_since(old film)
 
   // That soap lands around the hull, so a boat can't spoil water that it hasn't reached.
-  claim if old @voyage is some(before) { before.motion.has_soaped_only_nearby(old film, film) }
+  claim if @voyage is some(voyage) { voyage.motion.has_soaped_only_nearby(old film, film) }
 
+  voyage = @voyage else return
+  for outlet in Outlet.all {
+    voyage.motion.release(edit film, outlet.side, @hull.flow(outlet))
+  }
+}
+
+// The second half of a tick, in which the film moves the boat.
+pub fn Boat.advance(edit self, film: Film) -> Event? {
+  claim @hull.aboard() == old @hull.aboard() - old @flow()
   claim @is_one_tick_after(old self, film)
   claim (result is some(:finished(_))) == @has_finished_since(old self)
   claim if result is some(:finished(lap)) { @has_sailed(lap, old self) }
@@ -161,24 +174,10 @@ pub fn Boat.advance(edit self, edit film: Film) -> Event? {
   }
 
   edit voyage = @voyage else return none
-  soap = seep(edit @hull, voyage.motion, edit film)
+  var soap = 0
+  for outlet in Outlet.all { soap += @hull.seep(outlet) }
+
   from = voyage.motion.position
   voyage.motion = voyage.motion.advanced(film)
   voyage.progress.record(Step { from, to: voyage.motion.position, soap })
-}
-
-// Returns how many units reached the water.
-fn seep(edit hull: Hull, motion: Motion, edit film: Film) -> Size {
-  claim hull.aboard() == old hull.aboard() - result
-  claim film.cells.sum() == (old film.cells).sum() + result
-  claim motion.has_soaped_only_nearby(old film, film)
-
-  var total = 0
-  for outlet in Outlet.all {
-    units = hull.seep(outlet)
-    motion.release(edit film, outlet.side, units)
-    total += units
-  }
-
-  total
 }

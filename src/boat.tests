@@ -1,4 +1,4 @@
-import ./helpers { launched_boat }
+import ./helpers { launched_boat, sail_alone }
 
 test "a hull is cut ashore, and soap is released afloat" {
   var boat = launched_boat()
@@ -13,7 +13,7 @@ test "a boat that has left the dock can't be loaded until it's lifted out" {
   var boat = launched_boat(), film = Film()
   boat.obey(:release(:rear, 2_000))
   boat.obey(:load)
-  for _ in 0..80 { _ = boat.advance(edit film) }
+  for _ in 0..80 { _ = sail_alone(edit boat, edit film) }
 
   expect film.cells.sum() == 800
   expect boat.obey(:load) fails :far_from_dock
@@ -25,7 +25,7 @@ test "a boat that has left the dock can't be loaded until it's lifted out" {
 
 test "a boat that releases nothing on clean water stays where it is" {
   var boat = launched_boat(), film = Film()
-  for _ in 0..20 { _ = boat.advance(edit film) }
+  for _ in 0..20 { _ = sail_alone(edit boat, edit film) }
 
   expect boat.voyage?.motion
     == Motion.at_rest(Point { x: 115_000, y: 35_000 }, 90 * geometry.degree)
@@ -35,7 +35,7 @@ test "a boat that releases nothing on clean water stays where it is" {
 test "orders in mid-lap are taken, and leave the boat where it is" {
   var boat = launched_boat(), film = Film()
   boat.obey(:release(:rear, 500))
-  expect List.filled_by(30, _ => boat.advance(edit film)).has(:started)
+  expect List.filled_by(30, _ => sail_alone(edit boat, edit film)).has(:started)
   before = boat.voyage else panic("the boat is ashore")
   boat.obey(each(Order.wipe, :load, :release(:left, 50)))
   expect boat.voyage?.motion == before.motion
@@ -53,7 +53,7 @@ test "wiping or lifting a boat empties every notch" {
 test "lifting a boat out gives up its lap" {
   var boat = launched_boat(), film = Film()
   boat.obey(:release(:rear, 300))
-  expect List.filled_by(30, _ => boat.advance(edit film)).has(:started)
+  expect List.filled_by(30, _ => sail_alone(edit boat, edit film)).has(:started)
   boat.obey(:lift)
   boat.obey(:launch(3))
   expect boat.voyage?.progress.has_started == false

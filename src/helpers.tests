@@ -1,6 +1,7 @@
 import ./boat { Boat }
 import ./chart
 import ./film { Film }
+import ./laps { Event }
 
 pub fn even_film(thickness: Size) -> Film {
   var film = Film()
@@ -17,4 +18,10 @@ pub fn launched_boat() -> Boat {
   boat.obey(:load)
   boat.obey(:launch(3))
   boat
+}
+
+// Both halves of a tick, for a boat that has the film to itself.
+pub fn sail_alone(edit boat: Boat, edit film: Film) -> Event? {
+  boat.release_soap(edit film)
+  boat.advance(film)
 }

@@ -66,12 +66,17 @@ pub fn Hull.wipe(edit self, outlet: Outlet) {
   @spare += replace(edit @notches[Int(outlet)].soap, 0)
 }
 
-// Returns the units that leave a notch in one tick.
+// The units that will leave a notch on the next tick.
+pub fn Hull.flow(self, outlet: Outlet) -> Size {
+  notch = @notch(outlet)
+  min(notch.soap, notch.width * flow_per_width)
+}
+
+// Takes those units out of the notch, and returns them.
 pub fn Hull.seep(edit self, outlet: Outlet) -> Size {
   claim @aboard() + result == old @aboard()
 
-  edit notch = @notches[Int(outlet)]
-  units = min(notch.soap, notch.width * flow_per_width)
-  notch.soap -= units
+  units = @flow(outlet)
+  @notches[Int(outlet)].soap -= units
   units
 }

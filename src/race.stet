@@ -139,14 +139,20 @@ spec fn Race.position_of(self, name: Name) -> Point? {
 
 pub fn Race.advance(edit self) {
   claim @tick == old @tick + 1
-  claim every name: Name { @has_moved_once_since(old self, name) }
+
+  // Each boat is moved once, and all by one film, which already has this tick's soap from them all.
+  claim every name: Name {
+    @has_moved_once_since(old self, name, (old self).soaped_film())
+  }
 
   // The film gains just the soap that the boats lose. It then has its own tick, and that's all.
   claim @film.released
     == old @film.released
       + (old @names()).sum(name => (old self).soap_aboard(name) - @soap_aboard(name))
   claim before Film.advance(film, tick) {
-    film.has_lost_nothing_since(old @film) and tick == old @tick + 1
+    identical(film, (old self).soaped_film())
+      and film.has_lost_nothing_since(old @film)
+      and tick == old @tick + 1
   }
 
   claim Film.advance.calls.size == 1
@@ -165,21 +171,19 @@ pub fn Race.advance(edit self) {
     every Race.send_to_board(_, sent) returned _ { sent.name != next.name }
   }
 
+  @film = @soaped_film()
   @tick += 1
   names = @names()
   for done, name in names {
     invariant every each: Name {
       if names[..done].has(each) {
-        @has_moved_once_since(old self, each)
+        @has_moved_once_since(old self, each, @film)
+          and @soap_aboard(each) == (old self).soap_aboard(each) - (old self).flow_of(each)
       } else {
         @has_same_boat_as(old self, each)
       }
     }
 
-    invariant @film.released
-      == old @film.released
-        + names[..done].sum(each => (old self).soap_aboard(each) - @soap_aboard(each))
-    invariant @film.has_lost_nothing_since(old @film)
     invariant every Race.send_to_board(_, sent) returned _ {
       names[..done].has(sent.name) and @has_earned(sent, old self)
     }
@@ -191,33 +195,49 @@ pub fn Race.advance(edit self) {
     }
 
     prove not names[..done].has(name)
-    spec earlier = self
     finished = @advance_boat(name)
-    proof earlier_film_will_do(earlier.boat(name), @boat(name), earlier.film, old @film)
-    prove @has_moved_once_since(old self, name)
-    proof sum_same(
-      names[..done],
-      each => (old self).soap_aboard(each) - earlier.soap_aboard(each),
-      each => (old self).soap_aboard(each) - @soap_aboard(each),
-    )
+    prove @has_moved_once_since(old self, name, @film)
     if finished is some(lap) { @send_to_board(Standing { name, lap }) }
   }
 
   prove names[..names.size] == names
-  prove every name: Name { @has_moved_once_since(old self, name) }
+  prove every name: Name { @has_moved_once_since(old self, name, @film) }
+  proof sum_same(
+    names,
+    name => (old self).flow_of(name),
+    name => (old self).soap_aboard(name) - @soap_aboard(name),
+  )
   @film.advance(@tick)
+}
+
+// The film once every boat has let out its soap for the next tick. No boat moves before that, so
+// it doesn't matter which comes first.
+fn Race.soaped_film(self) -> Film {
+  claim result.released == @film.released + @names().sum(name => @flow_of(name))
+  claim result.has_lost_nothing_since(@film)
+
+  var film = @film
+  names = @names()
+  for done, name in names {
+    invariant film.released == @film.released + names[..done].sum(each => @flow_of(each))
+    invariant film.has_lost_nothing_since(@film)
+
+    @racers.at(name).boat.release_soap(edit film)
+  }
+
+  film
 }
 
 // Returns the lap that the boat finishes, if it does.
 fn Race.advance_boat(edit self, name: Name) -> Lap? {
-  claim @has_moved_once_since(old self, name)
+  claim @has_moved_once_since(old self, name, old @film)
   claim every other: Name { other == name or @has_same_boat_as(old self, other) }
-  claim @film.has_lost_nothing_since(old @film)
-  claim @film.released + @soap_aboard(name) == old @film.released + old @soap_aboard(name)
+  claim identical(@film, old @film)
+  claim @soap_aboard(name) == old @soap_aboard(name) - old @flow_of(name)
   claim (result is not none) == @has_finished_since(old self, name)
   claim if result is some(lap) { @has_earned(Standing { name, lap }, old self) }
 
-  event = try @racers.at_to_edit(name).boat.advance(edit @film)
+  event = try @racers.at_to_edit(name).boat.advance(@film)
   @tell(name, wording.event(event))
   if event is :finished(lap) { lap } else { none }
 }
@@ -238,23 +258,12 @@ pub fn Race.take_unposted(edit self) -> Standing? {
 
 // ## The terms of a tick's claims
 
-spec fn Race.has_moved_once_since(self, earlier: Race, name: Name) -> Bool {
+spec fn Race.has_moved_once_since(self, earlier: Race, name: Name, film: Film) -> Bool {
   before = earlier.racers.get(name) else return not @racers.has(name)
-  @racers.get(name) is some(after) and is_moved_once(before.boat, after.boat, earlier.film)
+  @racers.get(name) is some(after) and after.boat.is_one_tick_after(before.boat, film)
 }
 
-// A boat feels the film that the tick began with, and whatever has been released since.
-spec fn is_moved_once(before: Boat, after: Boat, film: Film) -> Bool {
-  opaque
-  any felt: Film {
-    felt.has_lost_nothing_since(film) and after.is_one_tick_after(before, felt)
-  }
-}
-
-proof fn earlier_film_will_do(before: Boat, after: Boat, film: Film, earlier: Film) {
-  require is_moved_once(before, after, film) and film.has_lost_nothing_since(earlier)
-  claim is_moved_once(before, after, earlier)
-}
+spec fn Race.flow_of(self, name: Name) -> Int { @racers.get(name)?.boat.flow() else 0 }
 
 spec fn Race.soap_aboard(self, name: Name) -> Int { @racers.get(name)?.boat.hull.aboard() else 0 }
 

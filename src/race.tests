@@ -6,7 +6,7 @@ import server/scenarios { run_command, set_disk_fault, stored_rows }
 import ./board { database }
 import ./chart
 import ./course { Lane }
-import ./helpers { launched_boat }
+import ./helpers { launched_boat, sail_alone }
 import ./hull { Outlet }
 import ./laps { Lap }
 import ./officials
@@ -48,7 +48,11 @@ fn laps_sailed(boat_count: Size, widths: [Int]) -> List<Lap> {
   for tick in 0..600 * ticks_per_second {
     for index, edit boat in boats {
       if (tick + index) % ticks_per_look == 0 { steer(edit boat) }
-      if boat.advance(edit film) is some(:finished(lap)) { sailed.push(lap) }
+      boat.release_soap(edit film)
+    }
+
+    for edit boat in boats {
+      if boat.advance(film) is some(:finished(lap)) { sailed.push(lap) }
     }
 
     film.advance(tick)
@@ -239,7 +243,7 @@ test "a race of three agrees with a plain loop, and its laps wait in order thoug
 
   names = race.names()
   var boats = List.filled_by(3, index => boat_with([2, 2, 1], 2 * index + 1))
-  for tick in 1..=300 * ticks_per_second {
+  for tick in 1..=600 * ticks_per_second {
     if tick % ticks_per_look == 1 {
       for index, edit boat in boats {
         steer(edit boat)
@@ -248,9 +252,10 @@ test "a race of three agrees with a plain loop, and its laps wait in order thoug
     }
 
     race.advance()
+    for boat in boats { boat.release_soap(edit film) }
     for index, edit boat in boats {
       name = names[index]
-      if boat.advance(edit film) is some(:finished(lap)) { finished.push(Standing { name, lap }) }
+      if boat.advance(film) is some(:finished(lap)) { finished.push(Standing { name, lap }) }
       expect race.boat(name).voyage?.motion == boat.voyage?.motion
     }
 
@@ -270,7 +275,7 @@ test "boats that finish on the same tick each have their lap sent, and only they
   for tick in 0..120 * ticks_per_second {
     if tick % ticks_per_look == 0 { steer(edit boat) }
     for name in ["ann", "bo"] { race.racers.put(name, Racer { boat }) }
-    if boat.advance(edit film) is some(:finished(_)) { break }
+    if sail_alone(edit boat, edit film) is some(:finished(_)) { break }
   }
 
   race.join("cy")
