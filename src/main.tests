@@ -178,6 +178,18 @@ test "a racer prepares a boat, and it runs on between commands" {
   })
 }
 
+test "a launch says what the boat needs next" {
+  with_server(() => {
+    join("ann")
+    expect send("ann", "launch")
+      == "ok: you're afloat in lane 3. Your hull has no rear notch. To go back and cut one, type: lift"
+    _ = send("ann", "lift\ncut rear 2")
+    expect send("ann", "launch") == "ok: you're afloat in lane 3. To fill up with soap, type: load"
+    _ = send("ann", "lift\nload")
+    expect send("ann", "launch") == "ok: you're afloat in lane 3. To go forward, type: rear"
+  })
+}
+
 // Where a racer's own boat is on their map, as a column and a row.
 fn cell_of(name: Str) -> (Int, Int) {
   map = send(name, "map")
