@@ -73,7 +73,10 @@ pub fn Boat.obey(edit self, order: Order, afloat: [Point] = []) {
     }
     :release(outlet, units) => {
       @check_afloat()
-      @hull.dab(outlet, units)
+      @hull.dab(outlet, units) catch :too_little_soap(spare) {
+        if @can_load() { fail Refusal.too_little_soap(spare) }
+        fail Refusal.too_little_soap_far_out(spare)
+      }
     }
     :wipe => @wipe()
     :lift => {

@@ -17,6 +17,7 @@ test "a boat that has left the dock can't be loaded until it's lifted out" {
 
   expect film.cells.sum() == 800
   expect boat.obey(:load) fails :far_from_dock
+  expect boat.obey(:release(:rear, 8_000)) fails :too_little_soap_far_out(6_000)
   boat.obey(:lift)
   expect boat.hull.spare == 7_200
   boat.obey(:load)

@@ -6,7 +6,7 @@ import ./hull { Outlet, Units, Width }
 import ./names { Name }
 import ./refusal { Refusal }
 
-const default_rear_dab = 500
+pub const default_rear_dab = 500
 const default_side_dab = 50
 const default_interval = 2
 

@@ -212,7 +212,8 @@ test "wild steering never stops the race, among heaps of soap of any size" (
     for name in race.names() {
       outlet = Outlet.all[rng.below(3)]
       race.give_order(name, :load) catch :far_from_dock {}
-      race.give_order(name, :release(outlet, rng.below(300) + 1)) catch :too_little_soap(_) {}
+      dab = Order.release(outlet, rng.below(300) + 1)
+      race.give_order(name, dab) catch :too_little_soap(_) | :too_little_soap_far_out(_) {}
       expect wording.status(race.boat(name), race.film).starts_with("heading")
     }
 

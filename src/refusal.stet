@@ -14,6 +14,7 @@ pub type Refusal =
   | would_tear
   | no_notch(Outlet)
   | too_little_soap(Size)
+  | too_little_soap_far_out(Size)
   | far_from_dock
   | afloat
   | ashore
@@ -32,6 +33,8 @@ pub fn Refusal.explanation(self) -> Text {
     :would_tear => "the paper would tear. The widths can add up to {hull.max_total_width} at most"
     :no_notch(outlet) => "your hull has no {outlet.name} notch"
     :too_little_soap(spare) => "too little soap, {spare} spare. For more, type: load"
+    :too_little_soap_far_out(spare) =>
+      "too little soap, {spare} spare. For more, sail to the dock, or type: lift"
     :far_from_dock => "you're too far from the dock. To carry your boat back, type: lift"
     :afloat => "your boat is on the water. To take it out, type: lift"
     :ashore => "your boat is ashore. To put it on the water, type: launch"

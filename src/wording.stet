@@ -8,6 +8,7 @@ import ./hull { Hull, Outlet }
 import ./laps { Event, Lap }
 import ./motion { Motion, Side }
 import ./names { Name }
+import ./protocol { default_rear_dab }
 import ./race { ticks_per_second }
 
 const places_shown = 10
@@ -22,12 +23,22 @@ pub fn confirmation(order: Order, boat: Boat) -> Text {
     :load => "you have {hull.aboard()} units of soap aboard"
     :launch(_) => {
       start = boat.position() else panic("a launched boat is ashore")
-      "you're afloat in lane {course.lane_of(start)}. To go forward, type: rear"
+      "you're afloat in lane {course.lane_of(start)}. {advice_at_launch(hull)}"
     }
     :release(outlet, _) =>
       "{hull.notch(outlet).soap} in the {outlet.name} notch, {hull.spare} spare"
     :wipe => "your notches are clean, {hull.spare} spare"
     :lift => "your boat is back on the dock"
+  }
+}
+
+fn advice_at_launch(hull: Hull) -> Str {
+  if hull.notch(:rear).width == 0 {
+    "Your hull has no rear notch. To go back and cut one, type: lift"
+  } else if hull.spare < default_rear_dab {
+    "To fill up with soap, type: load"
+  } else {
+    "To go forward, type: rear"
   }
 }
 

@@ -1,5 +1,4 @@
 import ./helpers { sail_alone }
-import ./protocol
 
 type Whereabouts = ashore | by_dock | far_away
 
@@ -36,6 +35,12 @@ fn reply_to(edit boat: Boat, line: Str) -> Text {
   :order(order) = protocol.parse(line) else panic("that isn't an order")
   boat.obey(order) catch refusal { return "no: {refusal.explanation()}" }
   "ok: {confirmation(order, boat)}"
+}
+
+test "a launch advises loading only if there's less than a dab to spare" {
+  (spare, advice) = each((499, "type: load"), (500, "type: rear"))
+  var boat = boat_in_state(:rear, spare, :ashore)
+  expect reply_to(edit boat, "launch").ends_with(advice)
 }
 
 test "whatever state a boat is in, an order that a reply advises is accepted" {
