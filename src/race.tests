@@ -6,7 +6,7 @@ import server/scenarios { run_command, set_disk_fault, stored_rows }
 import ./board { database }
 import ./chart
 import ./course { Lane }
-import ./helpers { launched_boat, sail_alone }
+import ./helpers { even_film, launched_boat, sail_alone }
 import ./hull { Outlet }
 import ./laps { Lap }
 import ./officials
@@ -221,6 +221,19 @@ test "wild steering never stops the race, among heaps of soap of any size" (
   }
 
   expect race.tick == 400 and surface.draw(race, "r1").count("@") == 2  // One is in the legend.
+}
+
+// How each cell reads on the map, under that many units of soap.
+fn cells_drawn(units: Size) -> List<Text> {
+  rows = surface.draw(Race { film: even_film(units) }, none).lines()[..chart.rows].join("")
+  List.filled_by(chart.cell_count, cell => Text(rows[2 * cell..2 * cell + 2]))
+}
+
+test "the film shows beside a gate's mark" {
+  on_start_line = [0, 3, 4, 9, 10].map(units => cells_drawn(units)[chart.cell_at(13, 3)])
+  expect on_start_line == ["S ", "S.", "S,", "S,", "S:"]
+  expect cells_drawn(4)[chart.cell_at(10, 5)] == ",,"
+  expect surface.draw(Race {}, none).contains("soap: . 1  ,, 4  :: 10")
 }
 
 test "soap outlasts the last racer, until the empty pond has cleared it" {
