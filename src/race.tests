@@ -236,6 +236,14 @@ test "the film shows beside a gate's mark" {
   expect surface.draw(Race {}, none).contains("soap: . 1  ,, 4  :: 10")
 }
 
+test "each shade can be told from the others, wherever the map shows the film" {
+  maps = [0, 1, 4, 10, 20, 50, 100].map(units => cells_drawn(units))
+  for cell in chart.water {
+    readings = Set.of(maps.map(cells => cells[cell])).keys()
+    expect readings.size == maps.size or readings is ["()" | "[]" | "VV"]
+  }
+}
+
 test "soap outlasts the last racer, until the empty pond has cleared it" {
   var race = Race {}
   race.racers.put("ann", Racer { boat: launched_boat() })
