@@ -24,28 +24,28 @@ Connect with any line client, such as `nc 127.0.0.1 9000`, and type:
 The pond runs in real time, and a good lap takes about 75 seconds. Go clockwise through S, 1, 2, 3 and S again. Here your boat, `<@`, is heading west for gate 2:
 
     ################==========================##############################
-    ################ ....... .S. . . . .     .   .     .    ################
-    ########## . . . .........S. . . . . . . . . .  []         .  ##########
-    ###### . . . . .() .......S......... ... ... . . . . .   .   .   .######
-    #### . . . . . .  ........S:::::::................ . . . . . . . .  ####
-    ##   . .   . . . .....::::S:::::::::::::::::::...... .() ..... . .   .##
-    ##     . . . . .....::::::S:::::::::++++++++++::::.... .....::.... . .##
-    ##     .   . .....::::::########################::::....:::::::: .....##
-    ##    [] . . .......################################::1:1:1:1:1:1.::..##
-    ##    3 3 3.3.3.3...################################:::::::::::: .::::##
-    ##   .     . ...........########################::::::::..::..:: .++++##
-    ##     .     . ....... .               .   .::++++++++++::...... .++++##
-    ##         . . ....... .            2    . .<@++++::()++++::..::[]****##
-    ####     . .   . . . .  []          2        . .......++++++++++**%%####
-    ######         . . . .              2            .....::::++++****######
-    ##########           .              2                . ...::++##########
-    ################  VVVVVV                               .################
+    ################ .,,,,,,,,S,,, .                       .################
+    ########## . . . .,,,,,,,,S,,, . . . . . . .   . . . .[]      ##########
+    ###### .   . . .() .,,,,,,S,,,,,,,,,,, . . .,, . . . . .   .   .  ######
+    #### . . . . .   . .,,::::S:::::,,::,,,,,,,,,, .,, . .   . . . .    ####
+    ##     . . . . . .,,,,::::S:::::::::::::::::::::,,,, .() . .,,,, .   .##
+    ##       . . . .,,,,::::::S:::::::::++++++::::::::,,,, .,,,,,,,, . . .##
+    ##     . . . .,,,,,,::::########################::::::,,,,:::::: .,,,,##
+    ##       .   .,,,,,,################################::1:1:1:1:1:1.::::##
+    ##    3 3 3.3.3,3,,,################################::::::::::::[]++++##
+    ##       . . . .,,,,,,,,######################## .,,,,,,,,,,::::::++++##
+    ##   .[] . . . .,,,,,, .               .     .   . . . . .,,,,,,::++**##
+    ##         . . . . . . .            2    .   . .   .() .,,,,,,::++****##
+    ####           .  [] .              2    .   . .::++::::::::::++++**####
+    ######       .       . .            2         <@++++++++++::++++++######
+    ##########       . . .              2            .,,,,::::,,::##########
+    ################ .VVVVVV                         . . . .################
     ########################################################################
-    soap: . 1  .. 4  :: 10  ++ 20  ** 50  %% 100 or more   @ you   a-z others
+    soap: . 1  ,, 4  :: 10  ++ 20  ** 50  %% 100 or more   @ you   a-z others
     S start, then gates 1 2 3   == dock   () spring   [] skimmer   VV outflow
-    heading 253 (W) at 1.00 cells/s | film: bow 1, right 8, rear 28, left 4
-    soap: 4796 spare | left 0 (width 2), right 0 (width 1), rear 230 (width 2)
-    gate 2: 4 cells, 7 degrees to your left | lap: 39.2s with 2736 soap
+    heading 272 (W) at 0.88 cells/s | film: bow 1, right 3, rear 21, left 2
+    soap: 5698 spare | left 0 (width 2), right 0 (width 1), rear 350 (width 2)
+    gate 2: 4 cells, dead ahead | lap: 37.0s with 2352 soap
 
 | Command | What it does |
 |-|-|

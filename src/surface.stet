@@ -8,17 +8,18 @@ import ./race { Race }
 import ./skimmers
 
 const legend = """
-  soap: . 1  .. 4  :: 10  ++ 20  ** 50  %% 100 or more   @ you   a-z others
+  soap: . 1  ,, 4  :: 10  ++ 20  ** 50  %% 100 or more   @ you   a-z others
   S start, then gates 1 2 3   == dock   () spring   [] skimmer   VV outflow
   """
 
 // A boat's bow, for each compass point from north.
 const bows = ["^", "/", ">", "\\", "v", "/", "<", "\\"]
 
+// A gate's mark covers the first character, so each shade needs a second one of its own.
 table shade(units: Size) -> Str {
   0       => "  "
   1..=3   => " ."
-  4..=9   => ".."
+  4..=9   => ",,"
   10..=19 => "::"
   20..=49 => "++"
   50..=99 => "**"
