@@ -32,6 +32,7 @@
 - If a lap can't be saved, its racer is told, and it isn't tried again.
 - At a shutdown, the racers are sent home first, and finished laps then get five seconds to be saved. If one can't be, only the log says so.
 - A launch advises `lift` if the hull has no rear notch, or else `load` with under 500 spare, or else `rear`. A racer who has too little soap is advised to `load` by the dock, and elsewhere to sail there or `lift`.
+- Up to 64 KB of news waits for a racer. If there's more, they get what was kept and then a farewell, their connection closes, and their name is freed.
 - Commands and names ignore case. A name is up to 16 ASCII letters, digits and dashes, and starts with a letter.
 - A line that isn't a command closes the connection, with a farewell that says so, unless it has joined.
 - The server takes 500 connections. It closes one that sends a line of over 1,024 bytes, sends nothing for 30 minutes (even while watching), or stops reading what it's sent. When it's full, a newcomer takes the place of one that hasn't sent a line yet. When it's three quarters full, an Internet address that holds half the places gets no more.

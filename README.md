@@ -83,7 +83,7 @@ The numbers are those of the rules in NOTES.md.
 6. **Recovery.** The pond by itself never adds soap.
    *Only tested:* that it becomes clean in the end, even with nobody there.
 7. **Your own boat.** A name can be taken exactly when no racer at the pond has it. A connection's commands give orders only under the name that it joined with. An order, a join or a leave changes no other racer's boat.
-   *Only tested:* that a name is held until its connection ends, that a flood or a client who stops reading doesn't stop the race, and the limits on connections, lines and quiet time.
+   *Only tested:* that a name is held until its connection ends, that a flood or a client who stops reading doesn't stop the race, that a racer whose news overflows is told and disconnected, and the limits on connections, lines and quiet time.
 8. **Launching.** With up to 500 racers, a boat starts at least a fiftieth of a cell from every other. It starts at rest, by the dock and behind the start line, and in its lane if one was named.
    *Only tested:* which lane and place it takes, and that boats which start apart aren't carried round together.
 9. **Names.** In a tick, every boat is moved by the same film: the pond's, once it has gained that tick's soap.
