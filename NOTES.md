@@ -1,11 +1,7 @@
 # Notes
 
 ## Open questions
-- Should a name have a password? The spec has no accounts, so a name is held only while its racer is connected, as in an arcade. Whoever takes it next can better its posted laps, but can't spoil them.
-- What should outlast a restart? Posted laps do. The film and the boats don't, so a restarted server begins with a new, clean pond.
-- Should the pond grow with the crowd? It has one size. Simple pilots who release soap all the time from the suggested hull finish 38 laps an hour alone, 18 between four, 4 between six and none with eight. Once they stop, it's clean in about ten minutes at most.
-- Should soap be rationed? Loading is free and instant, so one racer who keeps relaunching and dumping soap at the dock cuts such a pilot to one lap an hour, and two leave it none. A wait between loads would limit that, but would also slow a racer who starts again.
-- Should visitors give way to racers? Anyone who has sent a line keeps a place for 30 minutes, without joining, so 500 idle visitors shut everyone else out.
+None.
 
 ## Rules that must always hold
 1. **Only differences in the film push my boat.** Evenly soapy water gives it no thrust and no turn, however thick the film is.
@@ -36,3 +32,10 @@
 - Commands and names ignore case. A name is up to 16 ASCII letters, digits and dashes, and starts with a letter.
 - A line that isn't a command closes the connection, with a farewell that says so, unless it has joined.
 - The server takes 500 connections. It closes one that sends a line of over 1,024 bytes, sends nothing for 30 minutes (even while watching), or stops reading what it's sent. When it's full, a newcomer takes the place of one that hasn't sent a line yet. When it's three quarters full, an Internet address that holds half the places gets no more.
+
+### Settled by the owner
+- Names have no passwords. Laps belong to the name, so news of one goes to whoever holds it.
+- Only posted laps outlast a restart. The film, and the count of soap, begin again.
+- The pond has one size, and soap isn't rationed, since a new connection would get round a ration.
+- Visitors keep their places, since they could as easily join.
+- A boat whose move panics isn't lifted out, as no input is known to cause that.

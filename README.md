@@ -67,6 +67,12 @@ A refusal starts with `no:`, and news that you didn't ask for starts with `*`.
 
 A narrow rear notch is slower, but goes further. In a thick film you can barely steer, so look for the water behind a skimmer or downstream of a spring, or `wipe` and wait.
 
+### Sharing the pond
+- Names have no passwords, so yours is held only while you're connected. Laps belong to the name, and news of one goes to whoever holds it.
+- Only posted laps outlast a restart. The film, and the count of soap, begin again.
+- The pond has one size, however many race, and soap isn't rationed. A crowd, or one racer who keeps dumping soap, can spoil it for everyone.
+- There are 500 places. A visitor who only looks keeps theirs, just as a racer does.
+
 ## What's proved, and what's only tested
 The numbers are those of the rules in NOTES.md.
 
