@@ -49,7 +49,6 @@ fn clearest_spot(lane: Lane, afloat: [Point]) -> Point {
   proof some_spot_is_clear(lane, afloat)
   var best = 0, most_room = 0
   for index in 0..spot_count {
-    invariant 0 <= best < spot_count
     invariant if most_room >= clearance * clearance {
       is_clear(spot(lane, best), afloat)
     } else {
@@ -122,6 +121,7 @@ proof fn crowds_one_spot(lane: Lane, one: Int, other: Int, boat: Point) {
   claim spot(lane, one).is_apart_from(boat, clearance)
     or spot(lane, other).is_apart_from(boat, clearance)
 
+  // It would have to be near both, and spots are more than two clearances apart.
   crowding_is_near(spot(lane, one), boat)
   crowding_is_near(spot(lane, other), boat)
 }

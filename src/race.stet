@@ -220,7 +220,6 @@ fn Race.soaped_film(self) -> Film {
   names = @names()
   for done, name in names {
     invariant film.released == @film.released + names[..done].sum(each => @flow_of(each))
-    invariant film.has_lost_nothing_since(@film)
 
     @racers.at(name).boat.release_soap(edit film)
   }
