@@ -47,6 +47,7 @@ pub fn Boat.obey(edit self, order: Order, afloat: [Point] = []) {
       and not launched.progress.has_started
   }
 
+  // That's off every other boat's spot, unless there are more boats than a lane has spots.
   claim if old @voyage is none and @voyage is some(launched) {
     afloat.size >= launching.spot_count or launching.is_clear(launched.motion.position, afloat)
   }

@@ -3,6 +3,7 @@
 import shared_state { Queue, SharedState, Table, Visitor }
 import ./boat { Boat, Order }
 import ./board { Standing }
+import ./course
 import ./film { Film }
 import ./geometry { Point, cell_size }
 import ./hull
@@ -111,6 +112,11 @@ pub fn Race.give_order(edit self, name: Name, order: Order) {
         start.is_apart_from(theirs, cell_size / 50)
       }
     }
+  }
+
+  // It starts in the lane that was named, if one was.
+  claim if succeeds and order is :launch(some(lane)) {
+    @position_of(name) is some(start) and course.lane_of(start) == lane
   }
 
   // Soap comes aboard only by loading, and is thrown away only with the hull.
