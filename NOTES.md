@@ -13,6 +13,8 @@ None.
 7. **Nobody else can steer my boat, or stop the race.** They can spoil my water.
 8. **My boat never starts on another's spot,** so nobody's orders carry it round in step with theirs.
 9. **What happens on the water never depends on the racers' names, or on who joined first.**
+10. **A heat's places are earned on the water, after GO.** I finish only by passing every gate in order, and I'm never placed behind a boat that finished later, or not at all.
+11. **A heat never lifts, loads or launches my boat unless I entered it.**
 
 ## Other rules
 - The pond moves in ticks of 0.2 seconds, and laps are timed in ticks. If the server stalls, the race pauses for everyone.
@@ -32,6 +34,16 @@ None.
 - Commands and names ignore case. A name is up to 16 ASCII letters, digits and dashes, and starts with a letter.
 - A line that isn't a command closes the connection, with a farewell that says so, unless it has joined.
 - The server takes 500 connections. It closes one that sends a line of over 1,024 bytes, sends nothing for 30 minutes (even while watching), or stops reading what it's sent. When it's full, a newcomer takes the place of one that hasn't sent a line yet. When it's three quarters full, an Internet address that holds half the places gets no more.
+
+### Heats
+- A countdown begins as soon as someone is entered and no heat or countdown is running. It lasts 150 ticks, whoever enters or withdraws. Only those who are entered with five seconds to go get the warning.
+- A countdown ends after that tick's moves, so a lap that's finished then is posted, and counts for nothing in the heat. It uses up every entry, even if the heat is off.
+- A heat's boats are all lifted before any is launched. They start level, in the first of columns 11, 10, 9 and 8 where all their places are free. Failing that, each goes where `launch LANE` would put it, lowest lane first, so some may start ahead of others.
+- A heat ends at once when its last racer finishes or retires, or else after the moves of the tick that's 240 seconds after GO. Nothing changes its places after that, and a heat that's off leaves them showing.
+- A racer is racing until they finish or retire, or the heat ends. Only while they're racing does their status have the heat's line, under the map too.
+- Finishes are told to all who started and haven't disconnected, even if they've finished or lifted. Those on one tick are told by lane.
+- Each line of a result that's sent as news starts with `*`, and it has no `next:` line.
+- If nobody is entered during a countdown, `heat` ends like `next: in 12.4s`.
 
 ### Settled by the owner
 - Names have no passwords. Laps belong to the name, so news of one goes to whoever holds it.
