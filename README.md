@@ -61,6 +61,8 @@ The pond runs in real time, and a good lap takes about 75 seconds. Go clockwise 
 | `status`, `map` | Shows your boat, or the pond too. An empty line is `map`. |
 | `watch [SECONDS]`, `watch off` | Sends the map every 1 to 60 seconds (2 by default), or stops. |
 | `board [time]`, `board soap` | Lists the ten fastest laps, or the ten thriftiest. Laps are posted for you. |
+| `enter [LANE]`, `withdraw` | Takes a lane in the next heat, or gives it up. By default that's the first open one of 3, 4, 2, 5, 1 and 6. You need a rear notch. |
+| `heat` | Shows the places in the latest heat, and who's in the next. |
 | `help`, `quit` | Lists the commands, or leaves. |
 
 A refusal starts with `no:`, and news that you didn't ask for starts with `*`.

@@ -28,6 +28,8 @@ pub fn Hull.new() -> Hull { Hull {} }
 
 pub fn Hull.notch(self, outlet: Outlet) -> Notch { @notches[Int(outlet)] }
 
+pub fn Hull.has_rear_notch(self) -> Bool { @notch(:rear).width > 0 }
+
 pub fn Hull.aboard(self) -> Int { @spare + @notches.sum(notch => notch.soap) }
 
 pub fn Hull.total_width(self) -> Int { @notches.sum(notch => notch.width) }

@@ -3,7 +3,7 @@ import ./chart
 import ./course { Lane, first_dock_column, start_line }
 import ./geometry { Point, cell_size }
 
-const preferred_lanes: List<Lane> = [3, 4, 2, 5, 1, 6]
+pub const preferred_lanes: List<Lane> = [3, 4, 2, 5, 1, 6]
 const mark_column = 11
 const max_cells_behind = 3
 

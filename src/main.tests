@@ -522,3 +522,72 @@ test "whatever fails at the finish, a lap that's announced as posted is on the b
     if heard.contains("* ann posted") { expect standings.contains(lap_in(heard)) }
   })
 }
+
+// ## Heats
+
+// Returns the reply, without any news that follows it.
+fn reply_to(client: Str, line: Str) -> Text {
+  send(client, line).lines().filter(each => not each.starts_with("* ")).join("\n")
+}
+
+fn expect_entry(name: Str, line: Str, lane: Int) {
+  expect reply_to(name, line) == "ok: you're in the next heat, in lane {lane}"
+}
+
+test "a visitor can ask about heats, but can't enter one" {
+  with_server(() => {
+    connect("visitor")
+    expect send("visitor", "heat") == "no heat yet"
+    for line in ["enter", "withdraw"] {
+      expect send("visitor", line) == "no: you have no boat yet. Type: join NAME"
+    }
+  })
+}
+
+test "a racer with a rear notch can take one lane, if it's open" {
+  with_server(() => {
+    join("uncut")
+    expect send("uncut", "enter") == "no: your hull has no rear notch"
+
+    for name in ["ann", "bo"] { get_ready(name) }
+    expect_entry("ann", "enter 5", 5)
+    expect reply_to("ann", "enter").starts_with("no: you're in the next heat already")
+    expect reply_to("bo", "enter 5") == "no: lane 5 is taken in the next heat"
+    expect reply_to("bo", "enter 7") == "no: write it as: enter [1-6]"
+    expect reply_to("bo", "withdraw") == "no: you haven't entered the next heat"
+
+    for lane in [3, 4, 2, 1, 6] {
+      get_ready("r{lane}")
+      expect_entry("r{lane}", "enter", lane)
+    }
+
+    expect reply_to("bo", "enter") == "no: every lane is taken in the next heat"
+    expect reply_to("ann", "withdraw") == "ok: you're out of the next heat"
+    expect_entry("bo", "enter", 5)
+    expect reply_to("bo", "heat").contains("\nnext: r1 (1), r2 (2), r3 (3), r4 (4), bo (5), r6 (6)")
+  })
+}
+
+test "a racer who disconnects gives up their entry, and the next to take the name has none" {
+  with_server(() => {
+    for name in ["ann", "bo"] { get_ready(name) }
+    expect_entry("ann", "enter", 3)
+    close("ann")
+    wait(1s)
+    get_ready("ann")
+    expect reply_to("ann", "withdraw") == "no: you haven't entered the next heat"
+    expect_entry("bo", "enter", 3)
+  })
+}
+
+test "when seven enter at once, six get a lane each" {
+  with_server(() => {
+    names = List.filled_by(7, i => "r{i}")
+    for name in names { get_ready(name) }
+
+    replies = simulate(only: [], () => tasks.map(names, name => reply_to(name, "enter")))
+    expect replies.sorted()
+      == ["no: every lane is taken in the next heat"]
+        + List.filled_by(6, i => "ok: you're in the next heat, in lane {i + 1}")
+  })
+}

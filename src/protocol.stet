@@ -26,6 +26,9 @@ pub type Command =
   | watch(Interval)
   | stop_watching
   | board(Ranking)
+  | enter(Lane?)
+  | withdraw
+  | heat
   | help
   | quit
 
@@ -44,6 +47,9 @@ table Verb | form: Str                 | purpose: Str {
   map      | "map"                     | "show the surface. An empty line does too"
   watch    | "watch [1-60|off]"        | "get the map every so many seconds"
   board    | "board [time|soap]"       | "show the fastest laps, or the thriftiest"
+  enter    | "enter [1-6]"             | "take that lane in the next heat, a race of one lap"
+  withdraw | "withdraw"                | "give up your lane in the next heat"
+  heat     | "heat"                    | "show the places in the heat, and who's in the next"
   help     | "help"                    | "show this list"
   quit     | "quit"                    | "go home"
 }
@@ -63,7 +69,7 @@ fn parse_arguments(verb: Verb, arguments: [Str]) -> Command? {
     (:fold, []) => :order(:fold)
     (:load, []) => :order(:load)
     (:launch, []) => :order(:launch(none))
-    (:launch, [lane]) => :order(:launch(try Lane.of(try parse_positive(lane))))
+    (:launch, [lane]) => :order(:launch(try parse_lane(lane)))
     (:rear, []) => :order(:release(:rear, default_rear_dab))
     (:left, []) => :order(:release(:left, default_side_dab))
     (:right, []) => :order(:release(:right, default_side_dab))
@@ -79,11 +85,17 @@ fn parse_arguments(verb: Verb, arguments: [Str]) -> Command? {
     (:watch, [seconds]) => :watch(try Interval.of(try parse_positive(seconds)))
     (:board, []) => :board(:time)
     (:board, [ranking]) => :board(try Ranking.from_name(ranking))
+    (:enter, []) => :enter(none)
+    (:enter, [lane]) => :enter(try parse_lane(lane))
+    (:withdraw, []) => :withdraw
+    (:heat, []) => :heat
     (:help, []) => :help
     (:quit, []) => :quit
     else => none
   }
 }
+
+fn parse_lane(word: Str) -> Lane? { Lane.of(try parse_positive(word)) }
 
 fn parse_width(word: Str) -> Width? { Width.of(try parse_positive(word)) }
 

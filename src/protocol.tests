@@ -8,6 +8,10 @@ expect parse(
   each("cut bow 1", "cut left 0", "cut left 4", "launch 7", "load 5", "watch 0", "board x")
 ) fails :usage(_)
 
+expect parse("Enter 6") == :enter(6)
+expect parse(each("enter 0", "enter 7", "enter 1 2", "withdraw 3", "heat 1")) fails :usage(_)
+expect help().contains("\n{each("enter [1-6]", "withdraw", "heat")} ")
+
 expect parse("left") == :order(:release(:left, 50))
 expect parse("right 1") == :order(:release(:right, 1))
 expect parse("rear 8000") == :order(:release(:rear, 8_000))

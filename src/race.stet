@@ -1,9 +1,12 @@
 // The state that all connections share. A change runs on a draft, so if it's refused or panics, the
 // race stays as it was.
+part marshal
+
 import shared_state { Queue, SharedState, Table, Visitor }
 import ./boat { Boat, Order }
 import ./board { Standing }
-import ./course
+import ./course { Lane }
+import ./entries { Entries }
 import ./film { Film }
 import ./geometry { Point, cell_size }
 import ./hull
@@ -30,6 +33,7 @@ pub type Race {
   racers: Table<Name, Racer> = Table(),
   // A lap waits here, so that a slow disk can't hold up a tick.
   unposted: Queue<Standing> = Queue(),
+  pub readonly entries: Entries = Entries(),
 }
   // Only a tick changes the clock or the film, whoever comes, goes or gives an order.
   claim every pub method except [advance] { @tick == old @tick and identical(@film, old @film) }
@@ -79,6 +83,7 @@ pub fn Race.leave(edit self, name: Name) {
   claim every other: Name { other == name or @has_same_boat_as(old self, other) }
 
   @racers.remove(name)
+  @entries.remove(name)
 }
 
 pub fn Race.names(self) -> List<Name> {

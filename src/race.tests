@@ -5,7 +5,6 @@ import server/saved_state
 import server/scenarios { run_command, set_disk_fault, stored_rows }
 import ./board { database }
 import ./chart
-import ./course { Lane }
 import ./helpers { even_film, launched_boat, sail_alone }
 import ./hull { Outlet }
 import ./laps { Lap }

@@ -1,4 +1,5 @@
 // Why a command was refused. A refused command changes nothing.
+import ./course { Lane }
 import ./hull { Outlet }
 import ./names
 
@@ -18,6 +19,10 @@ pub type Refusal =
   | far_from_dock
   | afloat
   | ashore
+  | already_entered
+  | not_entered
+  | lane_taken(Lane)
+  | heat_full
 
 pub fn Refusal.explanation(self) -> Text {
   match self {
@@ -38,5 +43,9 @@ pub fn Refusal.explanation(self) -> Text {
     :far_from_dock => "you're too far from the dock. To carry your boat back, type: lift"
     :afloat => "your boat is on the water. To take it out, type: lift"
     :ashore => "your boat is ashore. To put it on the water, type: launch"
+    :already_entered => "you're in the next heat already. To give up your lane, type: withdraw"
+    :not_entered => "you haven't entered the next heat"
+    :lane_taken(lane) => "lane {lane} is taken in the next heat"
+    :heat_full => "every lane is taken in the next heat"
   }
 }

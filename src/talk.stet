@@ -126,6 +126,17 @@ fn Session.run(edit self, command: Command) -> Text {
       "ok: no more maps"
     }
     :board(ranking) => wording.standings(database.state(), ranking, @seat?.name)
+    :enter(named) => {
+      name = @name()
+      lane = shared_state.change(Pond, (race, _) => race.enter(name, named))
+      "ok: you're in the next heat, in lane {lane}"
+    }
+    :withdraw => {
+      name = @name()
+      shared_state.change(Pond, (race, _) => race.withdraw(name))
+      "ok: you're out of the next heat"
+    }
+    :heat => shared_state.read(Pond, race => wording.heats(race))
     :help => protocol.help()
     :quit => {
       @is_over = true

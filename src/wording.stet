@@ -9,7 +9,7 @@ import ./laps { Event, Lap }
 import ./motion { Motion, Side }
 import ./names { Name }
 import ./protocol { default_rear_dab }
-import ./race { ticks_per_second }
+import ./race { Race, ticks_per_second }
 
 const places_shown = 10
 const compass_points = ["N", "NE", "E", "SE", "S", "SW", "W", "NW"]
@@ -33,7 +33,7 @@ pub fn confirmation(order: Order, boat: Boat) -> Text {
 }
 
 fn advice_at_launch(hull: Hull) -> Str {
-  if hull.notch(:rear).width == 0 {
+  if not hull.has_rear_notch() {
     "Your hull has no rear notch. To go back and cut one, type: lift"
   } else if hull.spare < default_rear_dab {
     "To fill up with soap, type: load"
@@ -114,6 +114,12 @@ pub fn standings(board: Board, ranking: Ranking, viewer: Name?) -> Text {
 
 fn standing_line(place: Str, name: Name, best: Lap) -> Text {
   "\n{place.pad_start(3)} {name.pad_end(names.max_size)} {lap(best)}"
+}
+
+pub fn heats(race: Race) -> Text {
+  latest = "no heat yet"
+  entrants = race.entries.by_lane.map(entry => " {entry.name} ({entry.lane})").join(",")
+  if entrants.is_empty() { latest } else { "{latest}\nnext:{entrants}" }
 }
 
 test "the standings show ten places, and the viewer" {
