@@ -28,6 +28,23 @@ pub fn place(named: Lane?, afloat: [Point]) -> Point {
   clearest_spot(lane, afloat)
 }
 
+// Where a heat's boats start, in the order of their lanes, which go from lowest to highest.
+pub fn line_up(lanes: [Lane], afloat: [Point]) -> List<Point> {
+  for cells in 0..=max_cells_behind {
+    level = lanes.map(lane => behind_mark(lane, cells))
+    if level.all(point => is_free(point, afloat)) { return level }
+  }
+
+  var starts = List<Point>(), taken = copy afloat
+  for lane in lanes {
+    start = place(lane, taken)
+    starts.push(start)
+    taken.push(start)
+  }
+
+  starts
+}
+
 fn choose_lane(afloat: [Point]) -> Lane {
   preferred_lanes.first_where(lane => is_free(behind_mark(lane, 0), afloat)) else preferred_lanes[0]
 }

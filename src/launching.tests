@@ -48,3 +48,29 @@ test "among boats that have drifted anywhere, a launch finds water, whatever the
   rng.shuffle(edit afloat)
   expect place(named, afloat) == start
 }
+
+test "a heat starts level, in the first column where all its places are free" {
+  cases: List<(List<Point>, Int)> = [
+    ([], 11),
+    ([center(11, 2), center(11, 5)], 11),
+    ([center(11, 4)], 10),
+    ([center(11, 3), center(10, 4), center(8, 6)], 9),
+    ([center(11, 3), center(10, 4), center(9, 6)], 8),
+  ]
+
+  (afloat, column) = each(cases)
+  expect line_up([3, 4, 6], afloat) == [center(column, 3), center(column, 4), center(column, 6)]
+}
+
+test "if no column is free, each of a heat's boats goes where a launch would put it" {
+  afloat = [center(11, 3), center(10, 4), center(9, 3), center(8, 4)]
+  expect line_up([3, 4], afloat) == [center(10, 3), center(11, 4)]
+}
+
+test "a heat's boat keeps clear of those in lower lanes, which are launched first" {
+  afloat = List.filled_by(4, behind => center(11 - behind, 3)) + [center(12, 2)]
+  crowded = afloat + List.filled_by(4, behind => center(11 - behind, 4))
+  [lower, higher] = line_up([3, 4], crowded) else panic("there should be two starts")
+  expect lower == place(3, crowded) and higher == place(4, crowded + [lower])
+  expect higher != place(4, crowded)
+}
