@@ -69,8 +69,7 @@ pub fn Boat.obey(edit self, order: Order, afloat: [Point] = []) {
     }
     :launch(lane) => {
       @check_ashore()
-      start = launching.place(lane, afloat)
-      @voyage = Voyage { motion: Motion.at_rest(start, course.launch_heading) }
+      @launch_at(launching.place(lane, afloat))
     }
     :release(outlet, units) => {
       @check_afloat()
@@ -82,10 +81,26 @@ pub fn Boat.obey(edit self, order: Order, afloat: [Point] = []) {
     :wipe => @wipe()
     :lift => {
       @check_afloat()
-      @wipe()
-      @voyage = none
+      @lift()
     }
   }
+}
+
+// Gets the boat ready for a heat, wherever it is.
+pub fn Boat.lift_and_load(edit self) {
+  @lift()
+  @hull.load()
+}
+
+pub fn Boat.launch_at(edit self, start: Point) {
+  require @voyage is none
+
+  @voyage = Voyage { motion: Motion.at_rest(start, course.launch_heading) }
+}
+
+fn Boat.lift(edit self) {
+  @wipe()
+  @voyage = none
 }
 
 // Returns none if it's ashore.

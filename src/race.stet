@@ -6,11 +6,12 @@ import shared_state { Queue, SharedState, Table, Visitor }
 import ./boat { Boat, Order }
 import ./board { Standing }
 import ./course { Lane }
-import ./entries { Entries }
+import ./entries { Entries, Entry }
 import ./film { Film }
 import ./geometry { Point, cell_size }
 import ./hull
 import ./laps { Lap }
+import ./launching
 import ./names { Name }
 import ./refusal { Refusal }
 import ./wording
@@ -34,6 +35,7 @@ pub type Race {
   // A lap waits here, so that a slow disk can't hold up a tick.
   unposted: Queue<Standing> = Queue(),
   pub readonly entries: Entries = Entries(),
+  pub readonly countdown: Size? = none,  // The ticks that are left until the next heat.
 }
   // Only a tick changes the clock or the film, whoever comes, goes or gives an order.
   claim every pub method except [advance] { @tick == old @tick and identical(@film, old @film) }
@@ -149,6 +151,12 @@ spec fn Race.position_of(self, name: Name) -> Point? {
 // ## Ticks
 
 pub fn Race.advance(edit self) {
+  @sail()
+  @count_down()
+}
+
+// The part of a tick that happens on the water.
+fn Race.sail(edit self) {
   claim @tick == old @tick + 1
 
   // Each boat is moved once, and all by one film, which already has this tick's soap from them all.

@@ -119,7 +119,9 @@ fn standing_line(place: Str, name: Name, best: Lap) -> Text {
 pub fn heats(race: Race) -> Text {
   latest = "no heat yet"
   entrants = race.entries.by_lane.map(entry => " {entry.name} ({entry.lane})").join(",")
-  if entrants.is_empty() { latest } else { "{latest}\nnext:{entrants}" }
+  countdown = race.countdown.map(ticks => " in {seconds(ticks)}") else ""
+  next = entrants + countdown
+  if next.is_empty() { latest } else { "{latest}\nnext:{next}" }
 }
 
 test "the standings show ten places, and the viewer" {
