@@ -13,6 +13,7 @@ pub type Event = started | passed(gate: Size, so_far: Lap) | missed(gate: Size) 
 pub type Progress {
   pub readonly has_started: Bool = false,
   pub readonly so_far: Lap = Lap { ticks: 0, soap: 0 },
+  laps_finished: Size = 0,
   splits: List<Size> = [],  // For each gate that's been passed, how many steps came before it.
   steps: ProofOnly<List<Step>> = proof_only([]),  // Every step since the lap began.
 }
@@ -35,6 +36,11 @@ pub spec fn Progress.has_passed_every_gate(self) -> Bool {
 pub fn Progress.after(take self, step: Step) -> Progress {
   _ = @record(step)
   self
+}
+
+// How many gates the boat has passed in order since its launch, counting the start line each time.
+pub fn Progress.gates_passed(self) -> Size {
+  if @has_started { @laps_finished * (gates.size + 1) + 1 + @splits.size } else { 0 }
 }
 
 pub fn Progress.next_gate(self) -> course.Gate {
@@ -83,7 +89,7 @@ pub fn Progress.record(edit self, step: Step) -> Event? {
   passed = @splits.size
   if passed == gates.size {
     if not step.crosses(start_line) { return none }
-    self = Progress { has_started: true }
+    self = Progress { has_started: true, laps_finished: @laps_finished + 1 }
     return :finished(lap)
   }
 

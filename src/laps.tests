@@ -67,3 +67,15 @@ test "laps match a plain search for the gates in order" (route: List<Crossing>) 
 
   expect laps_of(repeated).size == max(found - 1, 0) / 4
 }
+
+test "the count of gates goes up only at the next one, and carries on from lap to lap" (
+  route: List<Crossing>,
+) {
+  order: List<Crossing> = [:start, :first, :second, :third]
+  var progress = Progress(), found = 0
+  for crossing in route + order + route + order {
+    _ = progress.record(crossing.step())
+    if crossing == order[found % 4] { found += 1 }
+    expect progress.gates_passed() == found
+  }
+}
