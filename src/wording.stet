@@ -4,6 +4,7 @@ import ./board { Board, Ranking }
 import ./course
 import ./film { Film }
 import ./geometry { Heading, cell_size, degree }
+import ./heat { Heat, Starter }
 import ./hull { Hull, Outlet }
 import ./laps { Event, Lap }
 import ./motion { Motion, Side }
@@ -102,18 +103,38 @@ pub fn standings(board: Board, ranking: Ranking, viewer: Name?) -> Text {
 
   var text = "best laps by {ranking.name}"
   for index, leader in leaders {
-    text.add(standing_line("{index + 1}.", leader.name, leader.lap))
+    text.add(standing_line("{index + 1}.", leader.name, lap(leader.lap)))
   }
 
   if viewer is some(name) and not leaders.any(leader => leader.name == name) {
-    if board.best_of(name, ranking) is some(best) { text.add(standing_line("...", name, best)) }
+    if board.best_of(name, ranking) is some(best) {
+      text.add(standing_line("...", name, lap(best)))
+    }
   }
 
   text
 }
 
-fn standing_line(place: Str, name: Name, best: Lap) -> Text {
-  "\n{place.pad_start(3)} {name.pad_end(names.max_size)} {lap(best)}"
+fn standing_line(place: Str, name: Name, feat: Str) -> Text {
+  "\n{place.pad_start(3)} {name.pad_end(names.max_size)} {feat}"
+}
+
+pub fn heat(shown: Heat) -> Text {
+  var text: Text = if shown.is_running() { "heat at {seconds(shown.ticks)}" } else { "last heat" }
+  for starter in shown.in_order() {
+    place = shown.place_of(starter).map(number => "{number}.") else "-"
+    text.add(standing_line(place, starter.name, how_far(starter)))
+  }
+
+  text
+}
+
+fn how_far(starter: Starter) -> Text {
+  if starter.has_retired { return "retired" }
+  if starter.has_finished() { return "finished in {seconds(starter.time)}" }
+  if starter.gates == 0 { return "no gate yet" }
+  latest = if starter.gates == 1 { course.start_line } else { course.gates[starter.gates - 2] }
+  "gate {latest.mark} at {seconds(starter.time)}"
 }
 
 pub fn heats(race: Race) -> Text {
