@@ -106,6 +106,9 @@ fn Boat.lift(edit self) {
 // Returns none if it's ashore.
 pub fn Boat.position(self) -> Point? { @voyage?.motion.position }
 
+// Counts from the latest launch.
+pub fn Boat.gates_passed(self) -> Size { @voyage?.progress.gates_passed() else 0 }
+
 pub fn Boat.can_load(self) -> Bool {
   voyage = @voyage else return true
   course.is_by_dock(voyage.motion.position)

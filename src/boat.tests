@@ -1,4 +1,5 @@
 import ./helpers { launched_boat, sail_alone }
+import ./motion { gliding }
 
 test "a hull is cut ashore, and soap is released afloat" {
   var boat = launched_boat()
@@ -58,4 +59,17 @@ test "lifting a boat out gives up its lap" {
   boat.obey(:lift)
   boat.obey(:launch(3))
   expect boat.voyage?.progress.has_started == false
+}
+
+// Leaves the boat gliding just short of the gate, so that its next move goes through.
+pub fn tow_to(edit boat: Boat, gate: course.Gate) {
+  heading = geometry.degree * match gate.way {
+    :north => 0
+    :east => 90
+    :south => 180
+    :west => 270
+  }
+
+  edit voyage = boat.voyage else panic("the boat is ashore")
+  voyage.motion = gliding(gate.middle().moved(heading, -10), heading)
 }

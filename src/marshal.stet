@@ -22,7 +22,7 @@ pub fn Race.withdraw(edit self, name: Name) {
 // ## The start
 
 fn Race.call_heat_if_due(edit self) {
-  if @entries.by_lane.is_empty() or @countdown is not none { return }
+  if @entries.by_lane.is_empty() or @countdown is not none or @is_heat_running() { return }
   @countdown = countdown_seconds * ticks_per_second
   @tell_everyone("a heat starts in {countdown_seconds}s. To race, type: enter")
 }
@@ -51,6 +51,7 @@ fn Race.start_heat(edit self) {
 
   @lift_and_load(ready)
   @line_up(ready)
+  @heat = Heat(ready)
   @tell_each(ready, "GO! To go forward, type: rear")
 }
 
@@ -67,4 +68,43 @@ fn Race.line_up(edit self, entrants: [Entry]) {
 
 fn Race.tell_each(edit self, entrants: [Entry], notice: Str) {
   for entry in entrants { @tell(entry.name, notice) }
+}
+
+// ## The race
+
+fn Race.is_heat_running(self) -> Bool { @heat is some(latest) and latest.is_running() }
+
+fn Race.follow_heat(edit self) {
+  edit running = @heat else panic("no heat is running")
+  finishers = running.advance(name => @racers.at(name).boat.gates_passed())
+  audience = running.starters.filter(starter => not starter.has_left)
+  for finisher in finishers {
+    for starter in audience { @tell(starter.name, wording.finish(finisher)) }
+  }
+
+  @close_heat_if_over()
+}
+
+fn Race.retire(edit self, name: Name) {
+  edit latest = @heat else return
+  if not latest.is_running() { return }
+  latest.retire(name)
+  @close_heat_if_over()
+}
+
+fn Race.leave_heat(edit self, name: Name) {
+  edit latest = @heat else return
+  if not latest.is_running() { return }
+  latest.leave(name)
+  @close_heat_if_over()
+}
+
+// Call this only if the heat was running until now, so that its result is sent once.
+fn Race.close_heat_if_over(edit self) {
+  latest = @heat else panic("there's no heat to close")
+  if latest.is_running() { return }
+  result = wording.heat(latest)
+  for line in result.lines() { @tell_everyone(line) }
+
+  @call_heat_if_due()
 }

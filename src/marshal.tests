@@ -1,4 +1,5 @@
 // Heats, a tick at a time.
+import ./boat { tow_to }
 import ./motion { Motion }
 
 const call = "* a heat starts in 30s. To race, type: enter"
@@ -60,6 +61,8 @@ test "everyone gets the call, and entrants get the warning at 25 seconds and GO 
 
   expect race.is_ready_at("ann", 11, 3) and race.is_ready_at("bo", 11, 4)
   expect race.news("cy") == [] and race.boat("cy").hull == hull.Hull()
+  expect wording.heats(race).lines()
+    == ["heat at 0.0s", " 1. ann              no gate yet", " 1. bo               no gate yet"]
 }
 
 test "a heat with one fit entrant is off, and her boat sails on as if she hadn't entered" {
@@ -150,4 +153,175 @@ test "an entrant who is out on a lap is brought back clean and full, and the fil
   race.advance()
   plain.advance()
   expect race.is_ready_at("ann", 11, 3) and race.film == plain.film
+}
+
+// ## The race
+
+// At GO, with the news so far read.
+fn heat_between(names: [Name]) -> Race {
+  var race = pond_with_entrants(names)
+  race.wait(30s)
+  for name in names { expect race.news(name).last() == go }
+
+  race
+}
+
+// Takes one tick, in which those boats cross the gate with that mark.
+fn Race.cross(edit self, names: [Name], mark: Char) {
+  gate = course.gates.first_where(each => each.mark == mark) else course.start_line
+  for name in names { tow_to(edit @racers.at_to_edit(name).boat, gate) }
+
+  @advance()
+}
+
+fn Race.cross_each(edit self, names: [Name], marks: Str) {
+  for mark in marks.chars { @cross(names, mark) }
+}
+
+fn Race.wait_until(edit self, since_go: Duration) {
+  @wait(since_go - 200ms * (@heat?.ticks else panic("no heat has started")))
+}
+
+fn Race.cross_at(edit self, since_go: Duration, names: [Name], mark: Char) {
+  @wait_until(since_go - 200ms)
+  @cross(names, mark)
+}
+
+fn Race.shown(self) -> List<Text> { wording.heats(self).lines().map(line => Text(line)) }
+
+fn as_news(lines: [Text]) -> List<Text> { lines.map(line => "* {line}") }
+
+test "gates that were passed before GO don't count, though a lap that ends on that tick is posted" {
+  var race = pond_with_entrants(["ann", "bo"])
+  race.give_order("ann", :launch(none))
+  race.cross_each(["ann"], "S123")
+  race.wait(29s)
+  finishes = each(false, true)
+  if finishes { race.cross(["ann"], 'S') } else { race.advance() }
+
+  expect race.news("ann").last() == go and race.is_ready_at("ann", 11, 3)
+  expect race.take_unposted()?.name == if finishes { "ann" } else { none }
+  expect race.shown()[1] == " 1. ann              no gate yet"
+
+  race.cross(["ann"], 'S')
+  expect race.shown()[1] == " 1. ann              gate S at 0.2s"
+  expect race.take_unposted() is none
+}
+
+test "a heat is timed from GO, and ends at 240 seconds for a boat that missed a gate" {
+  var race = heat_between(["ann", "bo"])
+  race.join("cy")
+  race.cross_at(4s, ["ann", "bo"], 'S')
+  race.cross_at(30s, ["ann", "bo"], '1')
+  race.cross(["ann"], '2')
+  race.cross(["ann", "bo"], '3')
+  race.cross_at(81200ms, ["ann"], 'S')
+  for name in ["ann", "bo"] {
+    expect race.news(name).last() == "* ann finished the heat in 81.2s"
+  }
+
+  expect race.news("cy") == []
+  expect race.take_unposted() == Standing { name: "ann", lap: Lap { ticks: 386, soap: 0 } }
+
+  race.give_order("ann", :lift)
+  places: List<Text> = [
+    " 1. ann              finished in 81.2s",
+    " 2. bo               gate 1 at 30.0s",
+  ]
+  race.wait_until(239800ms)
+  expect race.shown() == ["heat at 239.8s"] + places and race.news("cy") == []
+  race.advance()
+  result = race.shown()
+  expect result == ["last heat"] + places
+  for name in ["ann", "bo", "cy"] { expect race.news(name) == as_news(result) }
+
+  race.cross_each(["bo"], "23S")
+  expect race.take_unposted()?.name == "bo"
+  race.give_order("bo", :lift)
+  race.leave("bo")
+  race.wait(1m)
+  expect race.shown() == result and race.news("ann") == [] and race.news("cy") == []
+}
+
+test "finishers on one tick share a place, and the retired stay retired" {
+  var race = heat_between(["zed", "ann", "bo", "cy", "di"])
+  race.cross_each(["zed", "ann", "bo", "cy", "di"], "S1")
+  race.cross_each(["zed", "ann", "di"], "23")
+  race.give_order("di", :lift)
+  race.cross_at(45s, ["cy"], '2')
+  race.cross_at(47s, ["bo"], '2')
+  race.cross_at(80s, ["ann", "zed"], 'S')
+  expect race.news("di").last_items(2)
+    == ["* zed finished the heat in 80.0s", "* ann finished the heat in 80.0s"]
+  places: List<Text> = [
+    " 1. zed              finished in 80.0s",
+    " 1. ann              finished in 80.0s",
+    " 3. cy               gate 2 at 45.0s",
+    " 4. bo               gate 2 at 47.0s",
+    "  - di               retired",
+  ]
+  expect race.shown()[1..] == places
+
+  race.give_order("di", :launch(none))
+  race.cross_each(["di", "ann"], "S123S")
+  expect race.shown()[1..] == places
+
+  race.leave("bo")
+  race.get_ready(["bo"])
+  race.give_order("bo", :launch(none))
+  race.cross_each(["bo"], "S123S")
+  expect race.shown()[4..] == ["  - di               retired", "  - bo               retired"]
+}
+
+test "whoever takes the name of a racer who has left hears of no finish" {
+  var race = heat_between(["ann", "bo", "cy"])
+  race.cross_each(["ann"], "S123S")
+  for name in ["ann", "bo"] {
+    race.leave(name)
+    race.join(name)
+  }
+
+  race.cross_each(["cy"], "S123S")
+  expect race.shown()[1] == " 1. ann              finished in 1.0s"
+  for name in ["ann", "bo"] { expect race.news(name) == as_news(race.shown()) }
+}
+
+test "the next heat is called only when this one ends, and the result stays until it starts" {
+  var race = heat_between(["ann", "bo"])
+  race.get_ready(["cy"])
+  expect race.enter("ann", none) == 3 and race.enter("cy", none) == 4
+  race.give_order("bo", :lift)
+  race.wait(1m)
+  expect race.shown().last() == "next: ann (3), cy (4)" and race.news("cy") == []
+
+  race.cross_each(["ann"], "S123S")
+  result: List<Text> = [
+    "last heat",
+    " 1. ann              finished in 61.0s",
+    "  - bo               retired",
+  ]
+  for name in ["ann", "bo", "cy"] {
+    expect race.news(name).last_items(4) == as_news(result) + [call]
+  }
+
+  race.wait(29800ms)
+  expect race.shown() == result + ["next: ann (3), cy (4) in 0.2s"]
+  race.advance()
+  expect race.shown()
+    == ["heat at 0.0s", " 1. ann              no gate yet", " 1. cy               no gate yet"]
+}
+
+test "a heat ends as soon as its last racer retires, and one who leaves isn't entered in the next" {
+  var race = heat_between(["ann", "bo"])
+  _ = race.enter("bo", none)
+  race.give_order("ann", :lift)
+  leaves = each(false, true)
+  if leaves { race.leave("bo") } else { race.give_order("bo", :lift) }
+
+  result: List<Text> = ["last heat", "  - ann              retired", "  - bo               retired"]
+  expect race.news("ann") == as_news(result) + if leaves { [] } else { [call] }
+
+  // A heat that's off leaves that result showing.
+  race.wait(30s)
+  expect race.shown() == result and race.news("ann") == []
 }

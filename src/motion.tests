@@ -81,3 +81,7 @@ test "a hull that hits the island head on gets free, and doesn't go through" {
   expect hull.position.y < 7 * cell_size
   expect (hull.position.x - start.position.x).abs() > cell_size
 }
+
+pub fn gliding(position: Point, heading: Heading) -> Motion {
+  Motion { position, heading, speed: 500 }
+}

@@ -9,6 +9,7 @@ import ./course { Lane }
 import ./entries { Entries, Entry }
 import ./film { Film }
 import ./geometry { Point, cell_size }
+import ./heat { Heat }
 import ./hull
 import ./laps { Lap }
 import ./launching
@@ -36,6 +37,7 @@ pub type Race {
   unposted: Queue<Standing> = Queue(),
   pub readonly entries: Entries = Entries(),
   pub readonly countdown: Size? = none,  // The ticks that are left until the next heat.
+  pub readonly heat: Heat? = none,       // The one that's running, or else the last.
 }
   // Only a tick changes the clock or the film, whoever comes, goes or gives an order.
   claim every pub method except [advance] { @tick == old @tick and identical(@film, old @film) }
@@ -86,6 +88,7 @@ pub fn Race.leave(edit self, name: Name) {
 
   @racers.remove(name)
   @entries.remove(name)
+  @leave_heat(name)
 }
 
 pub fn Race.names(self) -> List<Name> {
@@ -133,6 +136,7 @@ pub fn Race.give_order(edit self, name: Name, order: Order) {
 
   afloat = if order is :launch(_) { @positions() } else { [] }
   @racers.at_to_edit(name).boat.obey(order, afloat)
+  if order is :lift { @retire(name) }
 }
 
 fn Race.positions(self) -> List<Point> {
@@ -152,7 +156,7 @@ spec fn Race.position_of(self, name: Name) -> Point? {
 
 pub fn Race.advance(edit self) {
   @sail()
-  @count_down()
+  if @is_heat_running() { @follow_heat() } else { @count_down() }
 }
 
 // The part of a tick that happens on the water.

@@ -137,8 +137,12 @@ fn how_far(starter: Starter) -> Text {
   "gate {latest.mark} at {seconds(starter.time)}"
 }
 
+pub fn finish(starter: Starter) -> Text {
+  "{starter.name} finished the heat in {seconds(starter.time)}"
+}
+
 pub fn heats(race: Race) -> Text {
-  latest = "no heat yet"
+  latest = race.heat.map(shown => heat(shown)) else "no heat yet"
   entrants = race.entries.by_lane.map(entry => " {entry.name} ({entry.lane})").join(",")
   countdown = race.countdown.map(ticks => " in {seconds(ticks)}") else ""
   next = entrants + countdown
