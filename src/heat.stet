@@ -78,6 +78,12 @@ pub fn Heat.place_of(self, starter: Starter) -> Size? {
   1 + @starters.count(other => other.score() < starter.score())
 }
 
+// Returns none unless that racer is racing.
+pub fn Heat.place_so_far(self, name: Name) -> Size? {
+  if not @is_running() { return none }
+  @place_of(try @starters.first_where(starter => starter.name == name and starter.is_racing()))
+}
+
 pub fn Heat.in_order(self) -> List<Starter> {
   @starters.sorted_by(starter => (starter.score(), starter.lane))
 }

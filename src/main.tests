@@ -591,3 +591,67 @@ test "when seven enter at once, six get a lane each" {
         + List.filled_by(6, i => "ok: you're in the next heat, in lane {i + 1}")
   })
 }
+
+test "friends race a heat and start the next, and a restart forgets all but the lap" {
+  with_server(() => {
+    for name in ["ann", "bo", "cy"] { get_ready(name) }
+    expect send("ann", "enter").lines()
+      == ["ok: you're in the next heat, in lane 3", "* a heat starts in 30s. To race, type: enter"]
+    expect_entry("bo", "enter", 4)
+    wait(30s)
+    expect receive("ann") == "* 5s to the heat\n* GO! To go forward, type: rear"
+    expect receive("cy") == "* a heat starts in 30s. To race, type: enter"
+    for line in ["status", "map"] {
+      expect reply_to("bo", line).contains("lap: not started\nheat: place 1 of 2 at ")
+    }
+
+    expect_entry("ann", "enter", 3)
+    expect_entry("cy", "enter", 4)
+    _ = send("bo", "lift")
+    expect send("cy", "heat").ends_with("  - bo               retired\nnext: ann (3), cy (4)")
+
+    heard = sail_lap("ann")
+    after = heard.cut_text("* ann finished the heat in ").1 else panic("ann didn't finish")
+    expect receive("cy").lines() == [
+      "* last heat",
+      "*  1. ann              finished in {after.cut('\n').0}",
+      "*   - bo               retired",
+      "* a heat starts in 30s. To race, type: enter",
+      "* ann posted {lap_in(heard)}",
+    ]
+
+    wait(30s)
+    expect send("bo", "heat")
+      .ends_with("ann              no gate yet\n 1. cy               no gate yet")
+
+    power_loss()
+    start([])
+    connect("later")
+    expect send("later", "heat") == "no heat yet"
+    expect send("later", "board") == "best laps by time\n 1. ann              {lap_in(heard)}"
+  })
+}
+
+test "when a heat's racers all lift or disconnect at once, its result is sent once" {
+  with_server(() => {
+    names = ["ann", "bo", "cy"]
+    for name in names {
+      get_ready(name)
+      _ = send(name, "enter")
+    }
+
+    wait(30s)
+    join("onlooker")
+    _ = simulate(
+      only: [],
+      () => tasks.map(names, name => send(name, if name == "ann" { "lift" } else { "quit" })),
+    )
+    wait(5m)
+    expect receive("onlooker").lines() == [
+      "* last heat",
+      "*   - cy               retired",
+      "*   - ann              retired",
+      "*   - bo               retired",
+    ]
+  })
+}

@@ -189,6 +189,11 @@ fn Race.cross_at(edit self, since_go: Duration, names: [Name], mark: Char) {
 
 fn Race.shown(self) -> List<Text> { wording.heats(self).lines().map(line => Text(line)) }
 
+fn Race.heat_status(self, name: Name) -> Text? {
+  last = try wording.racer_status(self, name).lines().last()
+  if last.starts_with("heat") { last } else { none }
+}
+
 fn as_news(lines: [Text]) -> List<Text> { lines.map(line => "* {line}") }
 
 test "gates that were passed before GO don't count, though a lap that ends on that tick is posted" {
@@ -223,6 +228,9 @@ test "a heat is timed from GO, and ends at 240 seconds for a boat that missed a 
   expect race.news("cy") == []
   expect race.take_unposted() == Standing { name: "ann", lap: Lap { ticks: 386, soap: 0 } }
 
+  expect race.heat_status("bo") == "heat: place 2 of 2 at 81.2s"
+  expect race.heat_status("ann") is none and race.heat_status("cy") is none
+
   race.give_order("ann", :lift)
   places: List<Text> = [
     " 1. ann              finished in 81.2s",
@@ -232,7 +240,7 @@ test "a heat is timed from GO, and ends at 240 seconds for a boat that missed a 
   expect race.shown() == ["heat at 239.8s"] + places and race.news("cy") == []
   race.advance()
   result = race.shown()
-  expect result == ["last heat"] + places
+  expect result == ["last heat"] + places and race.heat_status("bo") is none
   for name in ["ann", "bo", "cy"] { expect race.news(name) == as_news(result) }
 
   race.cross_each(["bo"], "23S")
@@ -266,9 +274,13 @@ test "finishers on one tick share a place, and the retired stay retired" {
   race.cross_each(["di", "ann"], "S123S")
   expect race.shown()[1..] == places
 
+  expect race.heat_status("di") is none
+  expect race.heat_status("bo") == "heat: place 4 of 5 at 81.0s"
+
   race.leave("bo")
   race.get_ready(["bo"])
   race.give_order("bo", :launch(none))
+  expect race.heat_status("bo") is none
   race.cross_each(["bo"], "S123S")
   expect race.shown()[4..] == ["  - di               retired", "  - bo               retired"]
 }

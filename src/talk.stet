@@ -114,7 +114,7 @@ fn Session.run(edit self, command: Command) -> Text {
     :order(order) => give_order(@name(), order)
     :status => {
       name = @name()
-      shared_state.read(Pond, race => wording.status(race.boat(name), race.film))
+      shared_state.read(Pond, race => wording.racer_status(race, name))
     }
     :map => @map()
     :watch(interval) => {
@@ -160,7 +160,7 @@ fn Session.map(self) -> Text {
   shared_state.read(Pond, race => {
     picture = surface.draw(race, viewer)
     name = viewer else return picture
-    "{picture}\n{wording.status(race.boat(name), race.film)}"
+    "{picture}\n{wording.racer_status(race, name)}"
   })
 }
 

@@ -56,6 +56,13 @@ pub fn lap(measured: Lap) -> Text { "{seconds(measured.ticks)} with {measured.so
 
 fn seconds(ticks: Size) -> Text { "{(F64(ticks) / F64(ticks_per_second)).to_fixed(1)}s" }
 
+pub fn racer_status(race: Race, name: Name) -> Text {
+  text = status(race.boat(name), race.film)
+  latest = race.heat else return text
+  place = latest.place_so_far(name) else return text
+  "{text}\nheat: place {place} of {latest.starters.size} at {seconds(latest.ticks)}"
+}
+
 pub fn status(boat: Boat, film: Film) -> Text {
   voyage = boat.voyage else return "ashore\n{supply(boat.hull)}"
   "{movement(voyage.motion, film)}\n{supply(boat.hull)}\n{next_gate(voyage)}"
