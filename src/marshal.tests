@@ -1,4 +1,5 @@
 // Heats, a tick at a time.
+import random
 import ./boat { tow_to }
 import ./motion { Motion }
 
@@ -336,4 +337,208 @@ test "a heat ends as soon as its last racer retires, and one who leaves isn't en
   // A heat that's off leaves that result showing.
   race.wait(30s)
   expect race.shown() == result and race.news("ann") == []
+}
+
+// ## A plain model, written from the ticket
+
+// Each connection is a new guest, whatever their name.
+data Guest { name: Name, has_notch: Bool = true, lane: Int? = none, news: List<Text> = [] }
+
+// `times` has the time of each gate that's been passed.
+data Runner { guest: Int, name: Name, lane: Int, times: List<Int> = [], has_retired: Bool = false }
+
+data Model {
+  guests: List<Guest> = [],
+  runners: List<Runner> = [],
+  now: Int = 0,
+  due: Int? = none,
+  began: Int? = none,  // This is none unless a heat is running.
+}
+
+fn tenths(ticks: Int) -> Text { "{ticks / 5}.{ticks % 5 * 2}s" }
+
+fn Runner.is_racing(self) -> Bool { not @has_retired and @times.size < 5 }
+
+fn Runner.beats(self, other: Runner) -> Bool {
+  if @has_retired or other.has_retired { return not @has_retired }
+  if @times.size != other.times.size { return @times.size > other.times.size }
+  @times.last() is some(mine) and other.times.last() is some(theirs) and mine < theirs
+}
+
+fn Model.place(self, runner: Runner) -> Int { 1 + @runners.count(other => other.beats(runner)) }
+
+fn Model.result(self) -> List<Text> {
+  if @runners.is_empty() { return ["no heat yet"] }
+  var lines: List<Text> = [@began.map(began => "heat at {tenths(@now - began)}") else "last heat"]
+  for runner in @runners.sorted_by(each => (@place(each), each.lane)) {
+    (place, name) = (@place(runner), runner.name.pad_end(16))
+    lines.push(match runner.times {
+      _ if runner.has_retired => "  - {name} retired"
+      [] => " {place}. {name} no gate yet"
+      [_, _, _, _, time] => " {place}. {name} finished in {tenths(time)}"
+      [.., time] => " {place}. {name} gate {Char("S123"[runner.times.size - 1])} at {tenths(time)}"
+    })
+  }
+
+  lines
+}
+
+fn Model.shown(self) -> List<Text> {
+  entrants = @guests.filter_map(guest => guest.lane.map(lane => (lane, "{guest.name} ({lane})")))
+  var words = List<Text>()
+  if not entrants.is_empty() { words.push(entrants.sorted().map(pair => pair.1).join(", ")) }
+  if @due is some(due) { words.push("in {tenths(due - @now)}") }
+  @result() + if words.is_empty() { [] } else { ["next: {words.join(" ")}"] }
+}
+
+fn Model.status(self, guest: Int) -> Text? {
+  began = try @began
+  runner = try @runners.first_where(each => each.guest == guest and each.is_racing())
+  "heat: place {@place(runner)} of {@runners.size} at {tenths(@now - began)}"
+}
+
+fn Model.enter(edit self, guest: Int, named: Int?) -> Int? {
+  if @guests[guest].lane is not none or not @guests[guest].has_notch { return none }
+  wanted: List<Int> = if named is some(lane) { [lane] } else { [3, 4, 2, 5, 1, 6] }
+  lane = try wanted.filter(each => not @guests.any(other => other.lane == each)).first()
+  @guests[guest].lane = lane
+  lane
+}
+
+fn Model.retire(edit self, guest: Int) {
+  for edit runner in @runners {
+    if @began is not none and runner.guest == guest and runner.is_racing() {
+      runner.has_retired = true
+    }
+  }
+}
+
+// The rules that apply after anything happens.
+fn Model.settle(edit self) {
+  var news = List<Text>()
+  if @began is some(began)
+      and (@now == began + 1_200 or not @runners.any(each => each.is_racing())) {
+    @began = none
+    news = as_news(@result())
+  }
+
+  if @began is none and @due is none and @guests.any(guest => guest.lane is not none) {
+    @due = @now + 150
+    news.push(call)
+  }
+
+  for edit guest in @guests { guest.news.extend(news) }
+}
+
+fn Model.tick(edit self, crossers: [Int], mark: Char) {
+  @now += 1
+  audience = @runners.map(runner => runner.guest)
+  for edit runner in @runners {
+    began = @began else break
+    if not runner.is_racing() or not crossers.has(runner.guest) { continue }
+    if Char("S123S"[runner.times.size]) == mark { runner.times.push(@now - began) }
+    if runner.is_racing() { continue }
+    for guest in audience {
+      @guests[guest].news.push("* {runner.name} finished the heat in {tenths(@now - began)}")
+    }
+  }
+
+  for edit guest in @guests {
+    if @due == @now + 25 and guest.lane is not none { guest.news.push(warning) }
+  }
+
+  if @due == @now { @start() }
+  @settle()
+}
+
+fn Model.start(edit self) {
+  @due = none
+  var ready = List<Runner>()
+  for index, edit guest in @guests {
+    lane = guest.lane.take() else continue
+    if guest.has_notch {
+      ready.push(Runner { guest: index, name: guest.name, lane })
+    } else {
+      guest.news.push("* you're left out of the heat, since your hull has no rear notch")
+    }
+  }
+
+  for runner in ready {
+    @guests[runner.guest].news.push(if ready.size < 2 { off } else { go })
+  }
+
+  if ready.size >= 2 {
+    (@runners, @began) = (ready.sorted_by(runner => runner.lane), @now)
+  }
+}
+
+type FieldSize = Int where 2 <= it <= 7
+
+test "whatever racers do, heats agree with the model" (size: FieldSize, seed: u64) {
+  var race = Race {}, model = Model {}, rng = random.new(seed)
+  names = List.filled_by(size, seat => Name("r{seat}"))
+  race.get_ready(names)
+  model.guests = names.map(name => Guest { name })
+  var guests = List.filled_by(size, seat => seat)  // Who holds each name.
+
+  for _ in 0..300 {
+    seat = rng.below(size)
+    (name, guest) = (names[seat], guests[seat])
+    match rng.below(50) {
+      0..=9 => {
+        named = Lane.of(rng.below(12))
+        expect (some(race.enter(name, named)) catch _ { none }) == model.enter(guest, named)
+      }
+      10 => {
+        if model.guests[guest].lane.take() is none {
+          expect race.withdraw(name) fails :not_entered
+        } else {
+          race.withdraw(name)
+        }
+      }
+      11 | 12 => {
+        race.give_order(name, :lift) catch :ashore {}
+        race.give_order(name, :fold)
+        model.guests[guest].has_notch = rng.below(3) > 0
+        if model.guests[guest].has_notch { race.give_order(name, :cut(:rear, 1)) }
+        model.retire(guest)
+      }
+      13 => {
+        race.leave(name)
+        model.guests[guest].lane = none
+        model.retire(guest)
+        model.settle()
+        race.get_ready([name])
+        guests[seat] = model.guests.size
+        model.guests.push(Guest { name })
+      }
+      14..=16 => race.give_order(name, :launch(none)) catch :afloat {}
+      17..=21 => {
+        for _ in 0..rng.below(300) {
+          race.advance()
+          model.tick([], 'S')
+        }
+      }
+      else => {
+        mark = Char("S123"[rng.below(4)])
+        seats = List
+          .filled_by(size, each => each)
+          .filter(each => race.boat(names[each]).voyage is not none and rng.below(3) > 0)
+        race.cross(seats.map(each => names[each]), mark)
+        model.tick(seats.map(each => guests[each]), mark)
+      }
+    }
+
+    model.settle()
+    expect race.shown() == model.shown()
+    for each, holder in guests {
+      expect race.heat_status(names[each]) == model.status(holder)
+      expect race.news(names[each]).filter(line => not is_about_own_lap(line))
+        == replace(edit model.guests[holder].news, [])
+    }
+  }
+}
+
+fn is_about_own_lap(line: Str) -> Bool {
+  ["* you've crossed", "* gate", "* that doesn't", "* LAP"].any(start => line.starts_with(start))
 }
