@@ -106,9 +106,6 @@ fn Boat.lift(edit self) {
 // Returns none if it's ashore.
 pub fn Boat.position(self) -> Point? { @voyage?.motion.position }
 
-// Counts from the latest launch.
-pub fn Boat.gates_passed(self) -> Size { @voyage?.progress.gates_passed() else 0 }
-
 pub fn Boat.can_load(self) -> Bool {
   voyage = @voyage else return true
   course.is_by_dock(voyage.motion.position)
@@ -127,11 +124,12 @@ fn Boat.wipe(edit self) {
 }
 
 // A boat that's ashore stays as it is. One that's afloat is moved once by the film, and its lap
-// records that very move, with the soap that left the hull.
+// records that very move, with the soap that left the hull, and the next gate if it went through.
 pub spec fn Boat.is_one_tick_after(self, earlier: Boat, film: Film) -> Bool {
   before = earlier.voyage else return identical(self, earlier)
   after = @voyage else return false
   soap = earlier.hull.aboard() - @hull.aboard()
+  next = course.gate_after(before.progress.gates_passed)
   soap >= 0
     and after.motion == before.motion.advanced(film)
     and identical(after.progress, before.progress.after(Step {
@@ -139,6 +137,9 @@ pub spec fn Boat.is_one_tick_after(self, earlier: Boat, film: Film) -> Bool {
       to: after.motion.position,
       soap,
     }))
+    and after.progress.gates_passed
+      == before.progress.gates_passed
+        + Int(next.is_passed_between_ends(before.motion.position, after.motion.position))
 }
 
 // Whether the boat had passed every gate a tick earlier, and has now crossed the start line.

@@ -33,6 +33,16 @@ pub const gates = [
   Gate { mark: '3', way: :north, line: 9, first: 3, last: 8 },
 ]
 
+// The gate that comes next for a boat which has passed that many, counting the start line.
+pub spec fn gate_after(passed: Int) -> Gate {
+  match passed.floor_mod(4) {
+    0 => start_line
+    1 => gates[0]
+    2 => gates[1]
+    else => gates[2]
+  }
+}
+
 // A boat crosses a gate by moving from behind its line to on or past it, between its ends. What
 // counts is where the move meets the line, and not where it stops.
 pub fn Gate.is_crossed(self, from: Point, to: Point) -> Bool {
@@ -64,7 +74,7 @@ fn meets_line_before(start: Place, end: Place, along: Int) -> Bool {
 
 // The rule as it's seen from the boat, which reaches the line with one of the gate's ends on each
 // side. Like a cell, a gate includes its north or west edge, and not the other.
-spec fn Gate.is_passed_between_ends(self, from: Point, to: Point) -> Bool {
+pub spec fn Gate.is_passed_between_ends(self, from: Point, to: Point) -> Bool {
   line = @line * cell_size + cell_size / 2
   (first, last) = (@first * cell_size, (@last + 1) * cell_size)
   match @way {

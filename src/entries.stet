@@ -7,6 +7,16 @@ import ./refusal { Refusal }
 pub data Entry { name: Name, lane: Lane }
 
 pub type Entries { pub readonly by_lane: List<Entry> = [] }
+  // No lane is taken twice, and nobody has two.
+  claim is_start_list(@by_lane)
+
+pub spec fn is_start_list(list: [Entry]) -> Bool {
+  every at, entry in list {
+    every other in 0..at {
+      list[other].lane < entry.lane and list[other].name != entry.name
+    }
+  }
+}
 
 pub fn Entries.new() -> Entries { Entries {} }
 
@@ -16,6 +26,13 @@ fn Entries.is_open(self, lane: Lane) -> Bool { @by_lane.all(entry => entry.lane 
 
 // Returns the lane that's taken.
 pub fn Entries.add(edit self, name: Name, named: Lane?) -> Lane {
+  claim if succeeds {
+    @by_lane.has(Entry { name, lane: result }) and (named else result) == result
+  }
+
+  claim every entry in old @by_lane { @by_lane.has(entry) }
+  claim every entry in @by_lane { entry.name == name or (old @by_lane).has(entry) }
+
   if @has(name) { fail Refusal.already_entered }
   lane = named else preferred_lanes.first_where(each => @is_open(each)) else fail Refusal.heat_full
   if not @is_open(lane) { fail Refusal.lane_taken(lane) }
@@ -25,4 +42,10 @@ pub fn Entries.add(edit self, name: Name, named: Lane?) -> Lane {
 }
 
 // Does nothing if the racer hasn't entered.
-pub fn Entries.remove(edit self, name: Name) { @by_lane.retain(entry => entry.name != name) }
+pub fn Entries.remove(edit self, name: Name) {
+  claim every entry: Entry {
+    @by_lane.has(entry) == (entry.name != name and (old @by_lane).has(entry))
+  }
+
+  @by_lane.retain(entry => entry.name != name)
+}

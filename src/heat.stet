@@ -9,18 +9,32 @@ const max_ticks = 240 * ticks_per_second
 // A lap passes the start line twice.
 const gates_to_finish = course.gates.size + 2
 
+pub type GateCount = Int where 0 <= it <= gates_to_finish
+
 pub data Starter {
   name: Name,
   lane: Lane,
-  gates: Size = 0,  // How many it has passed in order since GO, counting the start line.
-  time: Size = 0,   // When it passed the latest, in ticks since GO.
+  gates: GateCount = 0,  // How many it has passed in order since GO, counting the start line.
+  time: Size = 0,        // When it passed the latest, in ticks since GO.
   has_retired: Bool = false,
   has_left: Bool = false,  // If so, a racer with this name is someone else.
 }
 
-pub fn Starter.has_finished(self) -> Bool { @gates >= gates_to_finish }
+pub fn Starter.has_finished(self) -> Bool {
+  claim result == (@gates == 5)  // S, 1, 2, 3 and S again.
+
+  @gates == gates_to_finish
+}
 
 pub fn Starter.is_racing(self) -> Bool { not @has_retired and not @has_finished() }
+
+// Whether it now has that many gates, with that time if the latest is new, and is otherwise the
+// same.
+pub spec fn Starter.has_reached(self, gates: Int, time: Int, earlier: Starter) -> Bool {
+  @gates == gates
+    and @time == (if gates == earlier.gates { earlier.time } else { time })
+    and self == Starter { ..earlier, gates: @gates, time: @time }
+}
 
 // Lower is better. A finish is just the last gate, so finishers come first, by time.
 fn Starter.score(self) -> (Bool, Int, Int) {
@@ -30,6 +44,8 @@ fn Starter.score(self) -> (Bool, Int, Int) {
 // The starters are in the order of their lanes. Once a heat is over, its clock and places are
 // fixed.
 pub type Heat { pub readonly ticks: Size = 0, pub readonly starters: List<Starter> }
+  // Nobody who has finished can lose their place by retiring.
+  claim every starter in @starters { not (starter.has_finished() and starter.has_retired) }
 
 pub fn Heat.new(entrants: [Entry]) -> Heat {
   Heat { starters: entrants.map(entry => Starter { name: entry.name, lane: entry.lane }) }
@@ -40,14 +56,22 @@ pub fn Heat.is_running(self) -> Bool {
 }
 
 // Call this once the boats have moved. Returns those who finish on this tick.
-pub fn Heat.advance(edit self, gates_passed: fn(Name) -> Size) -> List<Starter> {
+pub fn Heat.advance(edit self, gates_passed: fn(Name) -> Size?) -> List<Starter> {
   require @is_running()
+  claim @ticks == old @ticks + 1 and @starters.size == old @starters.size
+  claim every at, before in old @starters {
+    if before.is_racing() {
+      gates_passed(before.name) is some(gates) and @starters[at].has_reached(gates, @ticks, before)
+    } else {
+      @starters[at] == before
+    }
+  }
 
   @ticks += 1
   var finishers = List<Starter>()
   for edit starter in @starters {
     if not starter.is_racing() { continue }
-    gates = gates_passed(starter.name)
+    gates = gates_passed(starter.name) else panic("a racing boat isn't afloat")
     if gates == starter.gates { continue }
     starter.gates = gates
     starter.time = @ticks
@@ -59,6 +83,8 @@ pub fn Heat.advance(edit self, gates_passed: fn(Name) -> Size) -> List<Starter> 
 
 // Does nothing unless that racer is still racing.
 pub fn Heat.retire(edit self, name: Name) {
+  claim @has_only_retired(name, old self)
+
   if not @is_running() { return }
   for edit starter in @starters {
     if starter.name == name and starter.is_racing() { starter.has_retired = true }
@@ -66,16 +92,40 @@ pub fn Heat.retire(edit self, name: Name) {
 }
 
 pub fn Heat.leave(edit self, name: Name) {
+  claim @has_only_retired(name, old self)
+
   @retire(name)
   for edit starter in @starters {
     if starter.name == name { starter.has_left = true }
   }
 }
 
+// Whether that racer has retired if they were racing, and all else that decides places is the same.
+pub spec fn Heat.has_only_retired(self, name: Name, earlier: Heat) -> Bool {
+  @ticks == earlier.ticks
+    and @starters.size == earlier.starters.size
+    and every at, before in earlier.starters {
+      retires = earlier.is_running() and before.name == name and before.is_racing()
+      @starters[at] == Starter {
+        ..before,
+        has_retired: before.has_retired or retires,
+        has_left: @starters[at].has_left,
+      }
+    }
+}
+
 // Returns none if the starter has retired. Equals share a place.
 pub fn Heat.place_of(self, starter: Starter) -> Size? {
   if starter.has_retired { return none }
   1 + @starters.count(other => other.score() < starter.score())
+}
+
+// A finisher is placed, and ahead of every boat that finished later or hasn't finished.
+pub proof fn finishers_come_first(heat: Heat, mine: Starter, theirs: Starter) {
+  require heat.starters.has(mine) and heat.starters.has(theirs)
+  require mine.has_finished() and (not theirs.has_finished() or theirs.time > mine.time)
+  claim heat.place_of(mine) is some(place)
+    and (heat.place_of(theirs) is none or (heat.place_of(theirs) is some(other) and place < other))
 }
 
 // Returns none unless that racer is racing.

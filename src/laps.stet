@@ -13,7 +13,8 @@ pub type Event = started | passed(gate: Size, so_far: Lap) | missed(gate: Size) 
 pub type Progress {
   pub readonly has_started: Bool = false,
   pub readonly so_far: Lap = Lap { ticks: 0, soap: 0 },
-  laps_finished: Size = 0,
+  // How many gates have been passed in order since the launch, counting the start line each time.
+  pub readonly gates_passed: Size = 0,
   splits: List<Size> = [],  // For each gate that's been passed, how many steps came before it.
   steps: ProofOnly<List<Step>> = proof_only([]),  // Every step since the lap began.
 }
@@ -23,6 +24,7 @@ pub type Progress {
   claim @splits.size <= gates.size
   claim every gate, at in @splits { at < @steps.size and @steps[at].crosses(gates[gate]) }
   claim every gate in 1..@splits.size { @splits[gate - 1] < @splits[gate] }
+  claim if @has_started { @gates_passed % 4 == (@splits.size + 1) % 4 } else { @gates_passed == 0 }
 
 pub fn Progress.new() -> Progress { Progress {} }
 
@@ -36,11 +38,6 @@ pub spec fn Progress.has_passed_every_gate(self) -> Bool {
 pub fn Progress.after(take self, step: Step) -> Progress {
   _ = @record(step)
   self
-}
-
-// How many gates the boat has passed in order since its launch, counting the start line each time.
-pub fn Progress.gates_passed(self) -> Size {
-  if @has_started { @laps_finished * (gates.size + 1) + 1 + @splits.size } else { 0 }
 }
 
 pub fn Progress.next_gate(self) -> course.Gate {
@@ -76,9 +73,12 @@ pub fn Progress.record(edit self, step: Step) -> Event? {
     @splits.size == old @splits.size + 1
   }
 
+  // The count of gates goes up by one when the boat crosses the next in order, and only then.
+  claim @gates_passed == old @gates_passed + Int(step.crosses(course.gate_after(old @gates_passed)))
+
   if not @has_started {
     if not step.crosses(start_line) { return none }
-    self = Progress { has_started: true }
+    self = Progress { has_started: true, gates_passed: 1 }
     return :started
   }
 
@@ -89,12 +89,13 @@ pub fn Progress.record(edit self, step: Step) -> Event? {
   passed = @splits.size
   if passed == gates.size {
     if not step.crosses(start_line) { return none }
-    self = Progress { has_started: true, laps_finished: @laps_finished + 1 }
+    self = Progress { has_started: true, gates_passed: @gates_passed + 1 }
     return :finished(lap)
   }
 
   if step.crosses(gates[passed]) {
     @splits.push(lap.ticks - 1)
+    @gates_passed += 1
     return :passed(passed + 1, lap)
   }
 

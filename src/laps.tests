@@ -76,6 +76,6 @@ test "the count of gates goes up only at the next one, and carries on from lap t
   for crossing in route + order + route + order {
     _ = progress.record(crossing.step())
     if crossing == order[found % 4] { found += 1 }
-    expect progress.gates_passed() == found
+    expect progress.gates_passed == found
   }
 }

@@ -30,19 +30,43 @@ pub fn place(named: Lane?, afloat: [Point]) -> Point {
 
 // Where a heat's boats start, in the order of their lanes, which go from lowest to highest.
 pub fn line_up(lanes: [Lane], afloat: [Point]) -> List<Point> {
+  proved require every at, lane in lanes {
+    every other in 0..at { lanes[other] < lane }
+  }
+
+  claim result.size == lanes.size
+  claim every at, start in result { is_start_in(lanes[at], start) }
+
+  // Each keeps clear of the boats that are afloat, and of the heat's others.
+  claim if afloat.size + lanes.size <= spot_count {
+    every at, start in result { is_clear(start, afloat) and is_clear(start, result[..at]) }
+  }
+
   for cells in 0..=max_cells_behind {
     level = lanes.map(lane => behind_mark(lane, cells))
     if level.all(point => is_free(point, afloat)) { return level }
   }
 
   var starts = List<Point>(), taken = copy afloat
-  for lane in lanes {
+  for done, lane in lanes {
+    invariant starts.size == done and taken == afloat + starts
+    invariant every at, start in starts { is_start_in(lanes[at], start) }
+    invariant if afloat.size + lanes.size <= spot_count {
+      every at, start in starts { is_clear(start, afloat) and is_clear(start, starts[..at]) }
+    }
+
     start = place(lane, taken)
     starts.push(start)
     taken.push(start)
   }
 
   starts
+}
+
+pub spec fn is_start_in(lane: Lane, point: Point) -> Bool {
+  course.is_by_dock(point)
+    and point.x < start_line.line * cell_size
+    and course.lane_of(point) == lane
 }
 
 fn choose_lane(afloat: [Point]) -> Lane {

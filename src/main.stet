@@ -14,6 +14,8 @@ import ./talk
 
 // These are the only ways in, so no new command can get around the claims that are made there.
 claim never uses race.Race.give_order except [talk.Session.run]
+claim never uses race.Race.enter except [talk.Session.run]
+claim never uses race.Race.withdraw except [talk.Session.run]
 claim never uses race.Race.leave except [talk.leave]
 claim never uses race.Race.advance except [officials.keep_time]
 claim never uses race.Race.take_unposted except [officials.keep_score, officials.post_last_laps]

@@ -50,6 +50,19 @@ pub type Race {
   // Only a tick sends laps to the board, and they stay in line even if their racers leave.
   claim every pub method except [advance, take_unposted] { identical(@unposted, old @unposted) }
 
+  // A racer is in the next heat only if they've entered it, and haven't left the pond since.
+  claim every pub method except [enter] {
+    every entry in @entries.by_lane { (old @entries).by_lane.has(entry) }
+  }
+
+  // This is true of a new pond, which has no heat and no entries, so it's always true.
+  claim every pub method {
+    if (old self).is_in_step() { @is_in_step() }
+  }
+
+  // Only a tick starts a heat or earns a place in it. Of these others, two can retire their racer.
+  claim every pub method except [advance, give_order, leave] { identical(@heat, old @heat) }
+
 // This is also true if the racer is in neither race.
 spec fn Race.has_same_boat_as(self, earlier: Race, name: Name) -> Bool {
   identical(@racers.get(name)?.boat, earlier.racers.get(name)?.boat)
@@ -83,7 +96,8 @@ pub fn Race.join(edit self, name: Name) {
 }
 
 pub fn Race.leave(edit self, name: Name) {
-  claim not @racers.has(name)
+  claim not @racers.has(name) and not @entries.has(name)
+  claim @has_only_retired(name, old self)
   claim every other: Name { other == name or @has_same_boat_as(old self, other) }
 
   @racers.remove(name)
@@ -134,6 +148,13 @@ pub fn Race.give_order(edit self, name: Name, order: Order) {
   claim order is :fold or @soap_aboard(name) >= old @soap_aboard(name)
   claim if succeeds and order is :load { @soap_aboard(name) == hull.capacity }
 
+  // A lift retires its racer from a heat, and no other order has any effect on one.
+  claim if succeeds and order is :lift {
+    @has_only_retired(name, old self)
+  } else {
+    identical(@heat, old @heat)
+  }
+
   afloat = if order is :launch(_) { @positions() } else { [] }
   @racers.at_to_edit(name).boat.obey(order, afloat)
   if order is :lift { @retire(name) }
@@ -155,6 +176,31 @@ spec fn Race.position_of(self, name: Name) -> Point? {
 // ## Ticks
 
 pub fn Race.advance(edit self) {
+  claim @tick == old @tick + 1
+
+  // The boats sail first, and just once. Heats leave the film and the laps as that left them.
+  claim Race.sail.calls.size == 1
+  claim before Race.sail(race) { identical(race, old self) }
+  claim every Race.sail(sailed) returned _ {
+    identical(@film, sailed.film) and identical(@unposted, sailed.unposted)
+  }
+
+  // A heat touches a boat only as it starts, and only if the boat's racer entered it.
+  claim every name: Name {
+    @has_moved_once_since(old self, name, (old self).soaped_film())
+      or (old @countdown == 1 and (old @entries).has(name) and @is_racing(name))
+  }
+
+  // In a heat, a gate is earned just by this tick's move, through the gate that's next in order.
+  claim if (old self).is_in_step() and old @is_heat_running() {
+    @has_followed_moves_since(old self)
+  }
+
+  // Otherwise the last heat's places stay, unless a new one starts.
+  claim if not old @is_heat_running() and not identical(@heat, old @heat) {
+    @has_just_started(old self)
+  }
+
   @sail()
   if @is_heat_running() { @follow_heat() } else { @count_down() }
 }

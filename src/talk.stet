@@ -43,6 +43,15 @@ unique type Session { seat: Seat? = none, watch: Watch? = none, is_over: Bool = 
     before Race.give_order(_, name, _) { old @seat?.name == name }
   }
 
+  // Nor can it enter anyone else for a heat, or withdraw them.
+  claim every method {
+    before Race.enter(_, name, _) { old @seat?.name == name }
+  }
+
+  claim every method {
+    before Race.withdraw(_, name) { old @seat?.name == name }
+  }
+
   // It gets a seat only by joining under that name, which fails if anyone else has it.
   claim every method {
     @seat?.name == old @seat?.name
