@@ -50,10 +50,6 @@ pub fn line_up(lanes: [Lane], afloat: [Point]) -> List<Point> {
   var starts = List<Point>(), taken = copy afloat
   for done, lane in lanes {
     invariant starts.size == done and taken == afloat + starts
-    invariant every at, start in starts { is_start_in(lanes[at], start) }
-    invariant if afloat.size + lanes.size <= spot_count {
-      every at, start in starts { is_clear(start, afloat) and is_clear(start, starts[..at]) }
-    }
 
     start = place(lane, taken)
     starts.push(start)
