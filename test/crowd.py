@@ -1,5 +1,6 @@
 #!/usr/bin/env python3
-"""Fills the built server with racers, and checks that the race keeps its pace while one floods it."""
+"""Fills the built server with racers, and checks that the race keeps its pace while one floods it,
+and that a heat can be run among them."""
 import os
 import re
 import socket
@@ -40,11 +41,30 @@ def launch(number):
 
 
 def flood(racer):
-    lines = "lift\nlaunch 1\n" * RELAUNCHES + "map\nwipe\n" * FLOOD_SIZE + "quit"
+    lines = "lift\nlaunch 1\n" * RELAUNCHES + "map\nwipe\n" * FLOOD_SIZE
+    lines += "enter\nheat\nwithdraw\n" * FLOOD_SIZE + "quit"
     writer = threading.Thread(target=racer.send, args=(lines,))
     writer.start()
     racer.read_until("ok: goodbye")
     writer.join()
+
+
+def enter(racer):
+    racer.send("enter")
+    racer.read_until("ok: you're in the next heat")
+
+
+def run_heat(entrants, onlookers):
+    for racer in entrants:
+        racer.read_until("* GO!")
+    for racer in entrants:
+        racer.send("status")
+        assert " of 6 at " in racer.read_until("heat: place ")
+    for racer in entrants:
+        racer.send("lift")
+    for racer in onlookers:
+        racer.read_until("* last heat")
+        assert all(racer.lines.readline().endswith(" retired\n") for _ in entrants)
 
 
 def check(server):
@@ -53,6 +73,10 @@ def check(server):
     first.read_until("the clock is running")
     crowd = [launch(number) for number in range(3, MAX_CONNECTIONS + 2)]
     Client().read_until("the pond is full")
+
+    entrants = crowd[:6]
+    for racer in entrants[:5]:  # The last lane is left for the flood.
+        enter(racer)
 
     began, lap_before = time.monotonic(), first.lap_seconds()
     for racer in crowd:
@@ -64,6 +88,9 @@ def check(server):
     raced, elapsed = first.lap_seconds() - lap_before, time.monotonic() - began
     print(f"the race moved on by {raced:.1f}s in {elapsed:.1f}s")
     assert elapsed / 2 <= raced <= elapsed + 0.4
+
+    enter(entrants[5])
+    run_heat(entrants, crowd)
 
     server.terminate()
     first.read_until("the pond is closing")
