@@ -47,7 +47,7 @@ None.
 
 ### Settled by the owner
 - Names have no passwords. Laps belong to the name, so news of one goes to whoever holds it.
-- Only posted laps outlast a restart. The film, and the count of soap, begin again.
+- Only posted laps outlast a restart. The film, the count of soap and the heats begin again.
 - The pond has one size, and soap isn't rationed, since a new connection would get round a ration.
 - Visitors keep their places, since they could as easily join.
 - A boat whose move panics isn't lifted out, as no input is known to cause that.

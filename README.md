@@ -69,9 +69,24 @@ A refusal starts with `no:`, and news that you didn't ask for starts with `*`.
 
 A narrow rear notch is slower, but goes further. In a thick film you can barely steer, so look for the water behind a skimmer or downstream of a spring, or `wipe` and wait.
 
+### Heats
+A heat is one lap from one start, for two to six boats. The first `enter` begins a 30-second countdown, once any heat that's running has ended, and every racer is told. You can sail or refold until GO. Your boat is then lifted, loaded and launched in its lane, level with the others if there's room. An entrant with no rear notch is left out, and with fewer than two the heat is off. Everyone else sails on as usual, in the same water.
+
+    heat at 91.0s
+     1. ann              finished in 81.2s
+     2. bo               gate 2 at 47.0s
+     3. cy               no gate yet
+      - zed              retired
+    next: ann (3), bo (4)
+
+- Times count from GO. Your lap is also timed from the start line, and posted, as any other is.
+- Finishers come first, by time. The rest follow by gates passed, and then by who passed the latest one sooner. Equals share a place. While you race, your status shows yours.
+- If you `lift` or disconnect before finishing, you've retired from that heat for good.
+- A heat ends when nobody is still racing, or after 240 seconds. Every racer is sent the result, and `heat` shows it until another starts.
+
 ### Sharing the pond
 - Names have no passwords, so yours is held only while you're connected. Laps belong to the name, and news of one goes to whoever holds it.
-- Only posted laps outlast a restart. The film, and the count of soap, begin again.
+- Only posted laps outlast a restart. The film, the count of soap and the heats begin again.
 - The pond has one size, however many race, and soap isn't rationed. A crowd, or one racer who keeps dumping soap, can spoil it for everyone.
 - There are 500 places. A visitor who only looks keeps theirs, just as a racer does.
 
@@ -80,21 +95,25 @@ The numbers are those of the rules in NOTES.md.
 
 1. **Thrust.** A boat's move depends on no soap but that within two cells of it, along each axis. If the film there is even, it gives no thrust, whatever lies elsewhere: speed and spin only die down, a boat at rest stays as it is, and only a bank can turn one that isn't spinning. No order moves a boat that stays afloat, and a boat is never on land.
    *Only tested:* which way an uneven film pushes, how hard, and how a bank turns a boat.
-2. **Soap in the pond.** The soap on the water, the soap skimmed and the soap drained always add up to the soap released. On each tick, the water gains exactly what the boats lose, and a boat's soap lands within two cells of it. Spreading and drifting lose none, and leave none on land. Soap leaves only under a skimmer, which takes it all, or at the outflow. Joining, leaving and giving orders don't change the film.
+2. **Soap in the pond.** The soap on the water, the soap skimmed and the soap drained always add up to the soap released. As the boats sail each tick, the water gains exactly what they lose, and a boat's soap lands within two cells of it. Spreading and drifting lose none, and leave none on land. Soap leaves only under a skimmer, which takes it all, or at the outflow. Joining, leaving, giving orders and starting a heat don't change the film.
    *Only tested:* the skimmers' paths, which way and how fast the film spreads, drifts and drains, and the map that shows it.
-3. **Soap aboard.** A racer begins with none, and gets it only by loading, which fills the boat. A boat never holds more than its capacity. No order but `fold` throws any away.
+3. **Soap aboard.** A racer begins with none, and gets it only by loading or starting a heat, which both fill the boat. A boat never holds more than its capacity. No order but `fold` throws any away.
    *Only tested:* where a boat can load, and how fast a notch lets soap out.
-4. **Laps.** A tick moves each floating boat once, and its lap records that move. A move crosses a gate exactly when it meets the gate's line between its ends, in the direction of the race, at any slant. A lap ends exactly when a boat crosses the start line after crossing each gate in order, and its time and soap are those of all its ticks. A launch keeps nothing of an earlier lap. The laps that a tick sends to wait in line for the board are just those that it finished, once each, under their own racers' names.
+4. **Laps.** A tick moves each floating boat once, and its lap records that move, before any heat starts. A move crosses a gate exactly when it meets the gate's line between its ends, in the direction of the race, at any slant. A lap ends exactly when a boat crosses the start line after crossing each gate in order, and its time and soap are those of all its ticks. A launch keeps nothing of an earlier lap. The laps that a tick sends to wait in line for the board are just those that it finished, once each, under their own racers' names.
    *Only tested:* that the gates stand on the cells that the map marks, that a tick takes 0.2 seconds, and that each lap stays in the line until it reaches the board, once, even at a shutdown.
 5. **The board.** Posting a lap leaves its name with that lap or a better one in each ranking, makes up no lap, and changes no other name's. No save removes a posted lap or worsens it, which is also checked at run time on every save. A lap is announced to everyone only after the board has taken it as a new best, and the store has saved that. These proofs take the store's word for what it keeps.
    *Only tested:* that an announced lap survives a crash, what happens when the disk is slow or full, and the order of the standings.
 6. **Recovery.** The pond by itself never adds soap.
    *Only tested:* that it becomes clean in the end, even with nobody there.
-7. **Your own boat.** A name can be taken exactly when no racer at the pond has it. A connection's commands give orders only under the name that it joined with. An order, a join or a leave changes no other racer's boat.
+7. **Your own boat.** A name can be taken exactly when no racer at the pond has it. A connection's commands give orders, enter and withdraw only under the name that it joined with. An order, a join or a leave changes no other racer's boat.
    *Only tested:* that a name is held until its connection ends, that a flood or a client who stops reading doesn't stop the race, that a racer whose news overflows is told and disconnected, and the limits on connections, lines and quiet time.
-8. **Launching.** With up to 500 racers, a boat starts at least a fiftieth of a cell from every other. It starts at rest, by the dock and behind the start line, and in its lane if one was named.
-   *Only tested:* which lane and place it takes, and that boats which start apart aren't carried round together.
+8. **Launching.** With up to 500 racers, a boat starts at least a fiftieth of a cell from every other. It starts at rest, by the dock and behind the start line, and in its lane if one was named. All that is true at the start of a heat too.
+   *Only tested:* which lane and place it takes, that a heat's boats start level, and that boats which start apart aren't carried round together.
 9. **Names.** In a tick, every boat is moved by the same film: the pond's, once it has gained that tick's soap.
    *Only tested:* that other names, or another order of joining, give the very same race.
+10. **Places in a heat.** Every boat starts with no gates. It gains one exactly when it's still racing and that tick's move takes it through the next in order, and it's given that tick's time. It has finished just when it has passed S, 1, 2, 3 and S. A finisher has a place, ahead of every boat that finished later or hasn't finished. A racer who lifts or leaves while racing has retired for good, and nothing changes a heat's places once it's over.
+    *Only tested:* the order of those who haven't finished, that equals share a place, when a heat ends, who is told what, and how the places are listed.
+11. **Entering.** A heat changes a boat only as the countdown ends, and only if its racer is entered and starts in it. Nobody is entered but by their own `enter`, and withdrawing or leaving ends that. No lane is taken twice, and nobody has two.
+    *Only tested:* which entries are refused, which lane `enter` picks, the countdown's timing, and that a heat starts whenever two entrants have rear notches.
 
 The proofs cover the calls that return, and don't rule out a panic. One in a command would undo it, and end that connection. One in a tick would undo the tick, and would likely recur, so that the race stood still for everyone until its cause was gone. That no orders lead to one is only tested. Reading commands and wording replies are only tested.
