@@ -1,7 +1,7 @@
 # Notes
 
 ## Open questions
-None.
+- **Where should a tow go if another boat is in the middle of the gate?** The ticket says the middle, but rule 8 forbids that: an idle boat there would be carried by the other's soap, gate by gate, to a lap of 0 soap. So it goes elsewhere in the gate, as "Tows" says below. In a gate that dozens of boats crowd, that can still be near enough to be carried as far as the next gate. Refusing such a tow would stop that, but would let idle boats block everyone's tows.
 
 ## Rules that must always hold
 1. **Only differences in the film push my boat.** Evenly soapy water gives it no thrust and no turn, however thick the film is.
@@ -11,10 +11,12 @@ None.
 5. **A lap that I was told is posted stays posted,** until a better one under my name replaces it.
 6. **Spoiled water recovers.** Left alone, the pond becomes clean again.
 7. **Nobody else can steer my boat, or stop the race.** They can spoil my water.
-8. **My boat never starts on another's spot,** so nobody's orders carry it round in step with theirs.
+8. **My boat never starts on another's spot,** from a launch or a tow, so nobody's orders carry it round in step with theirs.
 9. **What happens on the water never depends on the racers' names, or on who joined first.**
 10. **A heat's places are earned on the water, after GO.** I finish only by passing every gate in order, and I'm never placed behind a boat that finished later, or not at all.
 11. **A heat never lifts, loads or launches my boat unless I entered it.**
+12. **A tow never earns me a gate,** and never takes time or soap off my lap.
+13. **My `tow` moves no boat but mine.**
 
 ## Other rules
 - The pond moves in ticks of 0.2 seconds, and laps are timed in ticks. If the server stalls, the race pauses for everyone.
@@ -34,6 +36,10 @@ None.
 - Commands and names ignore case. A name is up to 16 ASCII letters, digits and dashes, and starts with a letter.
 - A line that isn't a command closes the connection, with a farewell that says so, unless it has joined.
 - The server takes 500 connections. It closes one that sends a line of over 1,024 bytes, sends nothing for 30 minutes (even while watching), or stops reading what it's sent. When it's full, a newcomer takes the place of one that hasn't sent a line yet. When it's three quarters full, an Internet address that holds half the places gets no more.
+
+### Tows
+- A tow goes to the middle of the gate if that place is free, not counting the towed boat. Otherwise it takes the nearest free place that's a whole number of cells along the gate's line and inside its ends, trying the outer side of the course first.
+- If those are all taken, the boat goes where the gate has most room, on its line or less than half a cell past it. That's at least a fiftieth of a cell from each boat, so a tow is never refused for want of room. The reply is the same wherever it goes.
 
 ### Heats
 - A countdown begins as soon as someone is entered and no heat or countdown is running. It lasts 150 ticks, whoever enters or withdraws. Only those who are entered with five seconds to go get the warning.
