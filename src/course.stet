@@ -1,6 +1,6 @@
 // Where the race is run.
 import ./chart
-import ./geometry { Point, cell_size, degree }
+import ./geometry { Heading, Point, cell_size, degree }
 
 // The dock runs along the north bank, and a boat can be reached from it anywhere in that channel.
 pub const first_dock_column = 8
@@ -91,6 +91,30 @@ pub spec fn Gate.is_passed_between_ends(self, from: Point, to: Point) -> Bool {
 spec fn side(from: Point, to: Point, x: Int, y: Int) -> Int {
   (to.x - from.x) * (y - from.y) - (to.y - from.y) * (x - from.x)
 }
+
+// The way through the gate.
+pub fn Gate.heading(self) -> Heading {
+  degree * match @way {
+    :north => 0
+    :east => 90
+    :south => 180
+    :west => 270
+  }
+}
+
+// The point that's that far past the gate's middle, and that far to the right of it, for a boat
+// that's going through.
+pub fn Gate.beside_middle(self, past: Int, right: Int) -> Point {
+  Point { x, y } = @middle()
+  match @way {
+    :north => Point { x: x + right, y: y - past }
+    :east => Point { x: x + past, y: y + right }
+    :south => Point { x: x - right, y: y + past }
+    :west => Point { x: x - past, y: y - right }
+  }
+}
+
+pub fn Gate.width(self) -> Int { (Int(@last) - @first + 1) * cell_size }
 
 pub fn Gate.cells(self) -> List<chart.Cell> {
   List.filled_by(@last - @first + 1, i => match @way {

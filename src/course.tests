@@ -1,5 +1,3 @@
-fn Gate.heading(self) -> geometry.Heading { geometry.turned(90 * degree, Int(@way) * 90 * degree) }
-
 test "a gate is crossed on just the cells that it covers, and only once by a boat that stops on it" {
   for gate in gates[..] + [start_line] {
     heading = gate.heading()

@@ -1,17 +1,22 @@
-// Where a launch puts a boat. Boats on one spot would be moved alike, by each other's soap.
+// Where a launch or a tow puts a boat. Boats on one spot would be moved alike, by each other's
+// soap.
 import ./chart
-import ./course { Lane, first_dock_column, start_line }
+import ./course { Gate, Lane, first_dock_column, start_line }
 import ./geometry { Point, cell_size }
 
 pub const preferred_lanes: List<Lane> = [3, 4, 2, 5, 1, 6]
 const mark_column = 11
 const max_cells_behind = 3
 
-// A crowded lane is divided into a grid of spots, from the dock's first column up to the start
-// line's. There have to be more spots than racers.
+// A crowded area is divided into a grid of spots, and there have to be more spots than racers. A
+// lane's go from the dock's first column up to the start line's. A gate's fill the half cell past
+// its line, so that a towed boat doesn't cross it again.
+type Area = lane(Lane) | gate(Gate)
+
 const spots_per_cell = 11
 const spot_size = cell_size / spots_per_cell
-pub const spot_count = (Int(start_line.line) - first_dock_column) * spots_per_cell * spots_per_cell
+const spots_along = (Int(start_line.line) - first_dock_column) * spots_per_cell
+pub const spot_count = spots_along * spots_per_cell
 
 // `afloat` has the center of each boat that's on the water, in any order.
 pub fn place(named: Lane?, afloat: [Point]) -> Point {
@@ -25,7 +30,19 @@ pub fn place(named: Lane?, afloat: [Point]) -> Point {
     if is_free(point, afloat) { return point }
   }
 
-  clearest_spot(lane, afloat)
+  clearest_spot(:lane(lane), afloat)
+}
+
+// Where a tow ends. `afloat` has the center of each other boat that's on the water.
+pub fn place_in_gate(gate: Gate, afloat: [Point]) -> Point {
+  // The left comes first, since it's the outside of the course, and so is no shortcut.
+  for cells in [0, -1, 1, -2, 2] {
+    right = cells * cell_size
+    point = gate.beside_middle(past: 0, right)
+    if 2 * right.abs() < gate.width() and is_free(point, afloat) { return point }
+  }
+
+  clearest_spot(:gate(gate), afloat)
 }
 
 // Where a heat's boats start, in the order of their lanes, which go from lowest to highest.
@@ -78,25 +95,24 @@ fn is_free(point: Point, afloat: [Point]) -> Bool {
 }
 
 // The spot that's farthest from its nearest boat.
-fn clearest_spot(lane: Lane, afloat: [Point]) -> Point {
-  claim course.is_by_dock(result) and result.x < start_line.line * cell_size
-  claim course.lane_of(result) == lane
+fn clearest_spot(area: Area, afloat: [Point]) -> Point {
+  claim if area is :lane(lane) { is_start_in(lane, result) }
   claim if afloat.size < spot_count { is_clear(result, afloat) }
 
-  proof some_spot_is_clear(lane, afloat)
+  proof some_spot_is_clear(area, afloat)
   var best = 0, most_room = 0
   for index in 0..spot_count {
     invariant if most_room >= clearance * clearance {
-      is_clear(spot(lane, best), afloat)
+      is_clear(spot(area, best), afloat)
     } else {
-      every earlier in 0..index { not is_clear(spot(lane, earlier), afloat) }
+      every earlier in 0..index { not is_clear(spot(area, earlier), afloat) }
     }
 
-    room = room_at(spot(lane, index), afloat)
+    room = room_at(spot(area, index), afloat)
     if room > most_room { (best, most_room) = (index, room) }
   }
 
-  spot(lane, best)
+  spot(area, best)
 }
 
 // The square of the distance to the nearest boat.
@@ -109,12 +125,19 @@ fn room_at(point: Point, afloat: [Point]) -> Int {
   room
 }
 
-fn spot(lane: Lane, index: Int) -> Point {
+fn spot(area: Area, index: Int) -> Point {
   require 0 <= index < spot_count
 
-  Point {
-    x: first_dock_column * cell_size + index / spots_per_cell * spot_size + spot_size / 2,
-    y: lane * cell_size + index % spots_per_cell * spot_size + spot_size / 2,
+  (along, across) = (index / spots_per_cell, index % spots_per_cell)
+  match area {
+    :lane(lane) => Point {
+      x: first_dock_column * cell_size + along * spot_size + spot_size / 2,
+      y: lane * cell_size + across * spot_size + spot_size / 2,
+    }
+    :gate(gate) => gate.beside_middle(
+      past: across * (spot_size / 2),
+      right: (along - spots_along / 2) * (gate.width() / spots_along),
+    )
   }
 }
 
@@ -127,40 +150,40 @@ pub spec fn is_clear(point: Point, afloat: [Point]) -> Bool {
 }
 
 // A boat can't crowd two spots, so it takes as many boats as spots to crowd them all.
-proof fn some_spot_is_clear(lane: Lane, afloat: [Point]) {
+proof fn some_spot_is_clear(area: Area, afloat: [Point]) {
   claim if afloat.size < spot_count {
-    any index in 0..spot_count { is_clear(spot(lane, index), afloat) }
+    any index in 0..spot_count { is_clear(spot(area, index), afloat) }
   }
 
-  if every index in 0..spot_count { not is_clear(spot(lane, index), afloat) } {
+  if every index in 0..spot_count { not is_clear(spot(area, index), afloat) } {
     prove every index in 0..spot_count {
-      every other in 0..index { crowder(lane, index, afloat) != crowder(lane, other, afloat) }
+      every other in 0..index { crowder(area, index, afloat) != crowder(area, other, afloat) }
     } by {
-      crowds_one_spot(lane, index, other, afloat[crowder(lane, index, afloat)])
+      crowds_one_spot(area, index, other, afloat[crowder(area, index, afloat)])
     }
 
     pigeonhole_in_range(
       range_list(0, spot_count),
-      index => crowder(lane, index, afloat),
+      index => crowder(area, index, afloat),
       0,
       afloat.size,
     )
   }
 }
 
-spec fn crowder(lane: Lane, index: Int, afloat: [Point]) -> Int {
+spec fn crowder(area: Area, index: Int, afloat: [Point]) -> Int {
   if not (0 <= index < spot_count) { return -1 }
-  afloat.find_where(boat => not spot(lane, index).is_apart_from(boat, clearance)) else -1
+  afloat.find_where(boat => not spot(area, index).is_apart_from(boat, clearance)) else -1
 }
 
-proof fn crowds_one_spot(lane: Lane, one: Int, other: Int, boat: Point) {
+proof fn crowds_one_spot(area: Area, one: Int, other: Int, boat: Point) {
   require 0 <= other < one < spot_count
-  claim spot(lane, one).is_apart_from(boat, clearance)
-    or spot(lane, other).is_apart_from(boat, clearance)
+  claim spot(area, one).is_apart_from(boat, clearance)
+    or spot(area, other).is_apart_from(boat, clearance)
 
   // It would have to be near both, and spots are more than two clearances apart.
-  crowding_is_near(spot(lane, one), boat)
-  crowding_is_near(spot(lane, other), boat)
+  crowding_is_near(spot(area, one), boat)
+  crowding_is_near(spot(area, other), boat)
 }
 
 proof fn crowding_is_near(point: Point, boat: Point) {
