@@ -62,7 +62,7 @@ test "lifting a boat out gives up its lap" {
 }
 
 // Leaves the boat gliding just short of the gate, so that its next move goes through.
-pub fn tow_to(edit boat: Boat, gate: course.Gate) {
+pub fn glide_up_to(edit boat: Boat, gate: course.Gate) {
   heading = geometry.degree * match gate.way {
     :north => 0
     :east => 90

@@ -1,6 +1,6 @@
 // Heats, a tick at a time.
 import random
-import ./boat { tow_to }
+import ./boat { glide_up_to }
 import ./motion { Motion }
 
 const call = "* a heat starts in 30s. To race, type: enter"
@@ -170,7 +170,7 @@ fn heat_between(names: [Name]) -> Race {
 // Takes one tick, in which those boats cross the gate with that mark.
 fn Race.cross(edit self, names: [Name], mark: Char) {
   gate = course.gates.first_where(each => each.mark == mark) else course.start_line
-  for name in names { tow_to(edit @racers.at_to_edit(name).boat, gate) }
+  for name in names { glide_up_to(edit @racers.at_to_edit(name).boat, gate) }
 
   @advance()
 }
