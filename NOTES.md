@@ -40,6 +40,7 @@
 ### Tows
 - A tow goes to the middle of the gate if that place is free, not counting the towed boat. Otherwise it takes the nearest free place that's a whole number of cells along the gate's line and inside its ends, trying the outer side of the course first.
 - If those are all taken, the boat goes where the gate has most room, on its line or less than half a cell past it. That's at least a fiftieth of a cell from each boat, so a tow is never refused for want of room. The reply is the same wherever it goes.
+- The film moves a towed boat like any other. One that's pushed back behind S, and crosses it again, is told that this doesn't count.
 
 ### Heats
 - A countdown begins as soon as someone is entered and no heat or countdown is running. It lasts 150 ticks, whoever enters or withdraws. Only those who are entered with five seconds to go get the warning.

@@ -15,20 +15,21 @@ pub type Order =
   | launch(Lane?)
   | release(Outlet, Units)
   | wipe
+  | tow
   | lift
 
 // What a boat has only while it's on the water.
 pub data Voyage { motion: Motion, progress: Progress = Progress() }
 
 pub type Boat { pub readonly hull: Hull = Hull(), pub readonly voyage: Voyage? = none }
-  // While a boat stays afloat, only a tick changes its motion or its lap.
-  claim every pub method except [advance] {
+  // While a boat stays afloat, only a tick or an order to tow it changes its motion or its lap.
+  claim every pub method except [advance, obey] {
     old @voyage is none or @voyage is none or identical(@voyage, old @voyage)
   }
 
 pub fn Boat.new() -> Boat { Boat {} }
 
-// A launch keeps clear of the boats whose centers are in `afloat`.
+// A launch or a tow keeps clear of the other boats, whose centers are in `afloat`.
 pub fn Boat.obey(edit self, order: Order, afloat: [Point] = []) {
   // Soap comes aboard only by loading, and is thrown away only with the hull.
   claim order is :load or @hull.aboard() <= old @hull.aboard()
@@ -37,6 +38,11 @@ pub fn Boat.obey(edit self, order: Order, afloat: [Point] = []) {
   // A boat leaves the water just when it's lifted, and enters it just when it's launched.
   claim (@voyage is none)
     == if old @voyage is none { order is not :launch(_) } else { order is :lift }
+
+  // While it stays afloat, no order changes its lap, and only a tow moves it.
+  claim if old @voyage is some(before) and @voyage is some(after) {
+    identical(after.progress, before.progress) and (order is :tow or identical(after, before))
+  }
 
   // It starts at rest by the dock, behind the start line, with nothing kept from an earlier lap.
   claim if old @voyage is none and @voyage is some(launched) {
@@ -79,6 +85,7 @@ pub fn Boat.obey(edit self, order: Order, afloat: [Point] = []) {
       }
     }
     :wipe => @wipe()
+    :tow => @tow(afloat)
     :lift => {
       @check_afloat()
       @lift()
@@ -96,6 +103,13 @@ pub fn Boat.launch_at(edit self, start: Point) {
   require @voyage is none
 
   @voyage = Voyage { motion: Motion.at_rest(start, course.launch_heading) }
+}
+
+fn Boat.tow(edit self, afloat: [Point]) {
+  edit voyage = @voyage else fail Refusal.ashore
+  gate = voyage.progress.last_gate() else fail Refusal.not_started
+  voyage.motion = Motion.at_rest(launching.place_in_gate(gate, afloat), gate.heading())
+  @wipe()
 }
 
 fn Boat.lift(edit self) {

@@ -44,6 +44,12 @@ pub fn Progress.next_gate(self) -> course.Gate {
   if @has_started and @splits.size < gates.size { gates[@splits.size] } else { start_line }
 }
 
+// The latest gate that was passed in order, counting the start line.
+pub fn Progress.last_gate(self) -> course.Gate? {
+  if not @has_started { return none }
+  if @splits.is_empty() { start_line } else { gates[@splits.size - 1] }
+}
+
 // Call this once for each tick. The step that finishes a lap starts the next.
 pub fn Progress.record(edit self, step: Step) -> Event? {
   // A lap ends exactly when the boat comes back to the start line with every gate passed.

@@ -655,3 +655,37 @@ test "when a heat's racers all lift or disconnect at once, its result is sent on
     ]
   })
 }
+
+// ## Tows
+
+test "a tow is refused until there's a boat that has crossed the start line, and changes nothing" {
+  with_server(() => {
+    connect("visitor")
+    expect send("visitor", "tow") == "no: you have no boat yet. Type: join NAME"
+
+    get_ready("ann")
+    ashore = send("ann", "map")
+    expect send("ann", "tow") == "no: your boat is ashore. To put it on the water, type: launch"
+    expect send("ann", "map") == ashore
+
+    _ = send("ann", "launch")
+    afloat = send("ann", "map")
+    expect send("ann", "tow") == "no: you haven't crossed the start line since your launch"
+    expect send("ann", "tow 2") == "no: write it as: tow"
+    expect send("ann", "map") == afloat
+  })
+}
+
+test "a lap with a tow in it is posted like any other" {
+  with_server(() => {
+    launch("ann")
+    _ = sail_until("ann", heard => heard.contains("* gate 2"))
+    wait(20s)
+    before = lap_ms("ann")
+    expect send("ann", "tow") == "ok: you're back at gate 2"
+    expect cell_of("ann") == (18, 14) and lap_ms("ann") >= before
+    heard = sail_lap("ann")
+    expect heard.count("* gate") == 1 and heard.contains("* gate 3")
+    expect send("ann", "board") == "best laps by time\n 1. ann              {lap_in(heard)}"
+  })
+}

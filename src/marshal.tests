@@ -1,6 +1,5 @@
 // Heats, a tick at a time.
 import random
-import ./boat { glide_up_to }
 import ./motion { Motion }
 
 const call = "* a heat starts in 30s. To race, type: enter"
@@ -22,14 +21,6 @@ fn pond_with_entrants(names: [Name]) -> Race {
   for name in names { _ = race.enter(name, none) }
 
   race
-}
-
-fn Race.wait(edit self, time: Duration) {
-  for _ in 0..time.ms() / 200 { @advance() }
-}
-
-fn Race.news(edit self, name: Name) -> List<Text> {
-  @take_outbox(name).text.lines().map(line => Text(line))
 }
 
 fn Race.is_ready_at(self, name: Name, column: Int, lane: Lane) -> Bool {
@@ -165,18 +156,6 @@ fn heat_between(names: [Name]) -> Race {
   for name in names { expect race.news(name).last() == go }
 
   race
-}
-
-// Takes one tick, in which those boats cross the gate with that mark.
-fn Race.cross(edit self, names: [Name], mark: Char) {
-  gate = course.gates.first_where(each => each.mark == mark) else course.start_line
-  for name in names { glide_up_to(edit @racers.at_to_edit(name).boat, gate) }
-
-  @advance()
-}
-
-fn Race.cross_each(edit self, names: [Name], marks: Str) {
-  for mark in marks.chars { @cross(names, mark) }
 }
 
 fn Race.wait_until(edit self, since_go: Duration) {

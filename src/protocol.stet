@@ -42,6 +42,7 @@ table Verb | form: Str                 | purpose: Str {
   left     | "left [UNITS]"            | "release soap on the left, to turn RIGHT"
   right    | "right [UNITS]"           | "release soap on the right, to turn LEFT"
   wipe     | "wipe"                    | "take back the soap that's still in your notches"
+  tow      | "tow"                     | "go back to the last gate that you passed"
   lift     | "lift"                    | "take your boat out, and carry it to the dock"
   status   | "status"                  | "show your boat and the film around it"
   map      | "map"                     | "show the surface. An empty line does too"
@@ -77,6 +78,7 @@ fn parse_arguments(verb: Verb, arguments: [Str]) -> Command? {
     (:left, [units]) => :order(:release(:left, parse_units(units)))
     (:right, [units]) => :order(:release(:right, parse_units(units)))
     (:wipe, []) => :order(:wipe)
+    (:tow, []) => :order(:tow)
     (:lift, []) => :order(:lift)
     (:status, []) => :status
     (:map, []) => :map

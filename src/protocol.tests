@@ -12,6 +12,8 @@ expect parse("Enter 6") == :enter(6)
 expect parse(each("enter 0", "enter 7", "enter 1 2", "withdraw 3", "heat 1")) fails :usage(_)
 expect help().contains("\n{each("enter [1-6]", "withdraw", "heat")} ")
 
+expect parse("Tow") == :order(:tow) and help().contains("\ntow ")
+
 expect parse("left") == :order(:release(:left, 50))
 expect parse("right 1") == :order(:release(:right, 1))
 expect parse("rear 8000") == :order(:release(:rear, 8_000))

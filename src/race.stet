@@ -120,11 +120,11 @@ pub fn Race.give_order(edit self, name: Name, order: Order) {
   // An order changes no boat but its racer's.
   claim every other: Name { other == name or @has_same_boat_as(old self, other) }
 
-  // Nor does it move that one on the water, or change its lap.
-  claim if (old @racers).get(name) is some(racer)
-      and racer.boat.voyage is not none
-      and order is not :lift {
-    @racers.get(name) is some(now) and identical(now.boat.voyage, racer.boat.voyage)
+  // Nor does it change that one's lap, or move it on the water unless it's a tow.
+  claim if (old @racers).get(name)?.boat.voyage is some(before) and order is not :lift {
+    @racers.get(name)?.boat.voyage is some(after)
+      and identical(after.progress, before.progress)
+      and (order is :tow or identical(after, before))
   }
 
   // A boat never starts on another's spot, where the same soap would move them both.
@@ -155,7 +155,7 @@ pub fn Race.give_order(edit self, name: Name, order: Order) {
     identical(@heat, old @heat)
   }
 
-  afloat = if order is :launch(_) { @positions() } else { [] }
+  afloat = if order is :launch(_) | :tow { @positions_except(name) } else { [] }
   @racers.at_to_edit(name).boat.obey(order, afloat)
   if order is :lift { @retire(name) }
 }
@@ -167,6 +167,15 @@ fn Race.positions(self) -> List<Point> {
   }
 
   @names().filter_map(name => @racers.at(name).boat.position())
+}
+
+fn Race.positions_except(self, name: Name) -> List<Point> {
+  claim result.size <= @names().size
+  claim every other: Name {
+    if other != name and @position_of(other) is some(position) { result.has(position) }
+  }
+
+  @names().filter_map(other => if other == name { none } else { @racers.at(other).boat.position() })
 }
 
 spec fn Race.position_of(self, name: Name) -> Point? {

@@ -3,6 +3,7 @@ import random
 import tasks
 import server/saved_state
 import server/scenarios { run_command, set_disk_fault, stored_rows }
+import ./boat { glide_up_to }
 import ./board { database }
 import ./chart
 import ./helpers { even_film, launched_boat, sail_alone }
@@ -10,6 +11,7 @@ import ./hull { Outlet }
 import ./laps { Lap }
 import ./officials
 import ./surface
+import ./motion
 
 const ticks_per_look = 3 * ticks_per_second
 
@@ -143,6 +145,26 @@ fn pond_with(names: [Name]) -> Race {
 }
 
 fn Race.status(self, name: Name) -> Text { wording.status(@boat(name), @film) }
+
+fn Race.wait(edit self, time: Duration) {
+  for _ in 0..time.ms() / 200 { @advance() }
+}
+
+fn Race.news(edit self, name: Name) -> List<Text> {
+  @take_outbox(name).text.lines().map(line => Text(line))
+}
+
+// Takes one tick, in which those boats cross the gate with that mark.
+fn Race.cross(edit self, names: [Name], mark: Char) {
+  gate = course.gates.first_where(each => each.mark == mark) else course.start_line
+  for name in names { glide_up_to(edit @racers.at_to_edit(name).boat, gate) }
+
+  @advance()
+}
+
+fn Race.cross_each(edit self, names: [Name], marks: Str) {
+  for mark in marks.chars { @cross(names, mark) }
+}
 
 test "two boats sail the same if their racers swap names" {
   var one = pond_with(["ann", "zed"]), other = pond_with(["ann", "zed"])
@@ -362,4 +384,129 @@ test "however many laps are in line, and whenever the pond closes, each is saved
     expect stored_rows("bests").map(row => row.key).sorted()
       == waiting.map(standing => Text(standing.name)).sorted()
   })
+}
+
+// ## Tows
+
+// The racers have launched, and crossed the gates with those marks. Their news has been read.
+fn pond_after(names: [Name], marks: Str) -> Race {
+  var race = pond_with(names)
+  for name in names { race.give_order(name, :launch(none)) }
+  race.cross_each(names, marks)
+  for name in names { _ = race.take_outbox(name) }
+
+  race
+}
+
+// Returns the confirmation.
+fn Race.tow(edit self, name: Name) -> Text {
+  @give_order(name, :tow)
+  wording.confirmation(:tow, @boat(name))
+}
+
+// The boat's rear notch lets out 50 units a second, for as much of that time as they last.
+fn Race.spend(edit self, name: Name, units: hull.Units, time: Duration) {
+  @give_order(name, :release(:rear, units))
+  @wait(time)
+}
+
+test "a tow to the start line wipes the notches, and leaves the lap and the film alone" {
+  var race = pond_after(["ann"], "S")
+  race.spend("ann", 980, 13600ms)
+  race.give_order("ann", :release(:left, 20))
+  expect race.status("ann").contains("7000 spare | left 20 (width 2), right 0 (width 1), rear 300")
+  expect not race.boat("ann").can_load()
+  film = race.film
+
+  expect race.tow("ann") == "you're back at gate S"
+  status = race.status("ann").lines().map(line => Text(line))
+  expect status[0].starts_with("heading 90 (E) at 0.00 cells/s")
+  expect status[1..] == [
+    "soap: 7320 spare | left 0 (width 2), right 0 (width 1), rear 0 (width 2)",
+    "gate 1: 17 cells, 15 degrees to your right | lap: 13.6s with 680 soap",
+  ]
+  expect race.film == film
+  race.give_order("ann", :load)
+  expect race.news("ann") == []
+
+  // Her old wake pushes her behind the line, so she then crosses it out of turn, as any boat might.
+  race.advance()
+  expect race.boat("ann").position() is some(drifted) and drifted.x < 135_000
+  expect race.news("ann") == []
+  race.spend("ann", 500, 5s)
+  expect race.news("ann") == ["* that doesn't count, since you haven't been through gate 1"]
+}
+
+test "sailing on from a tow isn't another crossing of the gate" {
+  var race = pond_after(["ann"], each("S", "S1", "S12", "S123"))
+  _ = race.tow("ann")
+  race.spend("ann", 500, 5s)
+  expect race.news("ann") == []
+}
+
+test "a lap goes on through a tow, with its time and its soap" {
+  var race = pond_after(["ann"], "S")
+
+  // Two notches are needed, to use 3000 units in 50 seconds.
+  race.give_order("ann", :release(:left, 1_000))
+  race.spend("ann", 2_000, 49600ms)
+  race.cross_each(["ann"], "12")
+  expect race.status("ann").ends_with("lap: 50.0s with 3000 soap")
+
+  expect race.tow("ann") == "you're back at gate 2"
+  status = race.status("ann")
+  expect status.starts_with("heading 270 (W) at 0.00 cells/s")
+  expect status.ends_with("gate 3: 13 cells, 20 degrees to your right | lap: 50.0s with 3000 soap")
+  expect race.tow("ann") == "you're back at gate 2" and race.status("ann") == status
+  expect race.give_order("ann", :load) fails :far_from_dock
+
+  race.give_order("ann", :release(:left, 500))
+  race.spend("ann", 2_000, 44600ms)
+  race.cross_each(["ann"], "3S")
+  expect race.take_unposted() == Standing { name: "ann", lap: Lap { ticks: 475, soap: 5_500 } }
+}
+
+test "a tow goes back to the last gate that counted, and brings no news" {
+  var race = pond_after(["ann"], "S13")
+  expect race.tow("ann") == "you're back at gate 1"
+  expect race.status("ann").starts_with("heading 180 (S) at 0.00 cells/s")
+  expect race.status("ann").contains("gate 2: 12 cells, 64 degrees to your right")
+  race.wait(1s)
+  expect race.news("ann") == []
+}
+
+test "a tow from just short of the finish ends no lap, and one after it goes to the start line" {
+  var race = pond_after(["ann"], "S123")
+  glide_up_to(edit race.racers.at_to_edit("ann").boat, course.start_line)
+  expect race.tow("ann") == "you're back at gate 3"
+  expect race.status("ann").starts_with("heading 0 (N) at 0.00 cells/s")
+  expect race.status("ann").contains("gate S: 9 cells, 54 degrees to your right")
+  race.wait(1s)
+  expect race.take_unposted() is none and race.news("ann") == []
+
+  race.cross(["ann"], 'S')
+  race.wait(2s)
+  expect race.tow("ann") == "you're back at gate S" and race.status("ann").contains("\ngate 1: ")
+  race.spend("ann", 500, 5s)
+  expect race.take_unposted()?.name == "ann" and race.take_unposted() is none
+  expect race.news("ann").size == 1
+}
+
+test "a launch leaves no gate to be towed to, and a refused tow wipes nothing" {
+  var race = pond_after(["ann"], "S12")
+  for order in [Order.lift, :launch(none), :release(:rear, 300)] { race.give_order("ann", order) }
+
+  status = race.status("ann")
+  expect race.tow("ann") fails :not_started
+  expect race.status("ann") == status
+}
+
+test "a tow stops a boat that's spinning" {
+  var race = pond_after(["ann"], "S1")
+  race.give_order("ann", :release(:left, 200))
+  race.wait(2s)
+  expect race.boat("ann").voyage is some(voyage) and voyage.motion.spin != 0
+  _ = race.tow("ann")
+  expect race.boat("ann").voyage?.motion
+    == motion.Motion.at_rest(Point { x: 300_000, y: 85_000 }, 18_000)
 }

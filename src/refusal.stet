@@ -19,6 +19,7 @@ pub type Refusal =
   | far_from_dock
   | afloat
   | ashore
+  | not_started
   | already_entered
   | not_entered
   | lane_taken(Lane)
@@ -43,6 +44,7 @@ pub fn Refusal.explanation(self) -> Text {
     :far_from_dock => "you're too far from the dock. To carry your boat back, type: lift"
     :afloat => "your boat is on the water. To take it out, type: lift"
     :ashore => "your boat is ashore. To put it on the water, type: launch"
+    :not_started => "you haven't crossed the start line since your launch"
     :already_entered => "you're in the next heat already. To give up your lane, type: withdraw"
     :not_entered => "you haven't entered the next heat"
     :lane_taken(lane) => "lane {lane} is taken in the next heat"

@@ -29,6 +29,10 @@ pub fn confirmation(order: Order, boat: Boat) -> Text {
     :release(outlet, _) =>
       "{hull.notch(outlet).soap} in the {outlet.name} notch, {hull.spare} spare"
     :wipe => "your notches are clean, {hull.spare} spare"
+    :tow => {
+      gate = boat.voyage?.progress.last_gate() else panic("a towed boat has passed no gate")
+      "you're back at gate {gate.mark}"
+    }
     :lift => "your boat is back on the dock"
   }
 }

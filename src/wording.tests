@@ -51,7 +51,7 @@ test "whatever state a boat is in, an order that a reply advises is accepted" {
   )
 
   for line in [
-    "launch", "lift", "load", "fold", "cut rear 1", "cut right 3", "rear", "left", "wipe",
+    "launch", "lift", "load", "fold", "cut rear 1", "cut right 3", "rear", "left", "wipe", "tow",
   ] {
     var tried = copy boat
     reply = reply_to(edit tried, line)
