@@ -689,3 +689,18 @@ test "a lap with a tow in it is posted like any other" {
     expect send("ann", "board") == "best laps by time\n 1. ann              {lap_in(heard)}"
   })
 }
+
+test "racers who are towed to one gate at once get a place each" {
+  with_server(() => {
+    names = ["ann", "bo", "cy"]
+    for index, name in names {
+      launch(name, lane: 2 * index + 1)
+      _ = send(name, "rear 500")
+    }
+
+    wait(15s)
+    replies = simulate(only: [], () => tasks.map(names, name => reply_to(name, "tow")))
+    expect replies.all(reply => reply == "ok: you're back at gate S")
+    expect names.map(name => cell_of(name)).sorted() == [(13, 3), (13, 4), (13, 5)]
+  })
+}

@@ -318,6 +318,22 @@ test "a heat ends as soon as its last racer retires, and one who leaves isn't en
   expect race.shown() == result and race.news("ann") == []
 }
 
+test "a racer who is towed keeps her place, and finishes the heat" {
+  var race = heat_between(["ann", "bo"])
+  race.cross_each(["ann", "bo"], "S")
+  race.cross_at(30s, ["ann", "bo"], '1')
+  race.cross_at(47s, ["ann"], '2')
+  race.wait(10s)
+  (places, bos) = (race.shown(), race.boat("bo"))
+  expect race.tow("ann") == "you're back at gate 2"
+  expect race.shown() == places and places[1] == " 1. ann              gate 2 at 47.0s"
+  expect race.boat("bo").voyage?.motion == bos.voyage?.motion and race.boat("bo").hull == bos.hull
+
+  race.cross(["ann"], '3')
+  race.cross_at(90s, ["ann"], 'S')
+  expect race.shown()[1] == " 1. ann              finished in 90.0s"
+}
+
 // ## A plain model, written from the ticket
 
 // Each connection is a new guest, whatever their name.
@@ -463,7 +479,7 @@ test "whatever racers do, heats agree with the model" (size: FieldSize, seed: u6
   for _ in 0..300 {
     seat = rng.below(size)
     (name, guest) = (names[seat], guests[seat])
-    match rng.below(50) {
+    match rng.below(56) {
       0..=9 => {
         named = Lane.of(rng.below(12))
         expect (some(race.enter(name, named)) catch _ { none }) == model.enter(guest, named)
@@ -498,6 +514,8 @@ test "whatever racers do, heats agree with the model" (size: FieldSize, seed: u6
           model.tick([], 'S')
         }
       }
+      // A tow changes nothing in the model.
+      22..=27 => race.give_order(name, :tow) catch :ashore | :not_started {}
       else => {
         mark = Char("S123"[rng.below(4)])
         seats = List

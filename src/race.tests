@@ -510,3 +510,31 @@ test "a tow stops a boat that's spinning" {
   expect race.boat("ann").voyage?.motion
     == motion.Motion.at_rest(Point { x: 300_000, y: 85_000 }, 18_000)
 }
+
+// If it were, a tow at each gate would take it round a lap with no soap.
+test "an idle boat that's towed to a sailor's gate isn't carried to the next" {
+  marks = each("S", "S1", "S12", "S123")
+  var race = pond_after(["ann", "idler"], marks)
+  for name in each(["ann", "idler"], ["idler", "ann"]) { _ = race.tow(name) }
+  for tick in 0..60 * ticks_per_second {
+    if tick % ticks_per_look == 0 { steer(edit race.racers.at_to_edit("ann").boat) }
+    race.advance()
+  }
+
+  expect race.gates_passed("ann") > marks.size and race.gates_passed("idler") == marks.size
+}
+
+fn Race.gates_passed(self, name: Name) -> Size {
+  @boat(name).voyage?.progress.gates_passed else panic("the boat is ashore")
+}
+
+test "in a crowded gate, a second tow at once leaves a boat where the first put it" {
+  names = List.filled_by(each(2, 6, 40), number => Name("r{number}"))
+  var race = pond_after(names, "S12")
+  for name in names {
+    _ = race.tow(name)
+    first = race.boat(name).position()
+    _ = race.tow(name)
+    expect race.boat(name).position() == first
+  }
+}
