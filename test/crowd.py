@@ -12,6 +12,7 @@ PORT = int(os.environ["PORT"])
 MAX_CONNECTIONS = 500
 FLOOD_SIZE = 20_000
 RELAUNCHES = 2_000
+TOWS = 2_000
 
 
 class Client:
@@ -49,6 +50,15 @@ def flood(racer):
     writer.join()
 
 
+def tow_to_full_gate(racers):
+    """The first five take the start line's places, so each of the last one's tows has to search."""
+    for racer in racers:
+        count = TOWS if racer is racers[-1] else 1
+        racer.send("\n".join(["tow"] * count))
+        for _ in range(count):
+            racer.read_until("ok: you're back at gate S")
+
+
 def enter(racer):
     racer.send("enter")
     racer.read_until("ok: you're in the next heat")
@@ -69,9 +79,11 @@ def run_heat(entrants, onlookers):
 
 def check(server):
     assert server.stdout.readline().startswith(b"listening")
-    first = launch(2)
-    first.read_until("the clock is running")
-    crowd = [launch(number) for number in range(3, MAX_CONNECTIONS + 2)]
+    leaders = [launch(number) for number in range(2, 8)]  # One in each lane.
+    for racer in leaders:
+        racer.read_until("the clock is running")
+    first = leaders[0]
+    crowd = leaders[1:] + [launch(number) for number in range(8, MAX_CONNECTIONS + 2)]
     Client().read_until("the pond is full")
 
     entrants = crowd[:6]
@@ -79,6 +91,7 @@ def check(server):
         enter(racer)
 
     began, lap_before = time.monotonic(), first.lap_seconds()
+    tow_to_full_gate(leaders)
     for racer in crowd:
         racer.send("watch 1")
     flood(crowd.pop())
