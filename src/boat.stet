@@ -21,6 +21,19 @@ pub type Order =
 // What a boat has only while it's on the water.
 pub data Voyage { motion: Motion, progress: Progress = Progress() }
 
+// The last gate that was passed in order, if the start line has been crossed.
+pub spec fn Voyage.gate_behind(self) -> course.Gate {
+  course.gate_after(@progress.gates_passed - 1)
+}
+
+pub spec fn Voyage.is_at_rest_in_last_gate(self) -> Bool {
+  gate = @gate_behind()
+  gate.holds(@motion.position)
+    and @motion.heading == gate.heading()
+    and @motion.speed == 0
+    and @motion.spin == 0
+}
+
 pub type Boat { pub readonly hull: Hull = Hull(), pub readonly voyage: Voyage? = none }
   // While a boat stays afloat, only a tick or an order to tow it changes its motion or its lap.
   claim every pub method except [advance, obey] {
@@ -53,9 +66,20 @@ pub fn Boat.obey(edit self, order: Order, afloat: [Point] = []) {
       and not launched.progress.has_started
   }
 
-  // That's off every other boat's spot, unless there are more boats than a lane has spots.
-  claim if old @voyage is none and @voyage is some(launched) {
-    afloat.size >= launching.spot_count or launching.is_clear(launched.motion.position, afloat)
+  // Any boat that has crossed the start line can be towed, which stops it in its last gate.
+  claim if order is :tow { succeeds == (old @voyage?.progress.has_started == true) }
+  claim if succeeds and order is :tow {
+    @voyage is some(towed)
+      and towed.is_at_rest_in_last_gate()
+      and @hull.spare == @hull.aboard()
+      and if launching.is_middle_free(towed.gate_behind(), afloat) {
+        towed.gate_behind().has_middle(towed.motion.position)
+      }
+  }
+
+  // Either way it's off every other boat's spot, unless there are more boats than spots.
+  claim if (old @voyage is none or (succeeds and order is :tow)) and @voyage is some(placed) {
+    afloat.size >= launching.spot_count or launching.is_clear(placed.motion.position, afloat)
   }
 
   claim if fails { identical(self, old self) }

@@ -123,8 +123,24 @@ pub fn Gate.cells(self) -> List<chart.Cell> {
   })
 }
 
+// Whether the point is between the gate's ends, and on its line or less than half a cell past it.
+pub spec fn Gate.holds(self, point: Point) -> Bool {
+  place = @place_of(point)
+  0 <= place.past < cell_size / 2 and @first * cell_size <= place.along < (@last + 1) * cell_size
+}
+
+pub spec fn Gate.has_middle(self, point: Point) -> Bool {
+  place = @place_of(point)
+  place.past == 0 and 2 * place.along == (@first + @last + 1) * cell_size
+}
+
 pub fn Gate.middle(self) -> Point {
-  cells = @cells()
-  (first, last) = (geometry.center_of(cells[0]), geometry.center_of(cells[cells.size - 1]))
-  Point { x: (first.x + last.x) / 2, y: (first.y + last.y) / 2 }
+  claim @has_middle(result)
+
+  line = Int(@line) * cell_size + cell_size / 2
+  along = Int(@first) * cell_size + @width() / 2
+  match @way {
+    :east | :west => Point { x: line, y: along }
+    :north | :south => Point { x: along, y: line }
+  }
 }

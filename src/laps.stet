@@ -46,6 +46,8 @@ pub fn Progress.next_gate(self) -> course.Gate {
 
 // The latest gate that was passed in order, counting the start line.
 pub fn Progress.last_gate(self) -> course.Gate? {
+  claim result == if @has_started { course.gate_after(@gates_passed - 1) } else { none }
+
   if not @has_started { return none }
   if @splits.is_empty() { start_line } else { gates[@splits.size - 1] }
 }

@@ -35,6 +35,11 @@ pub fn place(named: Lane?, afloat: [Point]) -> Point {
 
 // Where a tow ends. `afloat` has the center of each other boat that's on the water.
 pub fn place_in_gate(gate: Gate, afloat: [Point]) -> Point {
+  proved require Area.gate(gate).is_wide_enough()
+  claim gate.holds(result)
+  claim if afloat.size < spot_count { is_clear(result, afloat) }
+  claim if is_middle_free(gate, afloat) { gate.has_middle(result) }
+
   // The left comes first, since it's the outside of the course, and so is no shortcut.
   for cells in [0, -1, 1, -2, 2] {
     right = cells * cell_size
@@ -82,6 +87,10 @@ pub spec fn is_start_in(lane: Lane, point: Point) -> Bool {
     and course.lane_of(point) == lane
 }
 
+pub spec fn is_middle_free(gate: Gate, afloat: [Point]) -> Bool {
+  every boat in afloat { gate.middle().is_apart_from(boat, cell_size) }
+}
+
 fn choose_lane(afloat: [Point]) -> Lane {
   preferred_lanes.first_where(lane => is_free(behind_mark(lane, 0), afloat)) else preferred_lanes[0]
 }
@@ -96,7 +105,9 @@ fn is_free(point: Point, afloat: [Point]) -> Bool {
 
 // The spot that's farthest from its nearest boat.
 fn clearest_spot(area: Area, afloat: [Point]) -> Point {
+  proved require area.is_wide_enough()
   claim if area is :lane(lane) { is_start_in(lane, result) }
+  claim if area is :gate(gate) { gate.holds(result) }
   claim if afloat.size < spot_count { is_clear(result, afloat) }
 
   proof some_spot_is_clear(area, afloat)
@@ -149,8 +160,14 @@ pub spec fn is_clear(point: Point, afloat: [Point]) -> Bool {
   every boat in afloat { point.is_apart_from(boat, clearance) }
 }
 
+// In a narrower gate, one boat could crowd two spots.
+spec fn Area.is_wide_enough(self) -> Bool {
+  if self is :gate(gate) { gate.width() >= 3 * cell_size } else { true }
+}
+
 // A boat can't crowd two spots, so it takes as many boats as spots to crowd them all.
 proof fn some_spot_is_clear(area: Area, afloat: [Point]) {
+  require area.is_wide_enough()
   claim if afloat.size < spot_count {
     any index in 0..spot_count { is_clear(spot(area, index), afloat) }
   }
@@ -177,7 +194,7 @@ spec fn crowder(area: Area, index: Int, afloat: [Point]) -> Int {
 }
 
 proof fn crowds_one_spot(area: Area, one: Int, other: Int, boat: Point) {
-  require 0 <= other < one < spot_count
+  require area.is_wide_enough() and 0 <= other < one < spot_count
   claim spot(area, one).is_apart_from(boat, clearance)
     or spot(area, other).is_apart_from(boat, clearance)
 

@@ -129,7 +129,7 @@ pub fn Race.give_order(edit self, name: Name, order: Order) {
 
   // A boat never starts on another's spot, where the same soap would move them both.
   claim if (old @names()).size <= max_racers
-      and (old self).position_of(name) is none
+      and ((old self).position_of(name) is none or (succeeds and order is :tow))
       and @position_of(name) is some(start) {
     every other: Name {
       if other != name and @position_of(other) is some(theirs) {
@@ -141,6 +141,19 @@ pub fn Race.give_order(edit self, name: Name, order: Order) {
   // It starts in the lane that was named, if one was.
   claim if succeeds and order is :launch(some(lane)) {
     @position_of(name) is some(start) and course.lane_of(start) == lane
+  }
+
+  // Any boat that has crossed the start line can be towed, which stops it in its last gate. It's in
+  // the middle unless another boat is less than a cell from there.
+  claim if order is :tow {
+    succeeds == ((old @racers).get(name)?.boat.voyage?.progress.has_started == true)
+  }
+
+  claim if succeeds and order is :tow {
+    @racers.get(name)?.boat.voyage is some(towed)
+      and towed.is_at_rest_in_last_gate()
+      and (towed.gate_behind().has_middle(towed.motion.position)
+        or (old self).has_other_boat_near(towed.gate_behind().middle(), name))
   }
 
   // Soap comes aboard only by loading, and is thrown away only with the hull.
@@ -175,11 +188,23 @@ fn Race.positions_except(self, name: Name) -> List<Point> {
     if other != name and @position_of(other) is some(position) { result.has(position) }
   }
 
+  claim every position in result {
+    any other in @names() { other != name and @position_of(other) == position }
+  }
+
   @names().filter_map(other => if other == name { none } else { @racers.at(other).boat.position() })
 }
 
 spec fn Race.position_of(self, name: Name) -> Point? {
   @racers.get(name)?.boat.voyage?.motion.position
+}
+
+spec fn Race.has_other_boat_near(self, point: Point, name: Name) -> Bool {
+  any other in @names() {
+    other != name
+      and @position_of(other) is some(theirs)
+      and not point.is_apart_from(theirs, cell_size)
+  }
 }
 
 // ## Ticks
