@@ -158,6 +158,8 @@ fn Boat.check_afloat(self) {
 }
 
 fn Boat.wipe(edit self) {
+  claim @hull.spare == @hull.aboard() and @hull.aboard() == old @hull.aboard()
+
   for outlet in Outlet.all { @hull.wipe(outlet) }
 }
 
