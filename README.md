@@ -57,6 +57,7 @@ The pond runs in real time, and a good lap takes about 75 seconds. Go clockwise 
 | `rear [UNITS]` | Puts soap in the rear notch, to go forward (500 by default). |
 | `left [UNITS]`, `right [UNITS]` | Puts soap in that notch, which turns you **the other way** (50 by default). |
 | `wipe` | Takes back what hasn't seeped out yet. |
+| `tow` | Puts the boat back in the last gate that it passed in order, counting S. The lap goes on. |
 | `lift` | Carries the boat back to the dock, and gives up the lap. |
 | `status`, `map` | Shows your boat, or the pond too. An empty line is `map`. |
 | `watch [SECONDS]`, `watch off` | Sends the map every 1 to 60 seconds (2 by default), or stops. |
@@ -68,6 +69,8 @@ The pond runs in real time, and a good lap takes about 75 seconds. Go clockwise 
 A refusal starts with `no:`, and news that you didn't ask for starts with `*`.
 
 A narrow rear notch is slower, but goes further. In a thick film you can barely steer, so look for the water behind a skimmer or downstream of a spring, or `wipe` and wait.
+
+If you've stalled or you're facing the wrong way, `tow` leaves you at rest in the middle of your last gate, facing through it, with your notches wiped. Your lap keeps its gates, its clock and its count of soap, and in a heat you race on. It works as often as you like, once you've crossed the start line. If another boat is less than a cell from the middle, you're put elsewhere in the gate.
 
 ### Heats
 A heat is one lap from one start, for two to six boats. The first `enter` begins a 30-second countdown, once any heat that's running has ended, and every racer is told. You can sail or refold until GO. Your boat is then lifted, loaded and launched in its lane, level with the others if there's room. An entrant with no rear notch is left out, and with fewer than two the heat is off. Everyone else sails on as usual, in the same water.
@@ -93,7 +96,7 @@ A heat is one lap from one start, for two to six boats. The first `enter` begins
 ## What's proved, and what's only tested
 The numbers are those of the rules in NOTES.md.
 
-1. **Thrust.** A boat's move depends on no soap but that within two cells of it, along each axis. If the film there is even, it gives no thrust, whatever lies elsewhere: speed and spin only die down, a boat at rest stays as it is, and only a bank can turn one that isn't spinning. No order moves a boat that stays afloat, and a boat is never on land.
+1. **Thrust.** A boat's move depends on no soap but that within two cells of it, along each axis. If the film there is even, it gives no thrust, whatever lies elsewhere: speed and spin only die down, a boat at rest stays as it is, and only a bank can turn one that isn't spinning. No order but `tow` moves a boat that stays afloat, and a boat is never on land.
    *Only tested:* which way an uneven film pushes, how hard, and how a bank turns a boat.
 2. **Soap in the pond.** The soap on the water, the soap skimmed and the soap drained always add up to the soap released. As the boats sail each tick, the water gains exactly what they lose, and a boat's soap lands within two cells of it. Spreading and drifting lose none, and leave none on land. Soap leaves only under a skimmer, which takes it all, or at the outflow. Joining, leaving, giving orders and starting a heat don't change the film.
    *Only tested:* the skimmers' paths, which way and how fast the film spreads, drifts and drains, and the map that shows it.
@@ -107,13 +110,16 @@ The numbers are those of the rules in NOTES.md.
    *Only tested:* that it becomes clean in the end, even with nobody there.
 7. **Your own boat.** A name can be taken exactly when no racer at the pond has it. A connection's commands give orders, enter and withdraw only under the name that it joined with. An order, a join or a leave changes no other racer's boat.
    *Only tested:* that a name is held until its connection ends, that a flood or a client who stops reading doesn't stop the race, that a racer whose news overflows is told and disconnected, and the limits on connections, lines and quiet time.
-8. **Launching.** With up to 500 racers, a boat starts at least a fiftieth of a cell from every other. It starts at rest, by the dock and behind the start line, and in its lane if one was named. All that is true at the start of a heat too.
-   *Only tested:* which lane and place it takes, that a heat's boats start level, and that boats which start apart aren't carried round together.
+8. **Launching.** With up to 500 racers, a boat starts at least a fiftieth of a cell from every other. It starts at rest, by the dock and behind the start line, and in its lane if one was named. All that is true at the start of a heat too. A tow keeps that distance as well.
+   *Only tested:* which lane and place it takes, that a heat's boats start level, and that boats which start apart aren't carried round together. After a tow, that's tested only for a gate that isn't crowded (see the open question in NOTES.md).
 9. **Names.** In a tick, every boat is moved by the same film: the pond's, once it has gained that tick's soap.
    *Only tested:* that other names, or another order of joining, give the very same race.
 10. **Places in a heat.** Every boat starts with no gates. It gains one exactly when it's still racing and that tick's move takes it through the next in order, and it's given that tick's time. It has finished just when it has passed S, 1, 2, 3 and S. A finisher has a place, ahead of every boat that finished later or hasn't finished. A racer who lifts or leaves while racing has retired for good, and nothing changes a heat's places once it's over.
     *Only tested:* the order of those who haven't finished, that equals share a place, when a heat ends, who is told what, and how the places are listed.
 11. **Entering.** A heat changes a boat only as the countdown ends, and only if its racer is entered and starts in it. Nobody is entered but by their own `enter`, and withdrawing or leaving ends that. No lane is taken twice, and nobody has two.
     *Only tested:* which entries are refused, which lane `enter` picks, the countdown's timing, and that a heat starts whenever two entrants have rear notches.
+12. **Tows.** A tow is taken exactly when the boat is afloat and has crossed the start line since its launch. It changes nothing of the lap, the film or any heat, and leaves all the soap aboard as spare. The boat ends at rest, with no spin, between the ends of the last gate that it passed in order, on its line or less than half a cell past it. It's in the very middle unless another boat is less than a cell from there.
+    *Only tested:* which way it faces, where it goes if the middle is taken, and that it brings no news.
+13. **Whose boat is towed.** As in 7, a `tow` changes no boat but that of the racer who typed it.
 
 The proofs cover the calls that return, and don't rule out a panic. One in a command would undo it, and end that connection. One in a tick would undo the tick, and would likely recur, so that the race stood still for everyone until its cause was gone. That no orders lead to one is only tested. Reading commands and wording replies are only tested.
