@@ -94,32 +94,34 @@ A heat is one lap from one start, for two to six boats. The first `enter` begins
 - There are 500 places. A visitor who only looks keeps theirs, just as a racer does.
 
 ## What's proved, and what's only tested
-The numbers are those of the rules in NOTES.md.
+The numbers are those of the rules in NOTES.md. A tick is one step of the race, and there are five a second.
 
-1. **Thrust.** A boat's move depends on no soap but that within two cells of it, along each axis. If the film there is even, it gives no thrust, whatever lies elsewhere: speed and spin only die down, a boat at rest stays as it is, and only a bank can turn one that isn't spinning. No order but `tow` moves a boat that stays afloat, and a boat is never on land.
+**No proof stops one boat's soap from carrying another along, and that can happen.** A boat that has released nothing can be carried through gates, and even post a lap with 0 soap (see REVIEWS.md). So rules 4, 7, 8 and 10 are proved only as far as is said below.
+
+1. **Thrust.** A boat's move depends only on the soap in the square that reaches two cells each way from it. If the film there is even, it gives no thrust, whatever lies elsewhere: speed and spin only die down, a boat at rest stays as it is, and only a bank can turn one that isn't spinning. No order but `tow` moves a boat that stays afloat, and a boat is never on land.
    *Only tested:* which way an uneven film pushes, how hard, and how a bank turns a boat.
 2. **Soap in the pond.** The soap on the water, the soap skimmed and the soap drained always add up to the soap released. As the boats sail each tick, the water gains exactly what they lose, and a boat's soap lands within two cells of it. Spreading and drifting lose none, and leave none on land. Soap leaves only under a skimmer, which takes it all, or at the outflow. Joining, leaving, giving orders and starting a heat don't change the film.
    *Only tested:* the skimmers' paths, which way and how fast the film spreads, drifts and drains, and the map that shows it.
 3. **Soap aboard.** A racer begins with none, and gets it only by loading or starting a heat, which both fill the boat. A boat never holds more than its capacity. No order but `fold` throws any away.
    *Only tested:* where a boat can load, and how fast a notch lets soap out.
-4. **Laps.** A tick moves each floating boat once, and its lap records that move, before any heat starts. A move crosses a gate exactly when it meets the gate's line between its ends, in the direction of the race, at any slant. A lap ends exactly when a boat crosses the start line after crossing each gate in order, and its time and soap are those of all its ticks. A launch keeps nothing of an earlier lap. The laps that a tick sends to wait in line for the board are just those that it finished, once each, under their own racers' names.
+4. **Laps.** Each tick moves every floating boat once, and that move counts toward its lap. A boat crosses a gate exactly when it meets the gate's line between its ends, in the direction of the race, at any slant. A lap ends exactly when a boat crosses the start line after crossing each gate in order. It's charged for every tick since the start line, and for the soap that left its own hull in that time. A launch keeps nothing of an earlier lap. Every finished lap is put in line for the board, once, under its racer's name, and no other lap is.
    *Only tested:* that the gates stand on the cells that the map marks, that a tick takes 0.2 seconds, and that each lap stays in the line until it reaches the board, once, even at a shutdown.
-5. **The board.** Posting a lap leaves its name with that lap or a better one in each ranking, makes up no lap, and changes no other name's. No save removes a posted lap or worsens it, which is also checked at run time on every save. A lap is announced to everyone only after the board has taken it as a new best, and the store has saved that. These proofs take the store's word for what it keeps.
+5. **The board.** Once your lap is posted, your name has that lap or a better one, both by time and by soap. Posting makes up no lap, and changes nobody else's. No save removes a posted lap or worsens it, which is also checked at run time on every save. A lap is announced to everyone only after the board has taken it as a new best, and saved it. The proofs assume that what was saved stays saved.
    *Only tested:* that an announced lap survives a crash, what happens when the disk is slow or full, and the order of the standings.
 6. **Recovery.** The pond by itself never adds soap.
    *Only tested:* that it becomes clean in the end, even with nobody there.
 7. **Your own boat.** A name can be taken exactly when no racer at the pond has it. A connection's commands give orders, enter and withdraw only under the name that it joined with. An order, a join or a leave changes no other racer's boat.
    *Only tested:* that a name is held until its connection ends, that a flood or a client who stops reading doesn't stop the race, that a racer whose news overflows is told and disconnected, and the limits on connections, lines and quiet time.
 8. **Launching.** With up to 500 racers, a boat starts at least a fiftieth of a cell from every other. It starts at rest, by the dock and behind the start line, and in its lane if one was named. All that is true at the start of a heat too. A tow keeps that distance as well.
-   *Only tested:* which lane and place it takes, that a heat's boats start level, and that boats which start apart aren't carried round together. After a tow, that's tested only for a gate that isn't crowded (see the open question in NOTES.md).
+   *Only tested:* which lane and place it takes, and that a heat's boats start level when there's room.
 9. **Names.** In a tick, every boat is moved by the same film: the pond's, once it has gained that tick's soap.
    *Only tested:* that other names, or another order of joining, give the very same race.
-10. **Places in a heat.** Every boat starts with no gates. It gains one exactly when it's still racing and that tick's move takes it through the next in order, and it's given that tick's time. It has finished just when it has passed S, 1, 2, 3 and S. A finisher has a place, ahead of every boat that finished later or hasn't finished. A racer who lifts or leaves while racing has retired for good, and nothing changes a heat's places once it's over.
+10. **Places in a heat.** Every boat starts with no gates. While it's racing, it gains one exactly when it sails through the next in order, and that moment is its time for the gate. It has finished exactly when it has passed S, 1, 2, 3 and S. A finisher has a place, ahead of every boat that finished later or hasn't finished. A racer who lifts or leaves while racing has retired for good, and nothing changes a heat's places once it's over.
     *Only tested:* the order of those who haven't finished, that equals share a place, when a heat ends, who is told what, and how the places are listed.
 11. **Entering.** A heat changes a boat only as the countdown ends, and only if its racer is entered and starts in it. Nobody is entered but by their own `enter`, and withdrawing or leaving ends that. No lane is taken twice, and nobody has two.
     *Only tested:* which entries are refused, which lane `enter` picks, the countdown's timing, and that a heat starts whenever two entrants have rear notches.
 12. **Tows.** A tow is taken exactly when the boat is afloat and has crossed the start line since its launch. It changes nothing of the lap, the film or any heat, and leaves all the soap aboard as spare. The boat ends at rest, with no spin, between the ends of the last gate that it passed in order, on its line or less than half a cell past it. It's in the very middle unless another boat is less than a cell from there.
     *Only tested:* which way it faces, where it goes if the middle is taken, and that it brings no news.
-13. **Whose boat is towed.** As in 7, a `tow` changes no boat but that of the racer who typed it.
+13. **Whose boat is towed.** A `tow` changes no boat but that of the racer who typed it.
 
-The proofs cover the calls that return, and don't rule out a panic. One in a command would undo it, and end that connection. One in a tick would undo the tick, and would likely recur, so that the race stood still for everyone until its cause was gone. That no orders lead to one is only tested. Reading commands and wording replies are only tested.
+Reading commands and wording replies are only tested. So is that nothing a racer types leads to an internal error (a panic). An error in a command would undo that command, and end its connection. An error in a tick would undo the tick, and would likely come again, so the race would stand still for everyone until its cause was gone.
