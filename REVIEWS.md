@@ -38,3 +38,33 @@ The gaps that NOTES.md lists as settled by the owner aren't raised again.
 - A heat with tows, a disconnect, a newcomer under the same name, and a next heat that's off.
 - Floods of `map`, `tow`, `wipe` and relaunches from up to 490 connections. The race kept time, and a racer's `status` took under 0.1 seconds.
 - A kill and a restart, a data folder reached through a link, and two servers on one folder. With the store's files cut short or removed one at a time, the server either kept the lap or refused to start.
+
+## 2027-01-07, at 12559f7
+
+No code has changed since the review above, so its bug and its gaps still stand.
+
+### Bug: beside a bank, a dab can steer or drive a boat the wrong way
+One racer meets it alone, on clean water. It costs seconds of a lap, and no trapped boat or wrong record was seen.
+
+**Input.** On a new pond, type `join ann`, `cut rear 2`, `cut left 2`, `cut right 1` and `load`. Then send a row's first lines together, and wait. The boat stops against a bank, and `status` shows 0.00 cells/s, with a film of 0 or 1 on each side. Type the dab, and read `status` each second.
+
+| First lines | Wait | Dab | The right answer | What it did in three seconds |
+|-|-|-|-|-|
+| `launch 6`, `left 25`, `rear 150` | 30s | `left` | Turns right | Turned left, from heading 95 to 85 |
+| `launch 6`, `right 200`, `rear 350` | 60s | `right` | Turns left | Turned right, from heading 77 to 91 |
+| `launch 1`, `left 200`, `rear 100` | 30s | `rear` | Goes forward | Went backward, at up to 0.14 cells/s, and swung 43 degrees left |
+
+**Why that's the right answer.** `help` says "release soap on the left, to turn RIGHT", "on the right, to turn LEFT" and "at the rear, to go forward", and README.md agrees. NOTES.md says only that a bank slows and turns a boat that hits it, and these boats were at rest. With `launch 3` in the first row, the boat stops in open water, and `left` turns it 25 degrees right.
+
+**What it did.** The soap showed on the wrong side of the hull. A second after the first row's `left`, the status had `film: bow 16, right 22, rear 16, left 15`. There `right` turned the boat left too, so neither dab could turn it right. With no dab, each boat kept its heading to within a degree over those three seconds.
+
+**How easily.** On the built server, the first and third rows went wrong at all three starting times that were tried, and the second was run once. A separate model, which gives the exact laps of "a lone boat's laps keep their exact times and soap", tried random first dabs. Of 3,475 boats that had touched a bank and were left until a minute after their launch, 1,224 were then turned the wrong way by `left` or by `right`.
+
+### Tried, and found right
+- Half an hour of three racers lapping, with nine heats. The places and both boards agreed with the laps and finishes that were announced, and the server stayed under 6 MB.
+- The 30 minutes of quiet, in real time, for a silent visitor, a racer, a watcher and half a line.
+- A disk that refused writes and then recovered. The racer was told of the lost lap, and the next was posted and outlasted a restart.
+- A stall of 20 seconds, which paused the lap's clock, and a shutdown with a client that had stopped reading.
+- Clients that close their sending side, lines sent after `quit` or after a stranger's nonsense, and 3,000 quick rejoins under one name.
+- A full pond. A newcomer took a silent connection's place, though only once that had been silent for a few seconds.
+- In the model only: films of up to two million units a cell cleared within 20 minutes, and no lone unit was trapped. No bank held a boat that kept its rear notch wet. An idle boat that only relaunched or was towed at fixed intervals finished no lap in 320 hours among one to four ordinary racers.
