@@ -274,6 +274,9 @@ fn Race.sail(edit self) {
     every Race.send_to_board(_, sent) returned _ { sent.name != next.name }
   }
 
+  // A boat that let out nothing can only have been carried, so it never reaches the board.
+  claim every Race.send_to_board(_, sent) returned _ { sent.lap.soap > 0 }
+
   @film = @soaped_film()
   @tick += 1
   names = @names()

@@ -582,3 +582,71 @@ test "a boat that another's soap carries round has its lap, but it isn't posted"
   expect news == ["* LAP in 121.4s with 0 soap", not_posted]
   expect not race.news("ann").has(not_posted)
 }
+
+// The soap of a lap that's under way, as an onlooker would count it.
+data Tally { own: Int = 0, nearby: Int = 0 }
+
+// Takes one tick, and returns the soap that was each boat's own, and that was near it.
+fn Race.tally_tick(edit self, names: [Name]) -> List<Tally> {
+  before = names.map(name => @boat(name))
+  @advance()
+  let_out = List.filled_by(names.size, seat => {
+    before[seat].hull.aboard() - @boat(names[seat]).hull.aboard()
+  })
+
+  var tallies = let_out.map(own => Tally { own })
+  for seat, edit tally in tallies {
+    for other, units in let_out {
+      mine = before[seat].position() else continue
+      theirs = before[other].position() else continue
+      is_near = (mine.x - theirs.x).pow(2) + (mine.y - theirs.y).pow(2) < 20_000 * 20_000
+      if other != seat and is_near { tally.nearby += units }
+    }
+  }
+
+  tallies
+}
+
+type Fleet = Int where 1 <= it <= 5
+
+test "whatever racers do, a lap is posted just if its own soap is over half of the soap nearby" (
+  fleet: Fleet,
+  seed: u64,
+) {
+  names = List.filled_by(fleet, seat => Name("r{seat}"))
+  var race = pond_after(names, "S"), rng = random.new(seed), tallies = names.map(_ => Tally {})
+  for _ in 0..200 {
+    for name in names {
+      match rng.below(40) {
+        0..=3 => race.give_order(name, :release(Outlet.all[rng.below(3)], rng.below(30) + 1))
+        4..=9 => race.give_order(name, :tow) catch :not_started {}
+        10..=22 => {
+          edit boat = race.racers.at_to_edit(name).boat
+          gate = boat.voyage?.progress.next_gate() else panic("the boat is ashore")
+          glide_up_to(edit boat, gate)
+        }
+        23 if rng.below(5) == 0 => {
+          for order in [Order.lift, :load, :launch(none)] { race.give_order(name, order) }
+        }
+        else => {}
+      }
+    }
+
+    gates = names.map(name => race.gates_passed(name))
+    var earned = List<(Name, Int)>(), sent = List<(Name, Int)>()
+    for seat, tick in race.tally_tick(names) {
+      name = names[seat]
+      (own, nearby) = (tallies[seat].own + tick.own, tallies[seat].nearby + tick.nearby)
+      begins_lap = gates[seat] % 4 == 0 and race.gates_passed(name) > gates[seat]
+      ends_lap = begins_lap and gates[seat] > 0
+      tallies[seat] = if begins_lap { Tally {} } else { Tally { own, nearby } }
+      if ends_lap and 2 * own > nearby { earned.push((name, own)) }
+      expect race.news(name).count(line => line == not_posted)
+        == Int(ends_lap and 2 * own <= nearby)
+    }
+
+    while race.take_unposted() is some(standing) { sent.push((standing.name, standing.lap.soap)) }
+
+    expect sent.sorted() == earned
+  }
+}
