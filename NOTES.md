@@ -1,7 +1,7 @@
 # Notes
 
 ## Open questions
-- **Where should a tow go if another boat is in the middle of the gate?** The ticket says the middle, but rule 8 forbids that: an idle boat there would be carried by the other's soap, gate by gate, to a lap of 0 soap. So it goes elsewhere in the gate, as "Tows" says below. In a gate that dozens of boats crowd, that can still be near enough to be carried as far as the next gate. Refusing such a tow would stop that, but would let idle boats block everyone's tows.
+None.
 
 ## Rules that must always hold
 1. **Only differences in the film push my boat.** Evenly soapy water gives it no thrust and no turn, however thick the film is.
@@ -17,6 +17,7 @@
 11. **A heat never lifts, loads or launches my boat unless I entered it.**
 12. **A tow never earns me a gate,** and never takes time or soap off my lap.
 13. **My `tow` moves no boat but mine.**
+14. **A lap that used too little soap of its own is never posted.**
 
 ## Other rules
 - The pond moves in ticks of 0.2 seconds, and laps are timed in ticks. If the server stalls, the race pauses for everyone.
@@ -56,5 +57,6 @@
 - Names have no passwords. Laps belong to the name, so news of one goes to whoever holds it.
 - Only posted laps outlast a restart. The film, the count of soap and the heats begin again.
 - The pond has one size, and soap isn't rationed, since a new connection would get round a ration.
+- Tows stay as they are, though a boat can be carried from a crowded gate. Rule 14 covers that.
 - Visitors keep their places, since they could as easily join.
 - A boat whose move panics isn't lifted out, as no input is known to cause that.

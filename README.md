@@ -61,7 +61,7 @@ The pond runs in real time, and a good lap takes about 75 seconds. Go clockwise 
 | `lift` | Carries the boat back to the dock, and gives up the lap. |
 | `status`, `map` | Shows your boat, or the pond too. An empty line is `map`. |
 | `watch [SECONDS]`, `watch off` | Sends the map every 1 to 60 seconds (2 by default), or stops. |
-| `board [time]`, `board soap` | Lists the ten fastest laps, or the ten thriftiest. Laps are posted for you. |
+| `board [time]`, `board soap` | Lists the ten fastest laps, or the ten thriftiest. Laps are posted for you, if they used enough soap of their own. |
 | `enter [LANE]`, `withdraw` | Takes a lane in the next heat, or gives it up. By default that's the first open one of 3, 4, 2, 5, 1 and 6. You need a rear notch. |
 | `heat` | Shows the places in the latest heat, and who's in the next. |
 | `help`, `quit` | Lists the commands, or leaves. |
@@ -71,6 +71,15 @@ A refusal starts with `no:`, and news that you didn't ask for starts with `*`.
 A narrow rear notch is slower, but goes further. In a thick film you can barely steer, so look for the water behind a skimmer or downstream of a spring, or `wipe` and wait.
 
 If you've stalled or you're facing the wrong way, `tow` leaves you at rest in the middle of your last gate, facing through it, with your notches wiped. Your lap keeps its gates, its clock and its count of soap, and in a heat you race on. It works as often as you like, once you've crossed the start line. If another boat is less than a cell from the middle, you're put elsewhere in the gate.
+
+### Which laps are posted
+Another boat's soap can push yours along, and nobody can tell just whose soap moved a boat. So there's one simple rule:
+- A lap's *nearby soap* is all that other boats let out, on that lap's ticks, while their centers were less than two cells from yours. That's measured before each tick's moves, and a tow takes none of it off.
+- A lap is posted only if its own soap is more than half of its nearby soap. So a lap of 0 soap never is.
+- Otherwise you're told so after the `LAP` line. The next lap still begins, and a heat's finish still counts.
+- A lap shows only its own soap. Laps that were posted before this rule stay.
+
+The rule has its limits. A boat that's partly carried is still posted if it uses enough of its own, and soap that was let out farther away or before the lap isn't counted, even if it pushes the boat. And an honest, thrifty lap isn't posted if others let out twice as much beside it.
 
 ### Heats
 A heat is one lap from one start, for two to six boats. The first `enter` begins a 30-second countdown, once any heat that's running has ended, and every racer is told. You can sail or refold until GO. Your boat is then lifted, loaded and launched in its lane, level with the others if there's room. An entrant with no rear notch is left out, and with fewer than two the heat is off. Everyone else sails on as usual, in the same water.

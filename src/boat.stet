@@ -164,18 +164,21 @@ fn Boat.wipe(edit self) {
 }
 
 // A boat that's ashore stays as it is. One that's afloat is moved once by the film, and its lap
-// records that very move, with the soap that left the hull, and the next gate if it went through.
-pub spec fn Boat.is_one_tick_after(self, earlier: Boat, film: Film) -> Bool {
+// records that very move, with the soap that left the hull and the soap nearby, and the next gate
+// if it went through.
+pub spec fn Boat.is_one_tick_after(self, earlier: Boat, film: Film, nearby_soap: Int) -> Bool {
   before = earlier.voyage else return identical(self, earlier)
   after = @voyage else return false
   soap = earlier.hull.aboard() - @hull.aboard()
   next = course.gate_after(before.progress.gates_passed)
   soap >= 0
+    and Size.of(nearby_soap) is some(nearby)
     and after.motion == before.motion.advanced(film)
     and identical(after.progress, before.progress.after(Step {
       from: before.motion.position,
       to: after.motion.position,
       soap,
+      nearby_soap: nearby,
     }))
     and after.progress.gates_passed
       == before.progress.gates_passed
@@ -198,7 +201,7 @@ pub spec fn Boat.has_sailed(self, lap: Lap, earlier: Boat) -> Bool {
 }
 
 // The soap that goes from the boat to the water on the next tick.
-pub spec fn Boat.flow(self) -> Int {
+pub fn Boat.flow(self) -> Size {
   if @voyage is none { 0 } else { @hull.flow(:left) + @hull.flow(:right) + @hull.flow(:rear) }
 }
 
@@ -216,18 +219,23 @@ pub fn Boat.release_soap(self, edit film: Film) {
   }
 }
 
-// The second half of a tick, in which the film moves the boat.
-pub fn Boat.advance(edit self, film: Film) -> Event? {
+// The second half of a tick, in which the film moves the boat. `nearby_soap` is what other boats
+// let out near it in the first half.
+pub fn Boat.advance(edit self, film: Film, nearby_soap: Size = 0) -> Event? {
   claim @hull.aboard() == old @hull.aboard() - old @flow()
-  claim @is_one_tick_after(old self, film)
-  claim (result is some(:finished(_))) == @has_finished_since(old self)
-  claim if result is some(:finished(lap)) { @has_sailed(lap, old self) }
+  claim @is_one_tick_after(old self, film, nearby_soap)
+  claim (result is some(:finished(_, _))) == @has_finished_since(old self)
+  claim if result is some(:finished(lap, nearby)) {
+    @has_sailed(lap, old self)
+      and old @voyage is some(before)
+      and nearby == before.progress.nearby_soap + nearby_soap
+  }
 
   // A lap in progress is charged this tick and that soap, whether it ends now or goes on.
   claim if old @voyage is some(before) and before.progress.has_started {
     spec so_far = before.progress.so_far
     spec soap = so_far.soap + old @hull.aboard() - @hull.aboard()
-    if result is some(:finished(lap)) {
+    if result is some(:finished(lap, _)) {
       lap.ticks == so_far.ticks + 1 and lap.soap == soap
     } else {
       @voyage is some(after)
@@ -242,5 +250,5 @@ pub fn Boat.advance(edit self, film: Film) -> Event? {
 
   from = voyage.motion.position
   voyage.motion = voyage.motion.advanced(film)
-  voyage.progress.record(Step { from, to: voyage.motion.position, soap })
+  voyage.progress.record(Step { from, to: voyage.motion.position, soap, nearby_soap })
 }

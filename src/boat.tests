@@ -73,3 +73,8 @@ pub fn glide_up_to(edit boat: Boat, gate: course.Gate) {
   edit voyage = boat.voyage else panic("the boat is ashore")
   voyage.motion = gliding(gate.middle().moved(heading, -10), heading)
 }
+
+pub fn stop_at(edit boat: Boat, position: Point) {
+  edit voyage = boat.voyage else panic("the boat is ashore")
+  voyage.motion = Motion.at_rest(position, voyage.motion.heading)
+}

@@ -2,23 +2,32 @@
 import ./course { gates, start_line }
 import ./geometry { Point }
 
-// What a boat did in one tick.
-pub data Step { from: Point, to: Point, soap: Size }
+// What a boat did in one tick. `nearby_soap` is what other boats let out near it.
+pub data Step { from: Point, to: Point, soap: Size, nearby_soap: Size }
 
 pub data Lap { ticks: Size, soap: Size }
 
+// Nobody can tell just whose soap moved a boat, so this stands in for "it wasn't carried".
+pub fn Lap.has_enough_own_soap(self, nearby_soap: Size) -> Bool { 2 * @soap > nearby_soap }
+
 // Gates are numbered from 1 here, as they are on the map.
-pub type Event = started | passed(gate: Size, so_far: Lap) | missed(gate: Size) | finished(Lap)
+pub type Event =
+  | started
+  | passed(gate: Size, so_far: Lap)
+  | missed(gate: Size)
+  | finished(lap: Lap, nearby_soap: Size)
 
 pub type Progress {
   pub readonly has_started: Bool = false,
   pub readonly so_far: Lap = Lap { ticks: 0, soap: 0 },
+  pub readonly nearby_soap: Size = 0,  // On this lap so far.
   // How many gates have been passed in order since the launch, counting the start line each time.
   pub readonly gates_passed: Size = 0,
   splits: List<Size> = [],  // For each gate that's been passed, how many steps came before it.
   steps: ProofOnly<List<Step>> = proof_only([]),  // Every step since the lap began.
 }
   claim @so_far.ticks == @steps.size and @so_far.soap == @steps.sum(step => step.soap)
+  claim @nearby_soap == @steps.sum(step => step.nearby_soap)
 
   // The gates that count as passed were each crossed in this lap, one after another.
   claim @splits.size <= gates.size
@@ -55,17 +64,18 @@ pub fn Progress.last_gate(self) -> course.Gate? {
 // Call this once for each tick. The step that finishes a lap starts the next.
 pub fn Progress.record(edit self, step: Step) -> Event? {
   // A lap ends exactly when the boat comes back to the start line with every gate passed.
-  claim (result is some(:finished(_)))
+  claim (result is some(:finished(_, _)))
     == (old @has_passed_every_gate() and step.crosses(start_line))
 
   // Its time and its soap are those of all its steps.
-  claim if result is some(:finished(lap)) {
+  claim if result is some(:finished(lap, nearby_soap)) {
     lap.ticks == (old @steps).size + 1
       and lap.soap == (old @steps).sum(each => each.soap) + step.soap
+      and nearby_soap == (old @steps).sum(each => each.nearby_soap) + step.nearby_soap
   }
 
   // A lap begins only at the start line, and no step is left out of it.
-  claim if result is some(:started | :finished(_)) {
+  claim if result is some(:started | :finished(_, _)) {
     step.crosses(start_line) and @has_started and @steps.size == 0
   } else {
     @has_started == old @has_started and (not @has_started or @steps == old @steps + [step])
@@ -74,7 +84,7 @@ pub fn Progress.record(edit self, step: Step) -> Event? {
   // Crossing the start line or the next gate always counts, and a gate stays passed until the
   // finish.
   claim (result is some(:started)) == (not old @has_started and step.crosses(start_line))
-  claim result is some(:started | :finished(_)) or @splits.size >= old @splits.size
+  claim result is some(:started | :finished(_, _)) or @splits.size >= old @splits.size
   claim if old @has_started
       and old @splits.size < gates.size
       and step.crosses(gates[old @splits.size]) {
@@ -91,14 +101,15 @@ pub fn Progress.record(edit self, step: Step) -> Event? {
   }
 
   lap = Lap { ticks: @so_far.ticks + 1, soap: @so_far.soap + step.soap }
-  @so_far = lap
+  nearby_soap = @nearby_soap + step.nearby_soap
+  (@so_far, @nearby_soap) = (lap, nearby_soap)
   @steps = proof_only(@steps + [step])
 
   passed = @splits.size
   if passed == gates.size {
     if not step.crosses(start_line) { return none }
     self = Progress { has_started: true, gates_passed: @gates_passed + 1 }
-    return :finished(lap)
+    return :finished(lap, nearby_soap)
   }
 
   if step.crosses(gates[passed]) {

@@ -14,6 +14,7 @@ fn Crossing.step(self) -> Step {
     from: Point { x: @x - @east, y: @y - @south },
     to: Point { x: @x + @east, y: @y + @south },
     soap: 7,
+    nearby_soap: 3,
   }
 }
 
@@ -23,7 +24,7 @@ fn events_of(route: [Crossing]) -> List<Event> {
 }
 
 fn laps_of(route: [Crossing]) -> List<Lap> {
-  events_of(route).filter_map(event => if event is :finished(lap) { lap } else { none })
+  events_of(route).filter_map(event => if event is :finished(lap, _) { lap } else { none })
 }
 
 test "each lap is measured from the start line to the start line" {

@@ -178,7 +178,8 @@ fn as_news(lines: [Text]) -> List<Text> { lines.map(line => "* {line}") }
 
 test "gates that were passed before GO don't count, though a lap that ends on that tick is posted" {
   var race = pond_with_entrants(["ann", "bo"])
-  race.give_order("ann", :launch(none))
+  for order in [Order.load, :launch(none), :release(:rear, 20)] { race.give_order("ann", order) }
+
   race.cross_each(["ann"], "S123")
   race.wait(29s)
   finishes = each(false, true)
@@ -198,6 +199,7 @@ test "a heat is timed from GO, and ends at 240 seconds for a boat that missed a 
   race.join("cy")
   race.cross_at(4s, ["ann", "bo"], 'S')
   race.cross_at(30s, ["ann", "bo"], '1')
+  race.give_order("ann", :release(:rear, 10))
   race.cross(["ann"], '2')
   race.cross(["ann", "bo"], '3')
   race.cross_at(81200ms, ["ann"], 'S')
@@ -206,7 +208,7 @@ test "a heat is timed from GO, and ends at 240 seconds for a boat that missed a 
   }
 
   expect race.news("cy") == []
-  expect race.take_unposted() == Standing { name: "ann", lap: Lap { ticks: 386, soap: 0 } }
+  expect race.take_unposted() == Standing { name: "ann", lap: Lap { ticks: 386, soap: 10 } }
 
   expect race.heat_status("bo") == "heat: place 2 of 2 at 81.2s"
   expect race.heat_status("ann") is none and race.heat_status("cy") is none
@@ -223,12 +225,27 @@ test "a heat is timed from GO, and ends at 240 seconds for a boat that missed a 
   expect result == ["last heat"] + places and race.heat_status("bo") is none
   for name in ["ann", "bo", "cy"] { expect race.news(name) == as_news(result) }
 
+  race.give_order("bo", :release(:rear, 10))
   race.cross_each(["bo"], "23S")
   expect race.take_unposted()?.name == "bo"
   race.give_order("bo", :lift)
   race.leave("bo")
   race.wait(1m)
   expect race.shown() == result and race.news("ann") == [] and race.news("cy") == []
+}
+
+test "a lap that isn't posted still finishes the heat, in the same place" {
+  var race = heat_between(["ann", "bo"])
+  race.cross_each(["ann", "bo"], "S")
+  race.spend_side_by_side(1_000, 2_000, east: 10_000)
+  race.cross_each(["ann"], "123S")
+  expect race.take_unposted() is none
+  expect race.news("ann").last_items(2) == [not_posted, "* ann finished the heat in 41.0s"]
+
+  race.cross_each(["bo"], "123S")
+  expect race.take_unposted()?.name == "bo"
+  expect race.shown()[1..]
+    == [" 1. ann              finished in 41.0s", " 2. bo               finished in 41.8s"]
 }
 
 test "finishers on one tick share a place, and the retired stay retired" {
@@ -537,5 +554,7 @@ test "whatever racers do, heats agree with the model" (size: FieldSize, seed: u6
 }
 
 fn is_about_own_lap(line: Str) -> Bool {
-  ["* you've crossed", "* gate", "* that doesn't", "* LAP"].any(start => line.starts_with(start))
+  ["* you've crossed", "* gate", "* that doesn't", "* LAP", not_posted].any(
+    start => line.starts_with(start)
+  )
 }

@@ -21,6 +21,7 @@ pub const ticks_per_second = 5
 pub const max_racers = 500
 
 const max_outbox_size = 64 << 10
+const nearby_distance = 2 * cell_size
 
 pub shared port Pond = SharedState<Race>
 
@@ -221,7 +222,7 @@ pub fn Race.advance(edit self) {
 
   // A heat touches a boat only as it starts, and only if the boat's racer entered it.
   claim every name: Name {
-    @has_moved_once_since(old self, name, (old self).soaped_film())
+    @has_moved_once_since(old self, name, (old self).soaped_film(), (old self).soap_near(name))
       or (old @countdown == 1 and (old @entries).has(name) and @is_racing(name))
   }
 
@@ -245,7 +246,7 @@ fn Race.sail(edit self) {
 
   // Each boat is moved once, and all by one film, which already has this tick's soap from them all.
   claim every name: Name {
-    @has_moved_once_since(old self, name, (old self).soaped_film())
+    @has_moved_once_since(old self, name, (old self).soaped_film(), (old self).soap_near(name))
   }
 
   // The film gains just the soap that the boats lose. It then has its own tick, and that's all.
@@ -261,11 +262,16 @@ fn Race.sail(edit self) {
   claim Film.advance.calls.size == 1
   claim every Film.advance(film, _) returned _ { identical(@film, film) }
 
-  // The laps that are put in line for the board are just those that were finished, once each, and
-  // under their own racers' names.
-  claim every Race.send_to_board(_, sent) returned _ { @has_earned(sent, old self) }
+  // The laps that are put in line for the board are just those that were finished with enough soap
+  // of their own, once each, and under their own racers' names.
+  claim every Race.send_to_board(_, sent) returned _ {
+    @has_earned(sent, old self)
+      and @has_enough_own_soap(old self, sent.name, (old self).soap_near(sent.name))
+  }
+
   claim every name: Name {
-    if @has_finished_since(old self, name) {
+    if @has_finished_since(old self, name)
+        and @has_enough_own_soap(old self, name, (old self).soap_near(name)) {
       any Race.send_to_board(_, sent) returned _ { sent.name == name }
     }
   }
@@ -277,13 +283,14 @@ fn Race.sail(edit self) {
   // A boat that let out nothing can only have been carried, so it never reaches the board.
   claim every Race.send_to_board(_, sent) returned _ { sent.lap.soap > 0 }
 
+  nearby_soap = @soap_near_each()
   @film = @soaped_film()
   @tick += 1
   names = @names()
   for done, name in names {
     invariant every each: Name {
       if names[..done].has(each) {
-        @has_moved_once_since(old self, each, @film)
+        @has_moved_once_since(old self, each, @film, (old self).soap_near(each))
           and @soap_aboard(each) == (old self).soap_aboard(each) - (old self).flow_of(each)
       } else {
         @has_same_boat_as(old self, each)
@@ -291,23 +298,30 @@ fn Race.sail(edit self) {
     }
 
     invariant every Race.send_to_board(_, sent) returned _ {
-      names[..done].has(sent.name) and @has_earned(sent, old self)
+      names[..done].has(sent.name)
+        and @has_earned(sent, old self)
+        and @has_enough_own_soap(old self, sent.name, (old self).soap_near(sent.name))
+        and sent.lap.soap > 0
     }
 
     invariant every each in names[..done] {
-      if @has_finished_since(old self, each) {
+      if @has_finished_since(old self, each)
+          and @has_enough_own_soap(old self, each, (old self).soap_near(each)) {
         any Race.send_to_board(_, sent) returned _ { sent.name == each }
       }
     }
 
     prove not names[..done].has(name)
-    finished = @advance_boat(name)
-    prove @has_moved_once_since(old self, name, @film)
+    finished = @advance_boat(name, nearby_soap[done])
+    prove @has_moved_once_since(old self, name, @film, (old self).soap_near(name))
     if finished is some(lap) { @send_to_board(Standing { name, lap }) }
   }
 
   prove names[..names.size] == names
-  prove every name: Name { @has_moved_once_since(old self, name, @film) }
+  prove every name: Name {
+    @has_moved_once_since(old self, name, @film, (old self).soap_near(name))
+  }
+
   proof sum_same(
     names,
     name => (old self).flow_of(name),
@@ -333,18 +347,45 @@ fn Race.soaped_film(self) -> Film {
   film
 }
 
-// Returns the lap that the boat finishes, if it does.
-fn Race.advance_boat(edit self, name: Name) -> Lap? {
-  claim @has_moved_once_since(old self, name, old @film)
+// What a boat lets out on the next tick, and where it is until that tick's moves.
+data Spill { name: Name, center: Point?, units: Size }
+
+// For each racer in the order of `names`, the soap that others let out nearby on the next tick.
+fn Race.soap_near_each(self) -> List<Size> {
+  claim result.size == @names().size
+  claim every at, name in @names() { result[at] == @soap_near(name) }
+
+  spills = @names().map(name => {
+    Spill { name, center: @racers.at(name).boat.position(), units: @racers.at(name).boat.flow() }
+  })
+
+  spills.map(mine => Size(spills.sum(theirs => theirs.units_near(mine))))
+}
+
+fn Spill.units_near(self, other: Spill) -> Size {
+  (some(here), some(there)) = (@center, other.center) else return 0
+  is_near = here.squared_distance_to(there) < nearby_distance * nearby_distance
+  if is_near and @name != other.name { @units } else { 0 }
+}
+
+// Returns the lap that the boat finishes, if it does and the lap may be posted.
+fn Race.advance_boat(edit self, name: Name, nearby_soap: Size) -> Lap? {
+  claim @has_moved_once_since(old self, name, old @film, nearby_soap)
   claim every other: Name { other == name or @has_same_boat_as(old self, other) }
   claim identical(@film, old @film)
   claim @soap_aboard(name) == old @soap_aboard(name) - old @flow_of(name)
-  claim (result is not none) == @has_finished_since(old self, name)
-  claim if result is some(lap) { @has_earned(Standing { name, lap }, old self) }
+  claim (result is not none)
+    == (@has_finished_since(old self, name) and @has_enough_own_soap(old self, name, nearby_soap))
+  claim if result is some(lap) {
+    @has_earned(Standing { name, lap }, old self) and lap.soap > 0
+  }
 
-  event = try @racers.at_to_edit(name).boat.advance(@film)
+  event = try @racers.at_to_edit(name).boat.advance(@film, nearby_soap)
   @tell(name, wording.event(event))
-  if event is :finished(lap) { lap } else { none }
+  :finished(lap, nearby_on_lap) = event else return none
+  if lap.has_enough_own_soap(nearby_on_lap) { return lap }
+  @tell(name, "that lap isn't posted, since it used too little soap of its own")
+  none
 }
 
 fn Race.send_to_board(edit self, standing: Standing) {
@@ -363,14 +404,40 @@ pub fn Race.take_unposted(edit self) -> Standing? {
 
 // ## The terms of a tick's claims
 
-spec fn Race.has_moved_once_since(self, earlier: Race, name: Name, film: Film) -> Bool {
+spec fn Race.has_moved_once_since(
+  self,
+  earlier: Race,
+  name: Name,
+  film: Film,
+  nearby_soap: Int,
+) -> Bool {
   before = earlier.racers.get(name) else return not @racers.has(name)
-  @racers.get(name) is some(after) and after.boat.is_one_tick_after(before.boat, film)
+  @racers.get(name) is some(after) and after.boat.is_one_tick_after(before.boat, film, nearby_soap)
 }
 
 spec fn Race.flow_of(self, name: Name) -> Int { @racers.get(name)?.boat.flow() else 0 }
 
 spec fn Race.soap_aboard(self, name: Name) -> Int { @racers.get(name)?.boat.hull.aboard() else 0 }
+
+// What other boats let out on the next tick, from less than two cells away.
+spec fn Race.soap_near(self, name: Name) -> Int {
+  @names().sum(other => if @is_other_near(other, name) { @flow_of(other) } else { 0 })
+}
+
+spec fn Race.is_other_near(self, other: Name, name: Name) -> Bool {
+  other != name
+    and @position_of(other) is some(theirs)
+    and @position_of(name) is some(mine)
+    and not theirs.is_apart_from(mine, 2 * cell_size)
+}
+
+// Whether the lap that was under way a tick earlier, with this tick's soap added, has more than
+// half as much of its own as it has nearby.
+spec fn Race.has_enough_own_soap(self, earlier: Race, name: Name, nearby_soap: Int) -> Bool {
+  before = earlier.racers.get(name)?.boat.voyage?.progress else return false
+  own = before.so_far.soap + earlier.soap_aboard(name) - @soap_aboard(name)
+  2 * own > before.nearby_soap + nearby_soap
+}
 
 spec fn Race.has_finished_since(self, earlier: Race, name: Name) -> Bool {
   earlier.racers.get(name) is some(before)

@@ -3,7 +3,7 @@ import random
 import tasks
 import server/saved_state
 import server/scenarios { run_command, set_disk_fault, stored_rows }
-import ./boat { glide_up_to }
+import ./boat { glide_up_to, stop_at }
 import ./board { database }
 import ./chart
 import ./helpers { even_film, launched_boat, sail_alone }
@@ -54,7 +54,7 @@ fn laps_sailed(boat_count: Size, widths: [Int]) -> List<Lap> {
     }
 
     for edit boat in boats {
-      if boat.advance(film) is some(:finished(lap)) { sailed.push(lap) }
+      if boat.advance(film) is some(:finished(lap, _)) { sailed.push(lap) }
     }
 
     film.advance(tick)
@@ -299,7 +299,7 @@ test "a race of three agrees with a plain loop, and its laps wait in order thoug
     for boat in boats { boat.release_soap(edit film) }
     for index, edit boat in boats {
       name = names[index]
-      if boat.advance(film) is some(:finished(lap)) { finished.push(Standing { name, lap }) }
+      if boat.advance(film) is some(:finished(lap, _)) { finished.push(Standing { name, lap }) }
       expect race.boat(name).voyage?.motion == boat.voyage?.motion
     }
 
@@ -319,7 +319,7 @@ test "boats that finish on the same tick each have their lap sent, and only they
   for tick in 0..120 * ticks_per_second {
     if tick % ticks_per_look == 0 { steer(edit boat) }
     for name in ["ann", "bo"] { race.racers.put(name, Racer { boat }) }
-    if sail_alone(edit boat, edit film) is some(:finished(_)) { break }
+    if sail_alone(edit boat, edit film) is some(:finished(_, _)) { break }
   }
 
   race.join("cy")
@@ -477,7 +477,10 @@ test "a tow goes back to the last gate that counted, and brings no news" {
 }
 
 test "a tow from just short of the finish ends no lap, and one after it goes to the start line" {
-  var race = pond_after(["ann"], "S123")
+  var race = pond_after(["ann"], "S")
+  race.give_order("ann", :release(:rear, 10))
+  race.cross_each(["ann"], "123")
+  _ = race.take_outbox("ann")
   glide_up_to(edit race.racers.at_to_edit("ann").boat, course.start_line)
   expect race.tow("ann") == "you're back at gate 3"
   expect race.status("ann").starts_with("heading 0 (N) at 0.00 cells/s")
@@ -649,4 +652,53 @@ test "whatever racers do, a lap is posted just if its own soap is over half of t
 
     expect sent.sorted() == earned
   }
+}
+
+// ann and bo let out that much soap, while he's held that far east and south of her.
+fn Race.spend_side_by_side(
+  edit self,
+  anns: hull.Units,
+  bos: hull.Units,
+  east: Int,
+  south: Int = 0,
+) {
+  @give_order("ann", :release(:rear, anns))
+  @give_order("bo", :release(:rear, bos))
+  for _ in 0..max(anns, bos).ceil_div(10) {
+    stop_at(edit @racers.at_to_edit("ann").boat, Point { x: 100_000, y: 30_000 })
+    stop_at(edit @racers.at_to_edit("bo").boat, Point { x: 100_000 + east, y: 30_000 + south })
+    @advance()
+  }
+}
+
+// Takes ann through those gates, which end her lap, and returns its soap if it's posted.
+fn Race.soap_posted_after(edit self, marks: Str) -> Size? {
+  @cross_each(["ann"], marks)
+  posted = @take_unposted()
+  news = @news("ann")
+  lap_line = news.find_last_where(line => line.starts_with("* LAP")) else panic("no lap ended")
+  expect news[lap_line + 1..] == if posted is none { [not_posted] } else { [] }
+  expect not @news("bo").has(not_posted)
+  posted?.lap.soap
+}
+
+test "a lap of 1000 soap is posted with 1999 nearby, but not with 2000, even after a tow" {
+  var race = pond_after(["ann", "bo"], "S")
+  (nearby, posted) = each((1_999, some(1_000)), (2_000, none))
+  race.spend_side_by_side(1_000, nearby, east: 19_999)
+  if each(false, true) { _ = race.tow("ann") }
+  expect race.soap_posted_after("123S") == posted
+
+  race.spend_side_by_side(1_000, 0, east: 19_999)
+  expect race.soap_posted_after("123S") == 1_000
+  expect race.soap_posted_after("123S") is none
+}
+
+test "soap from before the start line isn't nearby, and nor is soap from exactly two cells away" {
+  var race = pond_after(["ann", "bo"], "")
+  race.spend_side_by_side(0, 2_000, east: 5_000)
+  race.cross(["ann"], 'S')
+  (east, south) = each((20_000, 0), (12_000, 16_000))
+  race.spend_side_by_side(1_000, 2_000, east, south)
+  expect race.soap_posted_after("123S") == 1_000
 }

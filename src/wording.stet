@@ -52,7 +52,8 @@ pub fn event(what: Event) -> Text {
     :started => "you've crossed the start line, and the clock is running"
     :passed(gate, so_far) => "gate {gate} in {lap(so_far)}"
     :missed(gate) => "that doesn't count, since you haven't been through gate {gate}"
-    :finished(whole) => "LAP in {lap(whole)}! The next has begun, so load while you're by the dock"
+    :finished(whole, _) =>
+      "LAP in {lap(whole)}! The next has begun, so load while you're by the dock"
   }
 }
 
