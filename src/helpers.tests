@@ -1,6 +1,7 @@
 import ./boat { Boat }
 import ./chart
 import ./film { Film }
+import ./geometry { Heading, degree }
 import ./laps { Event }
 
 pub fn even_film(thickness: Size) -> Film {
@@ -24,4 +25,9 @@ pub fn launched_boat() -> Boat {
 pub fn sail_alone(edit boat: Boat, edit film: Film) -> Event? {
   boat.release_soap(edit film)
   boat.advance(film)
+}
+
+// The shorter way round, which is positive to the right.
+pub fn turn_between(from: Heading, to: Heading) -> Int {
+  geometry.turned(to, 180 * degree - from) - 180 * degree
 }

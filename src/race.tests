@@ -6,7 +6,7 @@ import server/scenarios { run_command, set_disk_fault, stored_rows }
 import ./boat { glide_up_to, stop_at }
 import ./board { database }
 import ./chart
-import ./helpers { even_film, launched_boat, sail_alone }
+import ./helpers { even_film, launched_boat, sail_alone, turn_between }
 import ./hull { Outlet }
 import ./laps { Lap }
 import ./officials
@@ -701,4 +701,48 @@ test "soap from before the start line isn't nearby, and nor is soap from exactly
   (east, south) = each((20_000, 0), (12_000, 16_000))
   race.spend_side_by_side(1_000, 2_000, east, south)
   expect race.soap_posted_after("123S") == 1_000
+}
+
+// ## Dabs beside a bank
+
+// Ready ann types those lines, and waits until her boat has stopped.
+fn pond_after_typing(lines: Str, time: Duration) -> Race {
+  var race = pond_with(["ann"])
+  for line in lines.split(';') { race.type_line("ann", line) }
+
+  race.wait(time)
+  race
+}
+
+fn Race.motion_of(self, name: Name) -> motion.Motion {
+  @boat(name).voyage?.motion else panic("the boat is ashore")
+}
+
+// How many degrees to the right she has turned, three seconds after the dab.
+fn Race.turn_after(take self, dab: Str) -> Int {
+  before = @motion_of("ann").heading
+  @type_line("ann", dab)
+  @wait(3s)
+  turn_between(before, @motion_of("ann").heading) / geometry.degree
+}
+
+test "a boat that has stopped against a bank turns away from a dab on either side" {
+  (lines, time) = each(("launch 6; left 25; rear 150", 30s), ("launch 6; right 200; rear 350", 60s))
+  race = pond_after_typing(lines, time)
+  expect race.turn_after("left") > 0
+  expect race.turn_after("right") < 0
+}
+
+test "a boat that has stopped against a bank isn't driven backward by a dab at the rear" {
+  var race = pond_after_typing("launch 1; left 200; rear 100", 30s)
+  race.type_line("ann", "rear")
+  for _ in 0..3 * ticks_per_second {
+    race.advance()
+    expect race.motion_of("ann").speed >= 0
+  }
+}
+
+test "a boat that has stopped in open water turns by about 25 degrees" {
+  race = pond_after_typing("launch 3; left 25; rear 150", 30s)
+  expect race.turn_after("left") == 24
 }
