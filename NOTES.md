@@ -18,6 +18,7 @@ None.
 12. **A tow never earns me a gate,** and never takes time or soap off my lap.
 13. **My `tow` moves no boat but mine.**
 14. **A lap that used too little soap of its own is never posted.**
+15. **A bank never makes my dab work backward.** From rest on clean water, with no skimmer or outflow within two cells, that holds for the second after a dab of the default size.
 
 ## Other rules
 - The pond moves in ticks of 0.2 seconds, and laps are timed in ticks. If the server stalls, the race pauses for everyone.
@@ -27,7 +28,8 @@ None.
 - A lap's time and soap count from the start line, so the run-up is free. Finishing a lap starts the next.
 - A gate counts only in the direction of the race, and only if the boat's center meets its line between its ends. A missed gate doesn't end the lap, and the racer can go back for it.
 - Boats pass through each other, and through skimmers. The current carries the film, but not boats.
-- A bank slows a boat that hits it, and turns it toward open water.
+- A bank slows a boat that hits it, and turns it toward open water unless it was going backward. A boat can sail off any bank.
+- A boat that's less than half a cell from land feels the film, shows it in its status and lets out soap as if it were half a cell off. Beside a bank, a notch's soap goes to the water that its side of the hull feels more than the opposite side does. Two cells from every bank, neither has any effect.
 - Soap in a hull isn't in the pond. It's thrown away when the hull is refolded, or its racer disconnects.
 - The board keeps each name's fastest lap and its thriftiest. A tie is settled by the other measure, and then by name. Every racer is told of a new best.
 - If a lap can't be saved, its racer is told, and it isn't tried again.

@@ -105,7 +105,7 @@ A heat is one lap from one start, for two to six boats. The first `enter` begins
 ## What's proved, and what's only tested
 The numbers are those of the rules in NOTES.md. A tick is one step of the race, and there are five a second.
 
-**No proof stops one boat's soap from carrying another along, and that can happen.** A boat that has released nothing can be carried through gates, and even post a lap with 0 soap (see REVIEWS.md). So rules 4, 7, 8 and 10 are proved only as far as is said below.
+**No proof stops one boat's soap from carrying another along, and that can happen.** A boat that has released nothing can be carried through gates, and even finish a heat, though its lap isn't posted. So rules 4, 7, 8 and 10 are proved only as far as is said below.
 
 1. **Thrust.** A boat's move depends only on the soap in the square that reaches two cells each way from it. If the film there is even, it gives no thrust, whatever lies elsewhere: speed and spin only die down, a boat at rest stays as it is, and only a bank can turn one that isn't spinning. No order but `tow` moves a boat that stays afloat, and a boat is never on land.
    *Only tested:* which way an uneven film pushes, how hard, and how a bank turns a boat.
@@ -113,7 +113,7 @@ The numbers are those of the rules in NOTES.md. A tick is one step of the race, 
    *Only tested:* the skimmers' paths, which way and how fast the film spreads, drifts and drains, and the map that shows it.
 3. **Soap aboard.** A racer begins with none, and gets it only by loading or starting a heat, which both fill the boat. A boat never holds more than its capacity. No order but `fold` throws any away.
    *Only tested:* where a boat can load, and how fast a notch lets soap out.
-4. **Laps.** Each tick moves every floating boat once, and that move counts toward its lap. A boat crosses a gate exactly when it meets the gate's line between its ends, in the direction of the race, at any slant. A lap ends exactly when a boat crosses the start line after crossing each gate in order. It's charged for every tick since the start line, and for the soap that left its own hull in that time. A launch keeps nothing of an earlier lap. Every finished lap is put in line for the board, once, under its racer's name, and no other lap is.
+4. **Laps.** Each tick moves every floating boat once, and that move counts toward its lap. A boat crosses a gate exactly when it meets the gate's line between its ends, in the direction of the race, at any slant. A lap ends exactly when a boat crosses the start line after crossing each gate in order. It's charged for every tick since the start line, and for the soap that left its own hull in that time. A launch keeps nothing of an earlier lap. Every finished lap that used enough soap of its own is put in line for the board, once, under its racer's name, and no other lap is.
    *Only tested:* that the gates stand on the cells that the map marks, that a tick takes 0.2 seconds, and that each lap stays in the line until it reaches the board, once, even at a shutdown.
 5. **The board.** Once your lap is posted, your name has that lap or a better one, both by time and by soap. Posting makes up no lap, and changes nobody else's. No save removes a posted lap or worsens it, which is also checked at run time on every save. A lap is announced to everyone only after the board has taken it as a new best, and saved it. The proofs assume that what was saved stays saved.
    *Only tested:* that an announced lap survives a crash, what happens when the disk is slow or full, and the order of the standings.
@@ -132,5 +132,9 @@ The numbers are those of the rules in NOTES.md. A tick is one step of the race, 
 12. **Tows.** A tow is taken exactly when the boat is afloat and has crossed the start line since its launch. It changes nothing of the lap, the film or any heat, and leaves all the soap aboard as spare. The boat ends at rest, with no spin, between the ends of the last gate that it passed in order, on its line or less than half a cell past it. It's in the very middle unless another boat is less than a cell from there.
     *Only tested:* which way it faces, where it goes if the middle is taken, and that it brings no news.
 13. **Whose boat is towed.** A `tow` changes no boat but that of the racer who typed it.
+14. **Carried laps.** A lap's nearby soap is just what other boats let out on its ticks from less than two cells away, and no order takes any off. A finished lap is put in line for the board exactly when its own soap is more than half of that, so one of 0 soap never is.
+    *Only tested:* what its racer is told.
+15. **Dabs beside a bank.** None of this is proved.
+    *Only tested:* that a dab from rest works the right way, at drawn places and in every corner of the shore, that a boat can sail off any bank, and that boats in open water keep their exact moves.
 
 Reading commands and wording replies are only tested. So is that nothing a racer types leads to an internal error (a panic). An error in a command would undo that command, and end its connection. An error in a tick would undo the tick, and would likely come again, so the race would stand still for everyone until its cause was gone.

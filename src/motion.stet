@@ -21,6 +21,13 @@ pub table Side | angle: Int {
   left         | 270 * degree
 }
 
+table opposite(side: Side) -> Side {
+  :bow   => :rear
+  :right => :left
+  :rear  => :bow
+  :left  => :right
+}
+
 // Speed is along the heading, and spin is to the right. Both are per tick.
 pub type Motion {
   pub readonly position: Point,
@@ -113,8 +120,10 @@ fn Motion.pulled(self, thrust: Int, torque: Int) -> Motion {
 }
 
 // A bank knocks the bow toward open water. Otherwise a boat would stay there, in its own soap,
-// until no dab could turn it.
+// until no dab could turn it. One that backs into a bank can sail off as it is, and a knock could
+// undo its steering.
 fn glance_off_bank(position: Point, heading: Heading, speed: Int) -> Heading {
+  if speed < 0 { return heading }
   is_left_open = is_open(position, heading, -85 * degree)
   is_right_open = is_open(position, heading, 85 * degree)
   geometry.turned(heading, if is_left_open and not is_right_open { -speed / 2 } else { speed / 2 })
@@ -153,7 +162,9 @@ pub fn Motion.release(self, edit film: Film, side: Side, units: Size) {
   claim film.has_lost_nothing_since(old film)
   claim @has_soaped_only_nearby(old film, film)
 
-  patch = @patch(side)
+  (patch, across) = (@patch(side), @patch(opposite(side)))
+  if patch.meets_land or across.meets_land { return patch.add_away_from(across, edit film, units) }
+
   lower = share(units, patch.south)
   upper = units - lower
   (upper_right, lower_right) = (share(upper, patch.east), share(lower, patch.east))
@@ -172,6 +183,7 @@ data Patch {
   lower_right: Cell,
   east: Offset,
   south: Offset,
+  meets_land: Bool,
 }
 
 type Offset = Int where 0 <= it < cell_size
@@ -182,16 +194,78 @@ fn Motion.patch(self, side: Side) -> Patch {
   claim @is_near(result.lower_left) and @is_near(result.lower_right)
 
   under = @cell()
-  point = @position.moved(geometry.turned(@heading, side.angle), reach)
+  point = @footing().moved(geometry.turned(@heading, side.angle), reach)
   (x, y) = (point.x - cell_size / 2, point.y - cell_size / 2)
+  corners = [
+    Point { x, y }.water_cell(),
+    Point { x: x + cell_size, y }.water_cell(),
+    Point { x, y: y + cell_size }.water_cell(),
+    Point { x: x + cell_size, y: y + cell_size }.water_cell(),
+  ]
+
   Patch {
-    upper_left: Point { x, y }.water_cell() else under,
-    upper_right: Point { x: x + cell_size, y }.water_cell() else under,
-    lower_left: Point { x, y: y + cell_size }.water_cell() else under,
-    lower_right: Point { x: x + cell_size, y: y + cell_size }.water_cell() else under,
+    upper_left: corners[0] else under,
+    upper_right: corners[1] else under,
+    lower_left: corners[2] else under,
+    lower_right: corners[3] else under,
     east: x.floor_mod(cell_size),
     south: y.floor_mod(cell_size),
+    meets_land: corners.has(none),
   }
+}
+
+// The point that a hull's sides are measured from. It's the hull's center, moved toward the middle
+// of its cell until it's half a cell from land. Any nearer, and both sides would feel the same
+// water.
+fn Motion.footing(self) -> Point {
+  middle = geometry.center_of(@cell())
+  (east, south) = (@position.x - middle.x, @position.y - middle.y)
+  next = Point { x: middle.x + east.sign() * cell_size, y: middle.y + south.sign() * cell_size }
+  is_row_open = Point { x: next.x, y: middle.y }.is_on_water()
+  is_column_open = Point { x: middle.x, y: next.y }.is_on_water()
+  if is_row_open and is_column_open and not next.is_on_water() {
+    back = min(east.abs(), south.abs())
+    return Point { x: @position.x - east.sign() * back, y: @position.y - south.sign() * back }
+  }
+
+  Point {
+    x: if is_row_open { @position.x } else { middle.x },
+    y: if is_column_open { @position.y } else { middle.y },
+  }
+}
+
+// Beside a bank, opposite sides of a hull share much of their water, and soap that the far side
+// felt more would pull the wrong way. So each cell gets soap by how much more this side feels it.
+fn Patch.add_away_from(self, across: Patch, edit film: Film, units: Size) {
+  claim film.released == old film.released + units
+  claim film.has_lost_nothing_since(old film)
+  claim every cell: Cell {
+    @corners().has(cell) or film.cells[cell] == old film.cells[cell]
+  }
+
+  cells = Set.of(@corners()).keys()
+  leads = cells.map(cell => max(@weight(cell) - across.weight(cell), 0))
+  shares = leads.map(lead => if lead == 0 { 0 } else { units * lead / leads.sum() })
+  for at, cell in cells {
+    invariant film.released == old film.released + shares[..at].sum()
+    invariant every other: Cell {
+      cells.has(other) or film.cells[other] == old film.cells[other]
+    }
+
+    film.add(cell, shares[at])
+  }
+
+  best = leads.find_max_by(lead => lead) else panic("a patch has no cells")
+  film.add(cells[best], units - shares.sum())
+}
+
+fn Patch.corners(self) -> [Cell; 4] { [@upper_left, @upper_right, @lower_left, @lower_right] }
+
+// How much of the film at the patch's point comes from that cell, out of `cell_size` squared.
+fn Patch.weight(self, cell: Cell) -> Int {
+  upper = blend(Int(cell == @upper_left), Int(cell == @upper_right), @east)
+  lower = blend(Int(cell == @lower_left), Int(cell == @lower_right), @east)
+  blend(upper, lower, @south)
 }
 
 // The film's thickness at the patch's point, multiplied by `cell_size` to keep its fraction.

@@ -95,9 +95,9 @@ test "a lone boat's laps keep their exact times and soap" {
   }
 
   expect List.filled_by(4, _ => race.take_unposted()).filter_map(sent => sent?.lap) == [
-    Lap { ticks: 394, soap: 4_936 },
-    Lap { ticks: 369, soap: 5_744 },
-    Lap { ticks: 390, soap: 5_684 },
+    Lap { ticks: 370, soap: 4_994 },
+    Lap { ticks: 385, soap: 5_360 },
+    Lap { ticks: 371, soap: 5_650 },
   ]
 }
 
@@ -547,42 +547,21 @@ test "in a crowded gate, a second tow at once leaves a boat where the first put 
 
 const not_posted = "* that lap isn't posted, since it used too little soap of its own"
 
-// Each step is a second of the pond's life, and the line that ann types then, or else idle.
-const carrying_run = """
-  1 idle: launch 3; 1 launch 3; 1 rear 50; 5 rear 150; 5 left 34; 8 rear 150; 11 rear 150;
-  14 rear 150; 17 rear 150; 20 rear 150; 23 rear 150; 23 left 34; 26 rear 150; 26 left 80; 29 wipe;
-  32 tow; 34 tow; 39 rear 40; 42 rear 80; 46 rear 150; 46 left 150; 49 rear 150; 49 left 118;
-  52 rear 150; 52 left 28; 55 rear 150; 55 left 32; 58 rear 150; 58 left 24; 61 wipe;
-  64 tow; 69 idle: tow; 73 tow; 78 rear 60; 82 rear 60; 82 rear 150; 82 right 32; 85 rear 150;
-  85 right 36; 88 rear 150; 88 left 30; 91 rear 150; 91 left 50; 94 rear 150; 94 left 54;
-  97 rear 150; 97 left 150; 100 wipe;
-  103 idle: tow; 108 tow; 113 rear 50; 118 rear 150; 118 left 128; 121 rear 150; 121 left 72;
-  124 rear 150; 124 left 54; 127 rear 150; 127 left 84; 130 wipe
-  """
-
-fn Race.type_line(edit self, name: Name, line: Str) {
-  :order(order) = protocol.parse(line) else panic("that isn't an order")
-  @give_order(name, order)
-}
-
+// On one spot, her soap moves both boats alike.
 test "a boat that another's soap carries round has its lap, but it isn't posted" {
   var race = pond_with(["ann"])
   race.join("idle")
-  for step in carrying_run.split(';') {
-    (second, some(line)) = step.trim().cut(' ') else panic("a step has no line")
-    race.wait(1s * (second.to_int() else panic("a step has no time")) - 200ms * race.tick)
-    if line.strip_prefix("idle: ") is some(rest) {
-      race.type_line("idle", rest)
-    } else {
-      race.type_line("ann", line)
-    }
+  for name in ["idle", "ann"] { race.give_order(name, :launch(3)) }
+  stop_at(edit race.racers.at_to_edit("idle").boat, race.motion_of("ann").position)
+  for tick in 0..90 * ticks_per_second {
+    if tick % ticks_per_look == 0 { steer(edit race.racers.at_to_edit("ann").boat) }
+    race.advance()
   }
 
-  race.wait(10s)
-  expect race.take_unposted() == Standing { name: "ann", lap: Lap { ticks: 607, soap: 4_656 } }
-  expect race.take_unposted() is none
+  anns = race.take_unposted() else panic("no lap was posted")
+  expect anns.name == "ann" and race.take_unposted() is none
   news = race.news("idle").last_items(2).map(line => Text(line.cut('!').0))
-  expect news == ["* LAP in 121.4s with 0 soap", not_posted]
+  expect news == ["* LAP in {wording.lap(Lap { ..anns.lap, soap: 0 })}", not_posted]
   expect not race.news("ann").has(not_posted)
 }
 
@@ -704,6 +683,11 @@ test "soap from before the start line isn't nearby, and nor is soap from exactly
 }
 
 // ## Dabs beside a bank
+
+fn Race.type_line(edit self, name: Name, line: Str) {
+  :order(order) = protocol.parse(line) else panic("that isn't an order")
+  @give_order(name, order)
+}
 
 // Ready ann types those lines, and waits until her boat has stopped.
 fn pond_after_typing(lines: Str, time: Duration) -> Race {
