@@ -504,6 +504,41 @@ test "if the disk is full, the racer is told so, and the race goes on" {
   })
 }
 
+const not_saved = "* your lap isn't saved yet, and will be tried again"
+
+test "laps that the disk refuses are saved once it recovers, even if their racers have left" {
+  fault = each(scenarios.DiskFault.full, :error)
+  with_server(() => {
+    launch("ann")
+    wait(1s)
+    set_disk_fault(fault)
+    anns = sail_until("ann", heard => heard.contains("* LAP")) + send("ann", "wipe")
+    launch("bo")
+    bos = sail_until("bo", heard => heard.contains("* LAP")) + send("bo", "wipe")
+    expect anns.count(not_saved) == 1 and bos.count(not_saved) == 1
+
+    (began, before) = (checkpoint().at, lap_ms("bo"))
+    wait(2m)
+    for name in ["ann", "bo"] { expect not receive(name).contains("lap") }
+    (ended, after) = (checkpoint().at, lap_ms("bo"))
+    expect (after - before - (ended - began)).abs() <= 200
+    expect send("ann", "board") == "no laps have been posted yet"
+
+    close("bo")
+    set_disk_fault(:ok)
+    wait(10s)
+    expect receive("ann") == "* ann posted {lap_in(anns)}\n* bo posted {lap_in(bos)}"
+    wait(1m)
+    expect receive("ann") == ""
+
+    power_loss()
+    start([])
+    standings = send("later", "board")
+    expect standings.contains("ann              {lap_in(anns)}")
+    expect standings.contains("bo               {lap_in(bos)}")
+  })
+}
+
 test "whatever fails at the finish, a lap that's announced as posted is on the board" {
   set_time_limit(120s)
   with_server(() => {
