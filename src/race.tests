@@ -2,7 +2,7 @@
 import random
 import tasks
 import server/saved_state
-import server/scenarios { run_command, set_disk_fault, stored_rows }
+import server/scenarios { run_command, set_disk_fault, start_command, stored_rows, wait }
 import ./boat { glide_up_to, stop_at }
 import ./board { database }
 import ./chart
@@ -384,6 +384,77 @@ test "however many laps are in line, and whenever the pond closes, each is saved
     expect run_command("").exit_code == 0
     expect stored_rows("bests").map(row => row.key).sorted()
       == waiting.map(standing => Text(standing.name)).sorted()
+  })
+}
+
+type Seconds = Int where 0 <= it <= 20
+type Gaps = List<Seconds> where it.size <= 6
+type Outage = full | failing | passing
+type Outages = List<(Outage, Seconds)> where it.size <= 6
+
+// r0, r1 and so on each finish a lap, that many seconds after the one before. This prints the news
+// that they and an onlooker have had after three minutes.
+fn finish_in_turn(gaps: [Seconds]) {
+  names = List.filled_by(gaps.size, i => Name("r{i}")) + ["onlooker"]
+  for name in names {
+    shared_state.change(Pond, (race, _) => race.join(name)) catch _ {}
+  }
+
+  for i, gap in gaps {
+    _ = tasks.sleep(1s * gap)
+    standing = Standing { name: names[i], lap: Lap { ticks: 400, soap: i + 1 } }
+    shared_state.change(Pond, (race, _) => race.send_to_board(standing))
+  }
+
+  _ = tasks.sleep(3m - 1s * gaps.sum())
+  for name in names {
+    for line in shared_state.change(Pond, (race, _) => race.news(name)) {
+      Console.print("{name} {line}")
+    }
+  }
+}
+
+fn officiate_finishes(gaps: [Seconds]) -> u8 {
+  with saved_state.Store = database.open_in("data", saved_state.Options {}), Pond = new() {
+    database.upkeep().run(() => tasks.cancel_when(officials.run, () => finish_in_turn(gaps)))
+  } catch _ {
+    return 1
+  }
+
+  0
+}
+
+test "however the disk comes and goes, each lap is saved within ten seconds of its return, and announced once" (
+  gaps: Gaps,
+  outages: Outages,
+) with scenarios {
+  scenarios.run(() => officiate_finishes(gaps), autostart: false, () => {
+    server = start_command("")
+    wait(100ms)
+    for (outage, seconds) in outages {
+      set_disk_fault(
+        match outage {
+          :full => :full
+          :failing => :error
+          :passing => :ok
+        },
+        optional: true,
+      )
+      wait(1s * seconds)
+    }
+
+    set_disk_fault(:ok)
+    wait(1s * max(gaps.sum() - outages.sum(pair => pair.1), 0) + 10s)
+    expect stored_rows("bests").size == gaps.size
+
+    expect server.wait_for_exit(3m) == 0
+    news = server.stdout()
+    for i in 0..gaps.size {
+      expect news.count("onlooker * r{i} posted 80.0s with {i + 1} soap") == 1
+      expect news.count("r{i} * your lap isn't saved yet") <= 1
+    }
+
+    expect not news.contains("onlooker * your") and not news.contains("doesn't beat")
   })
 }
 
