@@ -32,8 +32,8 @@ None.
 - A boat that's less than half a cell from land feels the film, shows it in its status and lets out soap as if it were half a cell off. Beside a bank, a notch's soap goes to the water that its side of the hull feels more than the opposite side does. Two cells from every bank, neither has any effect.
 - Soap in a hull isn't in the pond. It's thrown away when the hull is refolded, or its racer disconnects.
 - The board keeps each name's fastest lap and its thriftiest. A tie is settled by the other measure, and then by name. Every racer is told of a new best.
-- If a lap can't be saved, its racer is told, and it isn't tried again.
-- At a shutdown, the racers are sent home first, and finished laps then get five seconds to be saved. If one can't be, only the log says so.
+- A lap that can't be saved, or may not have been, is tried again every two seconds, with any others that are waiting. The notice that it isn't saved yet goes to whoever holds the name when its first try fails.
+- At a shutdown, the racers are sent home first, and finished laps, including any that are waiting for another try, then get five seconds to be saved. If one can't be, only the log says so.
 - A launch advises `lift` if the hull has no rear notch, or else `load` with under 500 spare, or else `rear`. A racer who has too little soap is advised to `load` by the dock, and elsewhere to sail there or `lift`.
 - Up to 64 KB of news waits for a racer. If there's more, they get what was kept and then a farewell, their connection closes, and their name is freed.
 - Commands and names ignore case. A name is up to 16 ASCII letters, digits and dashes, and starts with a letter.

@@ -7,7 +7,7 @@ An endless race of paper boats driven by soap, played over TCP with a plain line
     stet build
     tmp/main --listen 127.0.0.1:9000
 
-Posted laps are saved in the folder `data`, or the one that `--data` names. There are no passwords, so anyone who can reach the address can play.
+Posted laps are saved in the folder `data`, or the one that `--data` names. If a lap can't be saved, its racer is told once, and it's tried again until it's saved or the server stops, even if they've left. There are no passwords, so anyone who can reach the address can play.
 
 ## Playing
 Connect with any line client, such as `nc 127.0.0.1 9000`, and type:
@@ -115,8 +115,8 @@ The numbers are those of the rules in NOTES.md. A tick is one step of the race, 
    *Only tested:* where a boat can load, and how fast a notch lets soap out.
 4. **Laps.** Each tick moves every floating boat once, and that move counts toward its lap. A boat crosses a gate exactly when it meets the gate's line between its ends, in the direction of the race, at any slant. A lap ends exactly when a boat crosses the start line after crossing each gate in order. It's charged for every tick since the start line, and for the soap that left its own hull in that time. A launch keeps nothing of an earlier lap. Every finished lap that used enough soap of its own is put in line for the board, once, under its racer's name, and no other lap is.
    *Only tested:* that the gates stand on the cells that the map marks, that a tick takes 0.2 seconds, and that each lap stays in the line until it reaches the board, once, even at a shutdown.
-5. **The board.** Once your lap is posted, your name has that lap or a better one, both by time and by soap. Posting makes up no lap, and changes nobody else's. No save removes a posted lap or worsens it, which is also checked at run time on every save. A lap is announced to everyone only after the board has taken it as a new best, and saved it. The proofs assume that what was saved stays saved.
-   *Only tested:* that an announced lap survives a crash, what happens when the disk is slow or full, and the order of the standings.
+5. **The board.** Once your lap is posted, your name has that lap or a better one, both by time and by soap. Posting makes up no lap, and changes nobody else's. No save removes a posted lap or worsens it, which is also checked at run time on every save. A lap is announced to everyone only after the board has taken it as a new best, and saved it. If an earlier try may have saved it, it's announced when a later one finds it on the board. A try that fails announces nothing and hands the lap back for another, and one that succeeds doesn't. The proofs assume that what was saved stays saved.
+   *Only tested:* that an announced lap survives a crash, that those further tries are made and how soon, that a lap is announced once at most and its racer told once of a fault, what happens when the disk is slow, and the order of the standings.
 6. **Recovery.** The pond by itself never adds soap.
    *Only tested:* that it becomes clean in the end, even with nobody there.
 7. **Your own boat.** A name can be taken exactly when no racer at the pond has it. A connection's commands give orders, enter and withdraw only under the name that it joined with. An order, a join or a leave changes no other racer's boat.

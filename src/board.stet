@@ -107,6 +107,11 @@ pub fn Board.post(edit self, name: Name, lap: Lap) -> Bool {
   true
 }
 
+// Whether this very lap is the name's best, in either ranking.
+pub fn Board.shows(self, name: Name, lap: Lap) -> Bool {
+  @bests.get(name) is some(held) and (held.fastest == lap or held.thriftiest == lap)
+}
+
 pub data Standing { name: Name, lap: Lap }
 
 pub fn Board.leaders(self, ranking: Ranking, count: Size) -> List<Standing> {

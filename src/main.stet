@@ -18,9 +18,9 @@ claim never uses race.Race.enter except [talk.Session.run]
 claim never uses race.Race.withdraw except [talk.Session.run]
 claim never uses race.Race.leave except [talk.leave]
 claim never uses race.Race.advance except [officials.keep_time]
-claim never uses race.Race.take_unposted except [officials.keep_score, officials.post_last_laps]
+claim never uses race.Race.take_unposted except [officials.post_all]
 claim never uses board.Board.post except [officials.post]
-claim never uses officials.post except [officials.keep_score, officials.post_last_laps]
+claim never uses officials.post except [officials.post_all]
 
 data Options is cli.Cli {
   listen: net.Address,  // where players connect

@@ -491,16 +491,42 @@ test "a lap that's no better leaves the board alone, and only its racer is told"
   })
 }
 
-test "if the disk is full, the racer is told so, and the race goes on" {
+test "if the disk is full, the racer is told so for each lap, and they're settled in order later" {
   with_server(() => {
     launch("ann")
     set_disk_fault(:full)
-    expect sail_lap("ann").contains("* your lap couldn't be posted")
+    lap = lap_in(sail_until("ann", heard => heard.contains(not_saved)))
     expect send("ann", "board") == "no laps have been posted yet"
 
+    // Her second lap begins with a wasteful spin, and a long stop.
+    _ = send("ann", "lift\nload\nlaunch\nrear 200")
+    wait(10s)
+    _ = send("ann", "left 800")
+    wait(2m)
+    _ = send("ann", "tow")
+    _ = sail_until("ann", heard => heard.contains(not_saved))
+    _ = send("ann", "lift")
     set_disk_fault(:ok)
-    _ = send("ann", "lift\nload\nlaunch")
-    expect sail_lap("ann").contains("* ann posted")
+    wait(10s)
+    expect receive("ann") == "* ann posted {lap}\n* that doesn't beat your posted laps"
+  })
+}
+
+test "a shutdown gives an unsaved lap one more try, and doesn't wait for the disk to recover" {
+  recovers = each(false, true)
+  with_server(() => {
+    launch("ann")
+    set_disk_fault(:full)
+    lap = lap_in(sail_until("ann", heard => heard.contains(not_saved)))
+    if recovers { set_disk_fault(:ok) }
+    since = checkpoint()
+    send_sigterm()
+    expect since.exit_codes() == [0] and checkpoint().at - since.at < 1_000
+    expect since.was_logged("closing with a lap unsaved") == not recovers
+
+    set_disk_fault(:ok)
+    start([])
+    expect send("later", "board").contains(lap) == recovers
   })
 }
 
@@ -555,6 +581,7 @@ test "whatever fails at the finish, a lap that's announced as posted is on the b
 
     standings = send("later", "board")
     if heard.contains("* ann posted") { expect standings.contains(lap_in(heard)) }
+    expect heard.count("* ann posted") <= 1 and heard.count(not_saved) <= 1
   })
 }
 

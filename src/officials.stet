@@ -8,14 +8,17 @@ import ./race { Pond, ticks_per_second }
 import ./wording
 
 const tick_length = 1s / ticks_per_second
+const retry_interval = 2s
 
 // Everything that waits for the race to move on is woken by this.
 pub const ticked = tasks.Notify.new()
 
 // A shutdown cancels this. The race stops at once, but finished laps get five seconds to be saved.
 pub fn run() {
-  _ = tasks.all(keep_time, keep_score)
-  as_cleanup(post_last_laps)
+  (_, unsaved) = tasks.all(keep_time, keep_score)
+  for Posting { standing, .. } in as_cleanup(() => post_all(unsaved)) {
+    Log.line("closing with a lap unsaved: {standing.name}, {wording.lap(standing.lap)}")
+  }
 }
 
 // If the machine stalls, the race pauses with it, and doesn't rush to catch up.
@@ -31,42 +34,73 @@ fn keep_time() {
   }
 }
 
-fn keep_score() {
-  tasks.workers(
-    max_tasks: 1,
-    () => ticked.wait_for_item(take_unposted),
-    standing => as_cleanup(() => post(standing)),
-  )
+// A lap on its way to the board, and what has come of any tries to save it.
+data Posting { standing: Standing, has_failed: Bool = false, may_be_saved: Bool = false }
+
+// Returns the laps that are still unsaved when it's canceled.
+fn keep_score() -> List<Posting> {
+  var unsaved = List<Posting>()
+  while not tasks.is_canceled() {
+    next_try = Clock.monotonic() + retry_interval
+    unsaved = as_cleanup(() => post_all(unsaved))
+    _ = ticked.wait_until(next_try - Clock.monotonic(), has_unposted)
+  }
+
+  unsaved
 }
 
-// These are all posted at once, so that the store can save them in one write.
-fn post_last_laps() {
-  var waiting = List<Standing>()
-  while take_unposted() is some(standing) { waiting.push(standing) }
+fn has_unposted() -> Bool { shared_state.read(Pond, race => race.has_unposted()) }
 
-  _ = tasks.map(waiting, standing => post(standing))
+// Posts those laps and all that are in line, and returns the ones to try again. They're posted at
+// once, so that the store can save them in one write.
+fn post_all(unsaved: [Posting]) -> List<Posting> {
+  var waiting = copy unsaved
+  while take_unposted() is some(standing) { waiting.push(Posting { standing }) }
+
+  outcomes = tasks.map(waiting, posting => {
+    tasks.isolated(() => post(posting)) catch why {
+      Log.line("posting a lap failed: {why}")
+      some(posting)
+    }
+  })
+
+  outcomes.filter_map(outcome => outcome)
 }
 
 fn take_unposted() -> Standing? { shared_state.change(Pond, (race, _) => race.take_unposted()) }
 
-fn post(standing: Standing) {
-  claim before board.Board.post(_, name, lap) { name == standing.name and lap == standing.lap }
-
-  // A lap is announced only once the board has it on disk, as a new best.
-  claim before race.Race.tell_everyone {
-    saved_state.Database<board.Board>.change<Bool> returned true and board.Board.post returned true
+// Returns none once the lap needs no more tries.
+fn post(posting: Posting) -> Posting? {
+  claim before board.Board.post(_, name, lap) {
+    name == posting.standing.name and lap == posting.standing.lap
   }
 
-  Standing { name, lap } = standing
-  is_best = database.change(rules.no_caller(), (board, _) => board.post(name, lap)) catch e {
-    Log.line("can't post a lap: {e}")
-    notice = if e.had_no_effect() {
-      "your lap couldn't be posted"
-    } else {
-      "your lap may not have been posted"
+  // A lap is announced only once the board has it on disk, as a new best. If an earlier try may
+  // have saved it, then it's enough that the board shows it.
+  claim before race.Race.tell_everyone {
+    saved_state.Database<board.Board>.change<Bool> returned true
+      and (board.Board.post returned true
+        or (posting.may_be_saved and board.Board.shows returned true))
+  }
+
+  // It's kept for another try just if it wasn't saved, and then it isn't announced.
+  claim (result is none) == (saved_state.Database<board.Board>.change<Bool> returned _)
+  claim if result is some(again) {
+    again.standing == posting.standing and again.has_failed and race.Race.tell_everyone never called
+  }
+
+  Standing { name, lap } = posting.standing
+  is_best = database.change(rules.no_caller(), (board, _) => {
+    board.post(name, lap) or (posting.may_be_saved and board.shows(name, lap))
+  }) catch e {
+    if not posting.has_failed {
+      Log.line("can't post a lap: {e}")
+      notice = "your lap isn't saved yet, and will be tried again"
+      shared_state.change(Pond, (race, _) => race.tell(name, notice))
     }
 
-    return shared_state.change(Pond, (race, _) => race.tell(name, notice))
+    may_be_saved = posting.may_be_saved or not e.had_no_effect()
+    return Posting { ..posting, has_failed: true, may_be_saved }
   }
 
   shared_state.change(Pond, (race, _) => {
@@ -76,4 +110,6 @@ fn post(standing: Standing) {
       race.tell(name, "that doesn't beat your posted laps")
     }
   })
+
+  none
 }

@@ -396,6 +396,8 @@ fn Race.send_to_board(edit self, standing: Standing) {
   @unposted.push_back(standing)
 }
 
+pub fn Race.has_unposted(self) -> Bool { not @unposted.is_empty() }
+
 pub fn Race.take_unposted(edit self) -> Standing? {
   claim result == (old @unposted).first()
 
@@ -487,7 +489,7 @@ test "news for a racer who has left isn't kept for the next to take the name" {
   var race = Race {}
   race.join("ann")
   race.leave("ann")
-  race.tell("ann", "your lap couldn't be posted")
+  race.tell("ann", "that doesn't beat your posted laps")
   race.join("ann")
   expect not race.has_notices("ann")
 }
