@@ -126,6 +126,26 @@ test "a heat starts though idle boats fill one of its lanes" {
   expect race.positions().count(other => start.squared_distance_to(other) < 200 * 200) == 1
 }
 
+test "idle boats in one lane give its entrant no head start, and stay where they are" {
+  var race = Race {}
+  race.get_ready(["ann", "bo"])
+  idlers = List.filled_by(each(1, 4), i => Name("idle-{i}"))
+  for name in idlers {
+    race.join(name)
+    race.give_order(name, :launch(4))
+  }
+
+  expect race.enter("ann", 1) == 1 and race.enter("bo", 4) == 4
+  before = idlers.map(name => race.motion_of(name))
+  race.wait(30s)
+  (anns, bos) = (race.motion_of("ann").position, race.motion_of("bo").position)
+  expect anns.x == bos.x and course.lane_of(anns) == 1 and course.lane_of(bos) == 4
+  expect idlers.map(name => race.motion_of(name)) == before
+  if idlers.size == 1 {
+    expect race.is_ready_at("ann", 10, 1) and race.is_ready_at("bo", 10, 4)
+  }
+}
+
 test "entrants who wait in each other's places are all lifted before any is launched" {
   var race = pond_with_entrants(["ann", "bo"])
   race.give_order("ann", :launch(4))
