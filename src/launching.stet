@@ -59,6 +59,9 @@ pub fn line_up(lanes: [Lane], afloat: [Point]) -> List<Point> {
   claim result.size == lanes.size
   claim every at, start in result { is_start_in(lanes[at], start) }
 
+  // No boat is ahead of another, however many are afloat.
+  claim every start in result { start.x == result[0].x }
+
   // Each keeps clear of the boats that are afloat, and of the heat's others.
   claim if afloat.size + lanes.size <= spot_count {
     every at, start in result { is_clear(start, afloat) and is_clear(start, result[..at]) }

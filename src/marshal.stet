@@ -90,6 +90,10 @@ fn Race.lift_and_load(edit self, entrants: [Entry]) {
 fn Race.line_up(edit self, entrants: [Entry]) {
   proved require entries.is_start_list(entrants)
   claim every entry in entrants { @is_clear_of_others(entry.name) }
+  claim every entry in entrants {
+    every other in entrants { @is_level_with(other.name, entry.name) }
+  }
+
   claim @has_touched_only(entrants, old self)
   claim every entry in entrants {
     @is_at_start(entry) and @soap_aboard(entry.name) == old @soap_aboard(entry.name)
@@ -231,6 +235,11 @@ spec fn Race.is_clear_of_others(self, name: Name) -> Bool {
     })
 }
 
+// The start line runs north and south, so these boats are the same distance behind it.
+spec fn Race.is_level_with(self, other: Name, name: Name) -> Bool {
+  @position_of(name) is some(mine) and @position_of(other) is some(theirs) and mine.x == theirs.x
+}
+
 spec fn Race.is_racing(self, name: Name) -> Bool {
   @heat is some(latest)
     and latest.is_running()
@@ -265,6 +274,7 @@ spec fn Race.has_just_started(self, earlier: Race) -> Bool {
       and earlier.entries.by_lane.has(entry)
       and @is_at_start(entry)
       and @is_clear_of_others(starter.name)
+      and (every other in new.starters { @is_level_with(other.name, starter.name) })
       and @soap_aboard(starter.name) == hull.capacity
   }
 }
