@@ -19,6 +19,7 @@ None.
 13. **My `tow` moves no boat but mine.**
 14. **A lap that used too little soap of its own is never posted.**
 15. **A bank never makes my dab work backward.** From rest on clean water, with no skimmer or outflow within two cells, that holds for the second after a dab of the default size.
+16. **No heat begins with one boat ahead of another.**
 
 ## Other rules
 - The pond moves in ticks of 0.2 seconds, and laps are timed in ticks. If the server stalls, the race pauses for everyone.
@@ -48,7 +49,7 @@ None.
 ### Heats
 - A countdown begins as soon as someone is entered and no heat or countdown is running. It lasts 150 ticks, whoever enters or withdraws. Only those who are entered with five seconds to go get the warning.
 - A countdown ends after that tick's moves, so a lap that's finished then is posted, and counts for nothing in the heat. It uses up every entry, even if the heat is off.
-- A heat's boats are all lifted before any is launched. They start level, in the first of columns 11, 10, 9 and 8 where all their places are free. Failing that, each goes where `launch LANE` would put it, lowest lane first, so some may start ahead of others.
+- A heat's boats are all lifted before any is launched. They start level, in the first of columns 11, 10, 9 and 8 where all their places are free. Failing that, they start level wherever in columns 8 to 12 the most crowded of them has most room. Each is then in the middle of its lane if that's free, or else where the lane has most room at that distance from the line, lowest lane first. That's at least a fiftieth of a cell from each boat, so a heat is never off for want of room.
 - A heat ends at once when its last racer finishes or retires, or else after the moves of the tick that's 240 seconds after GO. Nothing changes its places after that, and a heat that's off leaves them showing.
 - A racer is racing until they finish or retire, or the heat ends. Only while they're racing does their status have the heat's line, under the map too.
 - Finishes are told to all who started and haven't disconnected, even if they've finished or lifted. Those on one tick are told by lane.

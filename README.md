@@ -82,7 +82,7 @@ Another boat's soap can push yours along, and nobody can tell just whose soap mo
 The rule has its limits. A boat that's partly carried is still posted if it uses enough of its own, and soap that was let out farther away or before the lap isn't counted, even if it pushes the boat. And an honest, thrifty lap isn't posted if others let out twice as much beside it.
 
 ### Heats
-A heat is one lap from one start, for two to six boats. The first `enter` begins a 30-second countdown, once any heat that's running has ended, and every racer is told. You can sail or refold until GO. Your boat is then lifted, loaded and launched in its lane, level with the others if there's room. An entrant with no rear notch is left out, and with fewer than two the heat is off. Everyone else sails on as usual, in the same water.
+A heat is one lap from one start, for two to six boats. The first `enter` begins a 30-second countdown, once any heat that's running has ended, and every racer is told. You can sail or refold until GO. Your boat is then lifted, loaded and launched in its lane, level with the others however crowded the dock is. An entrant with no rear notch is left out, and with fewer than two the heat is off. Everyone else sails on as usual, in the same water.
 
     heat at 91.0s
      1. ann              finished in 81.2s
@@ -122,7 +122,7 @@ The numbers are those of the rules in NOTES.md. A tick is one step of the race, 
 7. **Your own boat.** A name can be taken exactly when no racer at the pond has it. A connection's commands give orders, enter and withdraw only under the name that it joined with. An order, a join or a leave changes no other racer's boat.
    *Only tested:* that a name is held until its connection ends, that a flood or a client who stops reading doesn't stop the race, that a racer whose news overflows is told and disconnected, and the limits on connections, lines and quiet time.
 8. **Launching.** With up to 500 racers, a boat starts at least a fiftieth of a cell from every other. It starts at rest, by the dock and behind the start line, and in its lane if one was named. All that is true at the start of a heat too. A tow keeps that distance as well.
-   *Only tested:* which lane and place it takes, and that a heat's boats start level when there's room.
+   *Only tested:* which lane and place it takes.
 9. **Names.** In a tick, every boat is moved by the same film: the pond's, once it has gained that tick's soap.
    *Only tested:* that other names, or another order of joining, give the very same race.
 10. **Places in a heat.** Every boat starts with no gates. While it's racing, it gains one exactly when it sails through the next in order, and that moment is its time for the gate. It has finished exactly when it has passed S, 1, 2, 3 and S. A finisher has a place, ahead of every boat that finished later or hasn't finished. A racer who lifts or leaves while racing has retired for good, and nothing changes a heat's places once it's over.
@@ -136,5 +136,7 @@ The numbers are those of the rules in NOTES.md. A tick is one step of the race, 
     *Only tested:* what its racer is told.
 15. **Dabs beside a bank.** None of this is proved.
     *Only tested:* that a dab from rest works the right way, at drawn places and in every corner of the shore, that a boat can sail off any bank, and that boats in open water keep their exact moves.
+16. **Level starts.** A heat's boats all start exactly the same distance behind the start line, however many others are afloat.
+    *Only tested:* which distance that is.
 
 Reading commands and wording replies are only tested. So is that nothing a racer types leads to an internal error (a panic). An error in a command would undo that command, and end its connection. An error in a tick would undo the tick, and would likely come again, so the race would stand still for everyone until its cause was gone.

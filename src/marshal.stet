@@ -67,6 +67,11 @@ fn Race.start_heat(edit self) {
   @line_up(ready)
   @heat = Heat(ready)
   @tell_each(ready, "GO! To go forward, type: rear")
+  prove every entry in ready {
+    @is_at_start(entry)
+      and @is_clear_of_others(entry.name)
+      and every other in ready { @is_level_with(other.name, entry.name) }
+  }
 }
 
 fn Race.has_rear_notch(self, name: Name) -> Bool { @racers.at(name).boat.hull.has_rear_notch() }

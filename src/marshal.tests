@@ -120,9 +120,8 @@ test "a heat starts though idle boats fill one of its lanes" {
   }
 
   race.wait(30s)
-  if idlers.size == 4 { expect race.is_ready_at("ann", 11, 3) }
   start = race.boat("bo").position() else panic("bo is ashore")
-  expect course.lane_of(start) == 4
+  expect course.lane_of(start) == 4 and race.motion_of("ann").position.x == start.x
   expect race.positions().count(other => start.squared_distance_to(other) < 200 * 200) == 1
 }
 
@@ -143,6 +142,25 @@ test "idle boats in one lane give its entrant no head start, and stay where they
   expect idlers.map(name => race.motion_of(name)) == before
   if idlers.size == 1 {
     expect race.is_ready_at("ann", 10, 1) and race.is_ready_at("bo", 10, 4)
+  }
+}
+
+test "six start level among 494 idle boats, each in its lane and off every other's spot" {
+  names = List.filled_by(6, i => Name("r{i}"))
+  var race = pond_with_entrants(names)
+  race.wait(29800ms)
+  lanes_used = each(1, 6)
+  for i in 0..494 {
+    race.join("idle-{i}")
+    race.give_order("idle-{i}", :launch(i % lanes_used + 1))
+  }
+
+  race.advance()
+  starts = names.map(name => race.motion_of(name).position)
+  expect starts.map(start => course.lane_of(start)) == [3, 4, 2, 5, 1, 6]
+  for start in starts {
+    expect start.x == starts[0].x and course.is_by_dock(start)
+    expect race.positions().count(other => start.squared_distance_to(other) < 200 * 200) == 1
   }
 }
 
