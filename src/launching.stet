@@ -103,10 +103,6 @@ fn line_up_at(along: Int, lanes: [Lane], afloat: [Point]) -> List<Point> {
       is_on_line(start, lanes[at], along) and is_clear(start, starts[..at])
     }
 
-    invariant if is_line_clear(along, lanes, afloat) {
-      every start in starts { is_clear(start, afloat) }
-    }
-
     // A lower lane's start is too far off to crowd any of this one's spots.
     prove every point: Point {
       if is_on_line(point, lane, along) { is_clear(point, starts) }
@@ -285,12 +281,6 @@ proof fn clear_of_lower_lanes(point: Point, lane: Lane, starts: [Point]) {
       and (every start in starts { start.y <= lane * cell_size }) {
     is_clear(point, starts)
   }
-
-  prove every start in starts {
-    point.is_apart_from(start, clearance) or point.y - start.y < clearance
-  } by {
-    crowding_is_near(point, start)
-  }
 }
 
 spec fn has_clear_spot(lane: Lane, along: Int, afloat: [Point]) -> Bool {
@@ -320,8 +310,6 @@ proof fn some_line_is_clear(lanes: [Lane], afloat: [Point]) {
         blocker(index, lanes, afloat) != blocker(other, lanes, afloat)
       }
     } by {
-      blocker_crowds(index, lanes, afloat)
-      blocker_crowds(other, lanes, afloat)
       spec boat = afloat[blocker(index, lanes, afloat)]
       crowding_is_near(spot(blocked_lane(index, lanes, afloat), index), boat)
       crowding_is_near(spot(blocked_lane(other, lanes, afloat), other), boat)
