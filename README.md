@@ -68,7 +68,7 @@ The pond runs in real time, and a good lap takes about 75 seconds. Go clockwise 
 
 A refusal starts with `no:`, and news that you didn't ask for starts with `*`.
 
-A narrow rear notch is slower, but goes further. In a thick film you can barely steer, so look for the water behind a skimmer or downstream of a spring, or `wipe` and wait.
+A narrow rear notch is slower, but goes further. A dab turns or drives you in the same direction beside a bank as in open water. In a thick film you can barely steer, so look for the water behind a skimmer or downstream of a spring, or `wipe` and wait.
 
 If you've stalled or you're facing the wrong way, `tow` leaves you at rest in the middle of your last gate, facing through it, with your notches wiped. Your lap keeps its gates, its clock and its count of soap, and in a heat you race on. It works as often as you like, once you've crossed the start line. If another boat is less than a cell from the middle, you're put elsewhere in the gate.
 
@@ -115,7 +115,7 @@ The numbers are those of the rules in NOTES.md. A tick is one step of the race, 
    *Only tested:* where a boat can load, and how fast a notch lets soap out.
 4. **Laps.** Each tick moves every floating boat once, and that move counts toward its lap. A boat crosses a gate exactly when it meets the gate's line between its ends, in the direction of the race, at any slant. A lap ends exactly when a boat crosses the start line after crossing each gate in order. It's charged for every tick since the start line, and for the soap that left its own hull in that time. A launch keeps nothing of an earlier lap. Every finished lap that used enough soap of its own is put in line for the board, once, under its racer's name, and no other lap is.
    *Only tested:* that the gates stand on the cells that the map marks, that a tick takes 0.2 seconds, and that each lap stays in the line until it reaches the board, once, even at a shutdown.
-5. **The board.** Once your lap is posted, your name has that lap or a better one, both by time and by soap. Posting makes up no lap, and changes nobody else's. No save removes a posted lap or worsens it, which is also checked at run time on every save. A lap is announced to everyone only after the board has taken it as a new best, and saved it. If an earlier try may have saved it, it's announced when a later one finds it on the board. A try that fails announces nothing and hands the lap back for another, and one that succeeds doesn't. The proofs assume that what was saved stays saved.
+5. **The board.** Once your lap is posted, your name has that lap or a better one, both by time and by soap. Posting makes up no lap, and changes nobody else's. No save removes a posted lap or worsens it, which is also checked at run time on every save. A lap is announced to everyone only after the board has taken it as a new best, and saved it, or after it's found on the board by a later try, when an earlier one may have saved it. A try that fails announces nothing and hands the lap back for another, and one that succeeds doesn't. The proofs assume that what was saved stays saved.
    *Only tested:* that an announced lap survives a crash, that those further tries are made and how soon, that a lap is announced once at most and its racer told once of a fault, what happens when the disk is slow, and the order of the standings.
 6. **Recovery.** The pond by itself never adds soap.
    *Only tested:* that it becomes clean in the end, even with nobody there.
@@ -132,7 +132,7 @@ The numbers are those of the rules in NOTES.md. A tick is one step of the race, 
 12. **Tows.** A tow is taken exactly when the boat is afloat and has crossed the start line since its launch. It changes nothing of the lap, the film or any heat, and leaves all the soap aboard as spare. The boat ends at rest, with no spin, between the ends of the last gate that it passed in order, on its line or less than half a cell past it. It's in the very middle unless another boat is less than a cell from there.
     *Only tested:* which way it faces, where it goes if the middle is taken, and that it brings no news.
 13. **Whose boat is towed.** A `tow` changes no boat but that of the racer who typed it.
-14. **Carried laps.** A lap's nearby soap is just what other boats let out on its ticks from less than two cells away, and no order takes any off. A finished lap is put in line for the board exactly when its own soap is more than half of that, so one of 0 soap never is.
+14. **Carried laps.** A lap's nearby soap is just what other boats let out on its ticks from less than two cells away, and a tow takes none off. A finished lap is put in line for the board exactly when its own soap is more than half of that, so one of 0 soap never is.
     *Only tested:* what its racer is told.
 15. **Dabs beside a bank.** None of this is proved.
     *Only tested:* that a dab from rest works the right way, at drawn places and in every corner of the shore, that a boat can sail off any bank, and that boats in open water keep their exact moves.
