@@ -103,7 +103,7 @@ A heat is one lap from one start, for two to six boats. The first `enter` begins
 - There are 500 places. A visitor who only looks keeps theirs, just as a racer does.
 
 ## What's proved, and what's only tested
-The numbers are those of the rules in NOTES.md. A tick is one step of the race, and there are five a second.
+A tick is one step of the race, and there are five a second.
 
 **No proof stops one boat's soap from carrying another along, and that can happen.** A boat that has released nothing can be carried through gates, and even finish a heat, though its lap isn't posted. So rules 4, 7, 8 and 10 are proved only as far as is said below.
 
