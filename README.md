@@ -103,40 +103,76 @@ A heat is one lap from one start, for two to six boats. The first `enter` begins
 - There are 500 places. A visitor who only looks keeps theirs, just as a racer does.
 
 ## What's proved, and what's only tested
-A tick is one step of the race, and there are five a second.
+What's *proved* has been checked by the compiler for every possible case, and not only for those that a test tries. A *tick* is one step of the race, and there are five a second. A *cell* is one square of the map, which is drawn two characters wide.
 
-**No proof stops one boat's soap from carrying another along, and that can happen.** A boat that has released nothing can be carried through gates, and even finish a heat, though its lap isn't posted. So rules 4, 7, 8 and 10 are proved only as far as is said below.
+**No proof stops one boat's soap from carrying another along, and that can happen.** A boat that has released nothing can be carried through gates, and can even finish a heat, though its lap isn't posted. So where it says below that a boat sailed through a gate, or that nobody else's orders move it, the push may still have come from a rival's soap.
 
-1. **Thrust.** A boat's move depends only on the soap in the square that reaches two cells each way from it. If the film there is even, it gives no thrust, whatever lies elsewhere: speed and spin only die down, a boat at rest stays as it is, and only a bank can turn one that isn't spinning. No order but `tow` moves a boat that stays afloat, and a boat is never on land.
-   *Only tested:* which way an uneven film pushes, how hard, and how a bank turns a boat.
-2. **Soap in the pond.** The soap on the water, the soap skimmed and the soap drained always add up to the soap released. As the boats sail each tick, the water gains exactly what they lose, and a boat's soap lands within two cells of it. Spreading and drifting lose none, and leave none on land. Soap leaves only under a skimmer, which takes it all, or at the outflow. Joining, leaving, giving orders and starting a heat don't change the film.
-   *Only tested:* the skimmers' paths, which way and how fast the film spreads, drifts and drains, and the map that shows it.
-3. **Soap aboard.** A racer begins with none, and gets it only by loading or starting a heat, which both fill the boat. A boat never holds more than its capacity. No order but `fold` throws any away.
-   *Only tested:* where a boat can load, and how fast a notch lets soap out.
-4. **Laps.** Each tick moves every floating boat once, and that move counts toward its lap. A boat crosses a gate exactly when it meets the gate's line between its ends, in the direction of the race, at any slant. A lap ends exactly when a boat crosses the start line after crossing each gate in order. It's charged for every tick since the start line, and for the soap that left its own hull in that time. A launch keeps nothing of an earlier lap. Every finished lap that used enough soap of its own is put in line for the board, once, under its racer's name, and no other lap is.
-   *Only tested:* that the gates stand on the cells that the map marks, that a tick takes 0.2 seconds, and that each lap stays in the line until it reaches the board, once, even at a shutdown.
-5. **The board.** Once your lap is posted, your name has that lap or a better one, both by time and by soap. Posting makes up no lap, and changes nobody else's. No save removes a posted lap or worsens it, which is also checked at run time on every save. A lap is announced to everyone only after the board has taken it as a new best, and saved it, or after it's found on the board by a later try, when an earlier one may have saved it. A try that fails announces nothing and hands the lap back for another, and one that succeeds doesn't. The proofs assume that what was saved stays saved.
-   *Only tested:* that an announced lap survives a crash, that those further tries are made and how soon, that a lap is announced once at most and its racer told once of a fault, what happens when the disk is slow, and the order of the standings.
-6. **Recovery.** The pond by itself never adds soap.
-   *Only tested:* that it becomes clean in the end, even with nobody there.
-7. **Your own boat.** A name can be taken exactly when no racer at the pond has it. A connection's commands give orders, enter and withdraw only under the name that it joined with. An order, a join or a leave changes no other racer's boat.
-   *Only tested:* that a name is held until its connection ends, that a flood or a client who stops reading doesn't stop the race, that a racer whose news overflows is told and disconnected, and the limits on connections, lines and quiet time.
-8. **Launching.** With up to 500 racers, a boat starts at least a fiftieth of a cell from every other. It starts at rest, by the dock and behind the start line, and in its lane if one was named. All that is true at the start of a heat too. A tow keeps that distance as well.
-   *Only tested:* which lane and place it takes.
-9. **Names.** In a tick, every boat is moved by the same film: the pond's, once it has gained that tick's soap.
-   *Only tested:* that other names, or another order of joining, give the very same race.
-10. **Places in a heat.** Every boat starts with no gates. While it's racing, it gains one exactly when it sails through the next in order, and that moment is its time for the gate. It has finished exactly when it has passed S, 1, 2, 3 and S. A finisher has a place, ahead of every boat that finished later or hasn't finished. A racer who lifts or leaves while racing has retired for good, and nothing changes a heat's places once it's over.
-    *Only tested:* the order of those who haven't finished, that equals share a place, when a heat ends, who is told what, and how the places are listed.
-11. **Entering.** A heat changes a boat only as the countdown ends, and only if its racer is entered and starts in it. Nobody is entered but by their own `enter`, and withdrawing or leaving ends that. No lane is taken twice, and nobody has two.
-    *Only tested:* which entries are refused, which lane `enter` picks, the countdown's timing, and that a heat starts whenever two entrants have rear notches.
-12. **Tows.** A tow is taken exactly when the boat is afloat and has crossed the start line since its launch. It changes nothing of the lap, the film or any heat, and leaves all the soap aboard as spare. The boat ends at rest, with no spin, between the ends of the last gate that it passed in order, on its line or less than half a cell past it. It's in the very middle unless another boat is less than a cell from there.
-    *Only tested:* which way it faces, where it goes if the middle is taken, and that it brings no news.
-13. **Whose boat is towed.** A `tow` changes no boat but that of the racer who typed it.
-14. **Carried laps.** A lap's nearby soap is just what other boats let out on its ticks from less than two cells away, and a tow takes none off. A finished lap is put in line for the board exactly when its own soap is more than half of that, so one of 0 soap never is.
-    *Only tested:* what its racer is told.
-15. **Dabs beside a bank.** None of this is proved.
-    *Only tested:* that a dab from rest works the right way, at drawn places and in every corner of the shore, that a boat can sail off any bank, and that boats in open water keep their exact moves.
-16. **Level starts.** A heat's boats all start exactly the same distance behind the start line, however many others are afloat.
-    *Only tested:* which distance that is.
+### How a boat moves
+It's proved that:
+- On each tick, all the boats let out their soap first. Every floating boat is then moved once, by that same film.
+- A boat's move depends only on the soap in the square that reaches two cells each way from it.
+- If the film in that square is even, it gives no thrust. The boat's speed and spin only die down, a boat at rest stays as it is, and only a bank can turn one that isn't spinning.
+- A boat is never on land, and `tow` is the only order that moves a boat while it stays afloat.
 
+It's only tested which way an uneven film pushes and how hard, and how a bank turns a boat. Nothing is proved about dabs beside a bank. Tests show that a dab from rest works the right way, at random places and in every corner of the shore, that a boat can sail off any bank, and that boats in open water keep their recorded moves. It's also only tested that a tick takes 0.2 seconds, and that other names, or another order of joining, give the very same race.
+
+### Where the soap goes
+It's proved that:
+- A racer begins with no soap, and gets it only by loading or by starting a heat, which both fill the boat. A boat never holds more than 8000 units, and `fold` is the only order that throws any away.
+- As the boats sail, the water gains exactly what they lose, and a boat's soap lands within two cells of it.
+- The soap on the water, the soap skimmed and the soap drained always add up to the soap released.
+- Soap leaves the pond only under a skimmer, which takes it all, or at the outflow. Spreading and drifting lose none, and leave none on land.
+- The pond by itself never adds soap. Joining, leaving, giving an order and starting a heat don't change the film.
+
+It's only tested where a boat can load, how fast a notch lets soap out, where the skimmers go, and which way and how fast the film spreads, drifts and drains. So is the map, and so is that the pond becomes clean in the end, even with nobody there.
+
+### What counts as a lap
+It's proved that:
+- A boat crosses a gate exactly when its center meets the gate's line between its ends, in the direction of the race, at any slant. Every move counts toward its lap.
+- A lap ends exactly when a boat crosses the start line after crossing each gate in order.
+- A lap is charged for every tick since the start line, and for the soap that left its own hull in that time. A launch keeps nothing of an earlier lap.
+- A lap's nearby soap is just what other boats let out during it from less than two cells away.
+- A finished lap is queued for the board exactly when its own soap is more than half of its nearby soap, so a lap of 0 soap never is. It's queued once, under its racer's name, and nothing else is queued.
+
+It's only tested that the gates stand on the cells that the map marks, and what a racer is told about a lap. So is that each lap stays in the queue until it reaches the board, once, even at a shutdown.
+
+### The board
+These proofs assume that what was saved stays saved. It's proved that:
+- Once your lap is posted, your name has that lap or a better one, both by time and by soap. Posting makes up no lap, and changes nobody else's.
+- No save removes a posted lap or makes it worse. That's also checked on every save as the server runs.
+- A lap is announced to everyone only after the board has taken it as a new best, and saved it. The one exception is when an earlier try may have saved it, and a later try finds it on the board.
+- A try that fails announces nothing, and hands the lap back for another. A try that succeeds doesn't hand it back.
+
+It's only tested that an announced lap survives a crash, that the further tries are made and how soon, and that a lap is announced once at most and its racer told once of a fault. So are the order of the standings, and what happens when the disk is slow.
+
+### Who controls a boat
+It's proved that:
+- A name can be taken exactly when no racer at the pond has it.
+- A connection gives orders, enters a heat and withdraws only under the name that it joined with.
+- No order, not even `tow`, changes another racer's boat, and nor does joining or leaving.
+- A heat changes a boat only as the countdown ends, and only if its racer is entered and starts in it. Nobody is entered but by their own `enter`, and withdrawing or leaving ends their entry.
+
+It's only tested that a name is held until its connection ends, and that neither a flood of commands nor a client who stops reading stops the race. So are the limits on connections, lines, quiet time and unread news.
+
+### Launches and tows
+It's proved that:
+- A launched boat starts at rest, by the dock and behind the start line, and in its lane if one was named.
+- A tow is accepted exactly when the boat is afloat and has crossed the start line since its launch.
+- A towed boat ends at rest, with no spin, between the ends of the last gate that it passed in order, on its line or less than half a cell past it. It's in the very middle unless another boat is less than a cell from there.
+- A tow changes nothing of the lap, its nearby soap, the film or any heat, and leaves all the soap aboard as spare.
+- With up to 500 racers, a launch or a tow leaves a boat at least a fiftieth of a cell from every other.
+
+It's only tested which lane and place a launch picks, which way a towed boat faces, where it goes if the middle is taken, and that a tow brings no news.
+
+### Racing in a heat
+It's proved that:
+- No lane is taken twice, and nobody has two.
+- A heat's boats start as launched boats do, each in its own lane and as far clear of the others. They're all exactly the same distance behind the start line, however many others are afloat.
+- Every boat starts with no gates. While it's racing, it gains one exactly when it sails through the next in order, and that moment is its time for the gate. It has finished exactly when it has passed S, 1, 2, 3 and S.
+- A finisher has a place, ahead of every boat that finished later or hasn't finished.
+- A racer who lifts or leaves while racing has retired for good, and nothing changes a heat's places once it's over.
+
+It's only tested which entries are refused, which lane `enter` picks, how long the countdown takes, that a heat starts whenever two entrants have rear notches, and how far behind the start line it starts. So are the order of those who haven't finished, that equals share a place, when a heat ends, who is told what, and how the places are listed.
+
+### Commands and replies
 Reading commands and wording replies are only tested. So is that nothing a racer types leads to an internal error (a panic). An error in a command would undo that command, and end its connection. An error in a tick would undo the tick, and would likely come again, so the race would stand still for everyone until its cause was gone.
