@@ -2,7 +2,7 @@ import random
 import ./chart
 import ./current
 import ./geometry { Heading }
-import ./helpers { launched_boat, sail_alone, turn_between }
+import ./helpers { launched_boat, motion_of, sail_alone, turn_between }
 import ./motion { gliding }
 import ./skimmers
 
@@ -68,13 +68,7 @@ test "lifting a boat out gives up its lap" {
 
 // Leaves the boat gliding just short of the gate, so that its next move goes through.
 pub fn glide_up_to(edit boat: Boat, gate: course.Gate) {
-  heading = geometry.degree * match gate.way {
-    :north => 0
-    :east => 90
-    :south => 180
-    :west => 270
-  }
-
+  heading = gate.heading()
   edit voyage = boat.voyage else panic("the boat is ashore")
   voyage.motion = gliding(gate.middle().moved(heading, -10), heading)
 }
@@ -98,8 +92,6 @@ fn Start.boat_after_dab(self, outlet: Outlet, units: Units) -> Boat {
   boat.voyage = Voyage { motion: Motion.at_rest(@position, @heading) }
   boat
 }
-
-fn motion_of(boat: Boat) -> Motion { boat.voyage?.motion else panic("the boat is ashore") }
 
 fn Start.is_near_clearing(self) -> Bool {
   cells = skimmers.cells_at(@tick) + skimmers.cells_at(@tick + 5) + current.outflow

@@ -1,5 +1,6 @@
 // Heats, a tick at a time.
 import random
+import ./helpers { first_cuts, motion_of, ready_boat }
 import ./motion { Motion }
 
 const call = "* a heat starts in 30s. To race, type: enter"
@@ -11,7 +12,7 @@ const off = "* the heat is off, for want of rivals"
 fn Race.get_ready(edit self, names: [Name]) {
   for name in names {
     @join(name)
-    for order in [Order.cut(:rear, 2), :cut(:left, 2), :cut(:right, 1)] { @give_order(name, order) }
+    for order in first_cuts { @give_order(name, order) }
   }
 }
 
@@ -24,11 +25,8 @@ fn pond_with_entrants(names: [Name]) -> Race {
 }
 
 fn Race.is_ready_at(self, name: Name, column: Int, lane: Lane) -> Bool {
-  var fresh = Boat()
-  for order in [Order.cut(:rear, 2), :cut(:left, 2), :cut(:right, 1), :load] { fresh.obey(order) }
-
   boat = @boat(name)
-  boat.hull == fresh.hull
+  boat.hull == ready_boat().hull
     and boat.voyage is some(voyage)
     and not voyage.progress.has_started
     and voyage.motion
@@ -121,7 +119,7 @@ test "a heat starts though idle boats fill one of its lanes" {
 
   race.wait(30s)
   start = race.boat("bo").position() else panic("bo is ashore")
-  expect course.lane_of(start) == 4 and race.motion_of("ann").position.x == start.x
+  expect course.lane_of(start) == 4 and motion_of(race.boat("ann")).position.x == start.x
   expect race.positions().count(other => start.squared_distance_to(other) < 200 * 200) == 1
 }
 
@@ -135,11 +133,11 @@ test "idle boats in one lane give its entrant no head start, and stay where they
   }
 
   expect race.enter("ann", 1) == 1 and race.enter("bo", 4) == 4
-  before = idlers.map(name => race.motion_of(name))
+  before = idlers.map(name => motion_of(race.boat(name)))
   race.wait(30s)
-  (anns, bos) = (race.motion_of("ann").position, race.motion_of("bo").position)
+  (anns, bos) = (motion_of(race.boat("ann")).position, motion_of(race.boat("bo")).position)
   expect anns.x == bos.x and course.lane_of(anns) == 1 and course.lane_of(bos) == 4
-  expect idlers.map(name => race.motion_of(name)) == before
+  expect idlers.map(name => motion_of(race.boat(name))) == before
   if idlers.size == 1 {
     expect race.is_ready_at("ann", 10, 1) and race.is_ready_at("bo", 10, 4)
   }
@@ -156,7 +154,7 @@ test "six start level among 494 idle boats, each in its lane and off every other
   }
 
   race.advance()
-  starts = names.map(name => race.motion_of(name).position)
+  starts = names.map(name => motion_of(race.boat(name)).position)
   expect starts.map(start => course.lane_of(start)) == [3, 4, 2, 5, 1, 6]
   for start in starts {
     expect start.x == starts[0].x and course.is_by_dock(start)

@@ -6,42 +6,15 @@ import server/scenarios { run_command, set_disk_fault, start_command, stored_row
 import ./boat { glide_up_to, stop_at }
 import ./board { database }
 import ./chart
-import ./helpers { even_film, launched_boat, sail_alone, turn_between }
+import ./helpers {
+  boat_with, even_film, first_cuts, launched_boat, motion_of, order_in, sail_alone, steer,
+  ticks_per_look, turn_between,
+}
 import ./hull { Outlet }
 import ./laps { Lap }
 import ./officials
-import ./protocol
 import ./surface
 import ./motion
-
-const ticks_per_look = 3 * ticks_per_second
-
-// Keeps the rear notch wet, and steers for the middle of the next gate, whatever the film is like.
-fn steer(edit boat: Boat) {
-  if boat.can_load() { boat.obey(:load) }
-  if boat.hull.spare < 500 {
-    boat.obey(:lift)
-    boat.obey(:load)
-    boat.obey(:launch(3))
-  }
-
-  if boat.hull.notch(:rear).soap < 300 { boat.obey(:release(:rear, 300)) }
-  voyage = boat.voyage else panic("the pilot's boat is ashore")
-  turn =
-    voyage.motion.position.degrees_to(voyage.motion.heading, voyage.progress.next_gate().middle())
-  outlet: Outlet = if turn > 0 { :left } else { :right }
-  if turn.abs() > 10 and boat.hull.notch(outlet).soap == 0 {
-    boat.obey(:release(outlet, min(2 * turn.abs(), 150)))
-  }
-}
-
-// The widths are left, right and rear.
-fn boat_with(widths: [Int], lane: Int) -> Boat {
-  var boat = Boat()
-  for outlet in Outlet.all { boat.obey(:cut(outlet, widths[Int(outlet)])) }
-  boat.obey(:launch(lane))
-  boat
-}
 
 // Returns the laps that are finished in ten minutes.
 fn laps_sailed(boat_count: Size, widths: [Int]) -> List<Lap> {
@@ -137,9 +110,7 @@ fn pond_with(names: [Name]) -> Race {
   var race = Race {}
   for name in names {
     race.join(name)
-    for order in [Order.cut(:rear, 2), :cut(:left, 2), :cut(:right, 1), :load] {
-      race.give_order(name, order)
-    }
+    for order in first_cuts + [:load] { race.give_order(name, order) }
   }
 
   race
@@ -623,7 +594,7 @@ test "a boat that another's soap carries round has its lap, but it isn't posted"
   var race = pond_with(["ann"])
   race.join("idle")
   for name in ["idle", "ann"] { race.give_order(name, :launch(3)) }
-  stop_at(edit race.racers.at_to_edit("idle").boat, race.motion_of("ann").position)
+  stop_at(edit race.racers.at_to_edit("idle").boat, motion_of(race.boat("ann")).position)
   for tick in 0..90 * ticks_per_second {
     if tick % ticks_per_look == 0 { steer(edit race.racers.at_to_edit("ann").boat) }
     race.advance()
@@ -755,30 +726,21 @@ test "soap from before the start line isn't nearby, and nor is soap from exactly
 
 // ## Dabs beside a bank
 
-fn Race.type_line(edit self, name: Name, line: Str) {
-  :order(order) = protocol.parse(line) else panic("that isn't an order")
-  @give_order(name, order)
-}
-
 // Ready ann types those lines, and waits until her boat has stopped.
 fn pond_after_typing(lines: Str, time: Duration) -> Race {
   var race = pond_with(["ann"])
-  for line in lines.split(';') { race.type_line("ann", line) }
+  for line in lines.split(';') { race.give_order("ann", order_in(line)) }
 
   race.wait(time)
   race
 }
 
-fn Race.motion_of(self, name: Name) -> motion.Motion {
-  @boat(name).voyage?.motion else panic("the boat is ashore")
-}
-
 // How many degrees to the right she has turned, three seconds after the dab.
 fn Race.turn_after(take self, dab: Str) -> Int {
-  before = @motion_of("ann").heading
-  @type_line("ann", dab)
+  before = motion_of(@boat("ann")).heading
+  @give_order("ann", order_in(dab))
   @wait(3s)
-  turn_between(before, @motion_of("ann").heading) / geometry.degree
+  turn_between(before, motion_of(@boat("ann")).heading) / geometry.degree
 }
 
 test "a boat that has stopped against a bank turns away from a dab on either side" {
@@ -790,10 +752,10 @@ test "a boat that has stopped against a bank turns away from a dab on either sid
 
 test "a boat that has stopped against a bank isn't driven backward by a dab at the rear" {
   var race = pond_after_typing("launch 1; left 200; rear 100", 30s)
-  race.type_line("ann", "rear")
+  race.give_order("ann", order_in("rear"))
   for _ in 0..3 * ticks_per_second {
     race.advance()
-    expect race.motion_of("ann").speed >= 0
+    expect motion_of(race.boat("ann")).speed >= 0
   }
 }
 

@@ -1,4 +1,4 @@
-import ./helpers { sail_alone }
+import ./helpers { motion_of, order_in, sail_alone }
 
 type Whereabouts = ashore | by_dock | far_away
 
@@ -22,8 +22,7 @@ fn boat_in_state(notch: Outlet?, spare: Size, whereabouts: Whereabouts) -> Boat 
     // Soap from elsewhere pushes it out of the dock's reach.
     film = Film()
     while boat.can_load() {
-      motion = boat.voyage?.motion else panic("the boat is ashore")
-      motion.release(edit film, :rear, 10)
+      motion_of(boat).release(edit film, :rear, 10)
       _ = boat.advance(film)
     }
   }
@@ -31,8 +30,9 @@ fn boat_in_state(notch: Outlet?, spare: Size, whereabouts: Whereabouts) -> Boat 
   boat
 }
 
-fn reply_to(edit boat: Boat, line: Str) -> Text {
-  :order(order) = protocol.parse(line) else panic("that isn't an order")
+// Returns what its racer would be told.
+fn obey_line(edit boat: Boat, line: Str) -> Text {
+  order = order_in(line)
   boat.obey(order) catch refusal { return "no: {refusal.explanation()}" }
   "ok: {confirmation(order, boat)}"
 }
@@ -40,7 +40,7 @@ fn reply_to(edit boat: Boat, line: Str) -> Text {
 test "a launch advises loading only if there's less than a dab to spare" {
   (spare, advice) = each((499, "type: load"), (500, "type: rear"))
   var boat = boat_in_state(:rear, spare, :ashore)
-  expect reply_to(edit boat, "launch").ends_with(advice)
+  expect obey_line(edit boat, "launch").ends_with(advice)
 }
 
 test "whatever state a boat is in, an order that a reply advises is accepted" {
@@ -54,8 +54,8 @@ test "whatever state a boat is in, an order that a reply advises is accepted" {
     "launch", "lift", "load", "fold", "cut rear 1", "cut right 3", "rear", "left", "wipe", "tow",
   ] {
     var tried = copy boat
-    reply = reply_to(edit tried, line)
+    reply = obey_line(edit tried, line)
     advice = reply.cut_text("type: ").1 else continue
-    expect reply_to(edit tried, advice).starts_with("ok:")
+    expect obey_line(edit tried, advice).starts_with("ok:")
   }
 }
