@@ -1,24 +1,19 @@
 // Heats, a tick at a time.
 import random
-import ./helpers { first_cuts, motion_of, ready_boat }
+import ./helpers { motion_of, ready_boat }
 import ./motion { Motion }
+import ./race_helpers {
+  cross, cross_each, join_and_cut, not_posted, run_for, spend_side_by_side, take_news, tow,
+}
 
 const call = "* a heat starts in 30s. To race, type: enter"
 const warning = "* 5s to the heat"
 const go = "* GO! To go forward, type: rear"
 const off = "* the heat is off, for want of rivals"
 
-// The racers cut their notches, but don't load.
-fn Race.get_ready(edit self, names: [Name]) {
-  for name in names {
-    @join(name)
-    for order in first_cuts { @give_order(name, order) }
-  }
-}
-
 fn pond_with_entrants(names: [Name]) -> Race {
   var race = Race {}
-  race.get_ready(names)
+  join_and_cut(edit race, names)
   for name in names { _ = race.enter(name, none) }
 
   race
@@ -36,39 +31,39 @@ fn Race.is_ready_at(self, name: Name, column: Int, lane: Lane) -> Bool {
 test "everyone gets the call, and entrants get the warning at 25 seconds and GO at 30" {
   var race = Race {}
   race.join("cy")
-  race.get_ready(["ann", "bo"])
+  join_and_cut(edit race, ["ann", "bo"])
   expect race.enter("ann", none) == 3 and race.enter("bo", none) == 4
-  for name in ["ann", "bo", "cy"] { expect race.news(name) == [call] }
+  for name in ["ann", "bo", "cy"] { expect take_news(edit race, name) == [call] }
 
-  race.wait(5s)
+  run_for(edit race, 5s)
   expect wording.heats(race) == "no heat yet\nnext: ann (3), bo (4) in 25.0s"
   for (time, notice) in [(20s, warning), (5s, go)] {
-    race.wait(time - 200ms)
-    expect race.news("ann") == [] and race.boat("ann").voyage is none
+    run_for(edit race, time - 200ms)
+    expect take_news(edit race, "ann") == [] and race.boat("ann").voyage is none
     race.advance()
-    expect race.news("ann") == [notice] and race.news("bo") == [notice]
+    expect take_news(edit race, "ann") == [notice] and take_news(edit race, "bo") == [notice]
   }
 
   expect race.is_ready_at("ann", 11, 3) and race.is_ready_at("bo", 11, 4)
-  expect race.news("cy") == [] and race.boat("cy").hull == hull.Hull()
+  expect take_news(edit race, "cy") == [] and race.boat("cy").hull == hull.Hull()
   expect wording.heats(race).lines()
     == ["heat at 0.0s", " 1. ann              no gate yet", " 1. bo               no gate yet"]
 }
 
 test "a heat with one fit entrant is off, and her boat sails on as if she hadn't entered" {
   var race = pond_with_entrants(["ann", "bo"]), plain = Race {}
-  plain.get_ready(["ann"])
+  join_and_cut(edit plain, ["ann"])
   for order in [Order.load, :launch(none), :release(:rear, 2_000)] {
     race.give_order("ann", order)
     plain.give_order("ann", order)
   }
 
   race.give_order("bo", :fold)
-  race.wait(30s)
-  plain.wait(30s)
-  expect race.news("bo")
+  run_for(edit race, 30s)
+  run_for(edit plain, 30s)
+  expect take_news(edit race, "bo")
     == [call, warning, "* you're left out of the heat, since your hull has no rear notch"]
-  expect race.news("ann").last() == off
+  expect take_news(edit race, "ann").last() == off
   expect race.boat("ann").voyage?.progress.has_started == true
   expect wording.status(race.boat("ann"), race.film)
     == wording.status(plain.boat("ann"), plain.film)
@@ -83,18 +78,18 @@ test "a heat with one fit entrant is off, and her boat sails on as if she hadn't
   }
 
   expect wording.heats(race) == "no heat yet\nnext: in 20.0s"
-  race.wait(1m)
-  expect race.news("onlooker") == [call] and wording.heats(race) == "no heat yet"
+  run_for(edit race, 1m)
+  expect take_news(edit race, "onlooker") == [call] and wording.heats(race) == "no heat yet"
 }
 
 test "an entrant who is left out doesn't stop the rest, and one who refolds in time starts" {
   var race = pond_with_entrants(["ann", "bo", "cy"])
   for name in ["bo", "cy"] { race.give_order(name, :fold) }
-  race.wait(29800ms)
+  run_for(edit race, 29800ms)
   race.give_order("cy", :cut(:rear, 1))
   race.advance()
-  expect race.news("ann").last() == go and race.news("cy").last() == go
-  expect race.news("bo").last() != go and race.boat("bo").voyage is none
+  expect take_news(edit race, "ann").last() == go and take_news(edit race, "cy").last() == go
+  expect take_news(edit race, "bo").last() != go and race.boat("bo").voyage is none
   expect race.withdraw(each("ann", "bo")) fails :not_entered
 }
 
@@ -103,7 +98,7 @@ test "a heat starts behind an idle boat, which stays where it is" {
   race.join("cy")
   race.give_order("cy", :launch(4))
   before = race.boat("cy")
-  race.wait(30s)
+  run_for(edit race, 30s)
   expect race.is_ready_at("ann", 10, 3) and race.is_ready_at("bo", 10, 4)
   expect race.boat("cy").voyage?.motion == before.voyage?.motion
   expect race.boat("cy").hull == before.hull
@@ -117,7 +112,7 @@ test "a heat starts though idle boats fill one of its lanes" {
     race.give_order(name, :launch(4))
   }
 
-  race.wait(30s)
+  run_for(edit race, 30s)
   start = race.boat("bo").position() else panic("bo is ashore")
   expect course.lane_of(start) == 4 and motion_of(race.boat("ann")).position.x == start.x
   expect race.positions().count(other => start.squared_distance_to(other) < 200 * 200) == 1
@@ -125,7 +120,7 @@ test "a heat starts though idle boats fill one of its lanes" {
 
 test "idle boats in one lane give its entrant no head start, and stay where they are" {
   var race = Race {}
-  race.get_ready(["ann", "bo"])
+  join_and_cut(edit race, ["ann", "bo"])
   idlers = List.filled_by(each(1, 4), i => Name("idle-{i}"))
   for name in idlers {
     race.join(name)
@@ -134,7 +129,7 @@ test "idle boats in one lane give its entrant no head start, and stay where they
 
   expect race.enter("ann", 1) == 1 and race.enter("bo", 4) == 4
   before = idlers.map(name => motion_of(race.boat(name)))
-  race.wait(30s)
+  run_for(edit race, 30s)
   (anns, bos) = (motion_of(race.boat("ann")).position, motion_of(race.boat("bo")).position)
   expect anns.x == bos.x and course.lane_of(anns) == 1 and course.lane_of(bos) == 4
   expect idlers.map(name => motion_of(race.boat(name))) == before
@@ -146,7 +141,7 @@ test "idle boats in one lane give its entrant no head start, and stay where they
 test "six start level among 494 idle boats, each in its lane and off every other's spot" {
   names = List.filled_by(6, i => Name("r{i}"))
   var race = pond_with_entrants(names)
-  race.wait(29800ms)
+  run_for(edit race, 29800ms)
   lanes_used = each(1, 6)
   for i in 0..494 {
     race.join("idle-{i}")
@@ -166,7 +161,7 @@ test "entrants who wait in each other's places are all lifted before any is laun
   var race = pond_with_entrants(["ann", "bo"])
   race.give_order("ann", :launch(4))
   race.give_order("bo", :launch(3))
-  race.wait(30s)
+  run_for(edit race, 30s)
   expect race.is_ready_at("ann", 11, 3) and race.is_ready_at("bo", 11, 4)
 }
 
@@ -174,7 +169,7 @@ test "an entrant who is out on a lap is brought back clean and full, and the fil
   var race = pond_with_entrants(["ann", "bo"])
   for order in [Order.load, :launch(none), :release(:rear, 4_000)] { race.give_order("ann", order) }
 
-  race.wait(29800ms)
+  run_for(edit race, 29800ms)
   expect not race.boat("ann").can_load() and race.boat("ann").hull.notch(:rear).soap > 0
   var plain = copy race
   plain.withdraw("ann")
@@ -188,19 +183,19 @@ test "an entrant who is out on a lap is brought back clean and full, and the fil
 // At GO, with the news so far read.
 fn heat_between(names: [Name]) -> Race {
   var race = pond_with_entrants(names)
-  race.wait(30s)
-  for name in names { expect race.news(name).last() == go }
+  run_for(edit race, 30s)
+  for name in names { expect take_news(edit race, name).last() == go }
 
   race
 }
 
 fn Race.wait_until(edit self, since_go: Duration) {
-  @wait(since_go - 200ms * (@heat?.ticks else panic("no heat has started")))
+  run_for(edit self, since_go - 200ms * (@heat?.ticks else panic("no heat has started")))
 }
 
 fn Race.cross_at(edit self, since_go: Duration, names: [Name], mark: Char) {
   @wait_until(since_go - 200ms)
-  @cross(names, mark)
+  cross(edit self, names, mark)
 }
 
 fn Race.shown(self) -> List<Text> { wording.heats(self).lines().map(line => Text(line)) }
@@ -216,16 +211,16 @@ test "gates that were passed before GO don't count, though a lap that ends on th
   var race = pond_with_entrants(["ann", "bo"])
   for order in [Order.load, :launch(none), :release(:rear, 20)] { race.give_order("ann", order) }
 
-  race.cross_each(["ann"], "S123")
-  race.wait(29s)
+  cross_each(edit race, ["ann"], "S123")
+  run_for(edit race, 29s)
   finishes = each(false, true)
-  if finishes { race.cross(["ann"], 'S') } else { race.advance() }
+  if finishes { cross(edit race, ["ann"], 'S') } else { race.advance() }
 
-  expect race.news("ann").last() == go and race.is_ready_at("ann", 11, 3)
+  expect take_news(edit race, "ann").last() == go and race.is_ready_at("ann", 11, 3)
   expect race.take_unposted()?.name == if finishes { "ann" } else { none }
   expect race.shown()[1] == " 1. ann              no gate yet"
 
-  race.cross(["ann"], 'S')
+  cross(edit race, ["ann"], 'S')
   expect race.shown()[1] == " 1. ann              gate S at 0.2s"
   expect race.take_unposted() is none
 }
@@ -236,14 +231,14 @@ test "a heat is timed from GO, and ends at 240 seconds for a boat that missed a 
   race.cross_at(4s, ["ann", "bo"], 'S')
   race.cross_at(30s, ["ann", "bo"], '1')
   race.give_order("ann", :release(:rear, 10))
-  race.cross(["ann"], '2')
-  race.cross(["ann", "bo"], '3')
+  cross(edit race, ["ann"], '2')
+  cross(edit race, ["ann", "bo"], '3')
   race.cross_at(81200ms, ["ann"], 'S')
   for name in ["ann", "bo"] {
-    expect race.news(name).last() == "* ann finished the heat in 81.2s"
+    expect take_news(edit race, name).last() == "* ann finished the heat in 81.2s"
   }
 
-  expect race.news("cy") == []
+  expect take_news(edit race, "cy") == []
   expect race.take_unposted() == Standing { name: "ann", lap: Lap { ticks: 386, soap: 10 } }
 
   expect race.heat_status("bo") == "heat: place 2 of 2 at 81.2s"
@@ -255,30 +250,33 @@ test "a heat is timed from GO, and ends at 240 seconds for a boat that missed a 
     " 2. bo               gate 1 at 30.0s",
   ]
   race.wait_until(239800ms)
-  expect race.shown() == ["heat at 239.8s"] + places and race.news("cy") == []
+  expect race.shown() == ["heat at 239.8s"] + places and take_news(edit race, "cy") == []
   race.advance()
   result = race.shown()
   expect result == ["last heat"] + places and race.heat_status("bo") is none
-  for name in ["ann", "bo", "cy"] { expect race.news(name) == as_news(result) }
+  for name in ["ann", "bo", "cy"] { expect take_news(edit race, name) == as_news(result) }
 
   race.give_order("bo", :release(:rear, 10))
-  race.cross_each(["bo"], "23S")
+  cross_each(edit race, ["bo"], "23S")
   expect race.take_unposted()?.name == "bo"
   race.give_order("bo", :lift)
   race.leave("bo")
-  race.wait(1m)
-  expect race.shown() == result and race.news("ann") == [] and race.news("cy") == []
+  run_for(edit race, 1m)
+  expect race.shown() == result
+    and take_news(edit race, "ann") == []
+    and take_news(edit race, "cy") == []
 }
 
 test "a lap that isn't posted still finishes the heat, in the same place" {
   var race = heat_between(["ann", "bo"])
-  race.cross_each(["ann", "bo"], "S")
-  race.spend_side_by_side(1_000, 2_000, east: 10_000)
-  race.cross_each(["ann"], "123S")
+  cross_each(edit race, ["ann", "bo"], "S")
+  spend_side_by_side(edit race, 1_000, 2_000, east: 10_000)
+  cross_each(edit race, ["ann"], "123S")
   expect race.take_unposted() is none
-  expect race.news("ann").last_items(2) == [not_posted, "* ann finished the heat in 41.0s"]
+  expect take_news(edit race, "ann").last_items(2)
+    == [not_posted, "* ann finished the heat in 41.0s"]
 
-  race.cross_each(["bo"], "123S")
+  cross_each(edit race, ["bo"], "123S")
   expect race.take_unposted()?.name == "bo"
   expect race.shown()[1..]
     == [" 1. ann              finished in 41.0s", " 2. bo               finished in 41.8s"]
@@ -286,13 +284,13 @@ test "a lap that isn't posted still finishes the heat, in the same place" {
 
 test "finishers on one tick share a place, and the retired stay retired" {
   var race = heat_between(["zed", "ann", "bo", "cy", "di"])
-  race.cross_each(["zed", "ann", "bo", "cy", "di"], "S1")
-  race.cross_each(["zed", "ann", "di"], "23")
+  cross_each(edit race, ["zed", "ann", "bo", "cy", "di"], "S1")
+  cross_each(edit race, ["zed", "ann", "di"], "23")
   race.give_order("di", :lift)
   race.cross_at(45s, ["cy"], '2')
   race.cross_at(47s, ["bo"], '2')
   race.cross_at(80s, ["ann", "zed"], 'S')
-  expect race.news("di").last_items(2)
+  expect take_news(edit race, "di").last_items(2)
     == ["* zed finished the heat in 80.0s", "* ann finished the heat in 80.0s"]
   places: List<Text> = [
     " 1. zed              finished in 80.0s",
@@ -304,52 +302,52 @@ test "finishers on one tick share a place, and the retired stay retired" {
   expect race.shown()[1..] == places
 
   race.give_order("di", :launch(none))
-  race.cross_each(["di", "ann"], "S123S")
+  cross_each(edit race, ["di", "ann"], "S123S")
   expect race.shown()[1..] == places
 
   expect race.heat_status("di") is none
   expect race.heat_status("bo") == "heat: place 4 of 5 at 81.0s"
 
   race.leave("bo")
-  race.get_ready(["bo"])
+  join_and_cut(edit race, ["bo"])
   race.give_order("bo", :launch(none))
   expect race.heat_status("bo") is none
-  race.cross_each(["bo"], "S123S")
+  cross_each(edit race, ["bo"], "S123S")
   expect race.shown()[4..] == ["  - di               retired", "  - bo               retired"]
 }
 
 test "whoever takes the name of a racer who has left hears of no finish" {
   var race = heat_between(["ann", "bo", "cy"])
-  race.cross_each(["ann"], "S123S")
+  cross_each(edit race, ["ann"], "S123S")
   for name in ["ann", "bo"] {
     race.leave(name)
     race.join(name)
   }
 
-  race.cross_each(["cy"], "S123S")
+  cross_each(edit race, ["cy"], "S123S")
   expect race.shown()[1] == " 1. ann              finished in 1.0s"
-  for name in ["ann", "bo"] { expect race.news(name) == as_news(race.shown()) }
+  for name in ["ann", "bo"] { expect take_news(edit race, name) == as_news(race.shown()) }
 }
 
 test "the next heat is called only when this one ends, and the result stays until it starts" {
   var race = heat_between(["ann", "bo"])
-  race.get_ready(["cy"])
+  join_and_cut(edit race, ["cy"])
   expect race.enter("ann", none) == 3 and race.enter("cy", none) == 4
   race.give_order("bo", :lift)
-  race.wait(1m)
-  expect race.shown().last() == "next: ann (3), cy (4)" and race.news("cy") == []
+  run_for(edit race, 1m)
+  expect race.shown().last() == "next: ann (3), cy (4)" and take_news(edit race, "cy") == []
 
-  race.cross_each(["ann"], "S123S")
+  cross_each(edit race, ["ann"], "S123S")
   result: List<Text> = [
     "last heat",
     " 1. ann              finished in 61.0s",
     "  - bo               retired",
   ]
   for name in ["ann", "bo", "cy"] {
-    expect race.news(name).last_items(4) == as_news(result) + [call]
+    expect take_news(edit race, name).last_items(4) == as_news(result) + [call]
   }
 
-  race.wait(29800ms)
+  run_for(edit race, 29800ms)
   expect race.shown() == result + ["next: ann (3), cy (4) in 0.2s"]
   race.advance()
   expect race.shown()
@@ -364,25 +362,25 @@ test "a heat ends as soon as its last racer retires, and one who leaves isn't en
   if leaves { race.leave("bo") } else { race.give_order("bo", :lift) }
 
   result: List<Text> = ["last heat", "  - ann              retired", "  - bo               retired"]
-  expect race.news("ann") == as_news(result) + if leaves { [] } else { [call] }
+  expect take_news(edit race, "ann") == as_news(result) + if leaves { [] } else { [call] }
 
   // A heat that's off leaves that result showing.
-  race.wait(30s)
-  expect race.shown() == result and race.news("ann") == []
+  run_for(edit race, 30s)
+  expect race.shown() == result and take_news(edit race, "ann") == []
 }
 
 test "a racer who is towed keeps her place, and finishes the heat" {
   var race = heat_between(["ann", "bo"])
-  race.cross_each(["ann", "bo"], "S")
+  cross_each(edit race, ["ann", "bo"], "S")
   race.cross_at(30s, ["ann", "bo"], '1')
   race.cross_at(47s, ["ann"], '2')
-  race.wait(10s)
+  run_for(edit race, 10s)
   (places, bos) = (race.shown(), race.boat("bo"))
-  expect race.tow("ann") == "you're back at gate 2"
+  expect tow(edit race, "ann") == "you're back at gate 2"
   expect race.shown() == places and places[1] == " 1. ann              gate 2 at 47.0s"
   expect race.boat("bo").voyage?.motion == bos.voyage?.motion and race.boat("bo").hull == bos.hull
 
-  race.cross(["ann"], '3')
+  cross(edit race, ["ann"], '3')
   race.cross_at(90s, ["ann"], 'S')
   expect race.shown()[1] == " 1. ann              finished in 90.0s"
 }
@@ -525,7 +523,7 @@ type FieldSize = Int where 2 <= it <= 7
 test "whatever racers do, heats agree with the model" (size: FieldSize, seed: u64) {
   var race = Race {}, model = Model {}, rng = random.new(seed)
   names = List.filled_by(size, seat => Name("r{seat}"))
-  race.get_ready(names)
+  join_and_cut(edit race, names)
   model.guests = names.map(name => Guest { name })
   var guests = List.filled_by(size, seat => seat)  // Who holds each name.
 
@@ -556,7 +554,7 @@ test "whatever racers do, heats agree with the model" (size: FieldSize, seed: u6
         model.guests[guest].lane = none
         model.retire(guest)
         model.settle()
-        race.get_ready([name])
+        join_and_cut(edit race, [name])
         guests[seat] = model.guests.size
         model.guests.push(Guest { name })
       }
@@ -574,7 +572,7 @@ test "whatever racers do, heats agree with the model" (size: FieldSize, seed: u6
         seats = List
           .filled_by(size, each => each)
           .filter(each => race.boat(names[each]).voyage is not none and rng.below(3) > 0)
-        race.cross(seats.map(each => names[each]), mark)
+        cross(edit race, seats.map(each => names[each]), mark)
         model.tick(seats.map(each => guests[each]), mark)
       }
     }
@@ -583,7 +581,7 @@ test "whatever racers do, heats agree with the model" (size: FieldSize, seed: u6
     expect race.shown() == model.shown()
     for each, holder in guests {
       expect race.heat_status(names[each]) == model.status(holder)
-      expect race.news(names[each]).filter(line => not is_about_own_lap(line))
+      expect take_news(edit race, names[each]).filter(line => not is_about_own_lap(line))
         == replace(edit model.guests[holder].news, [])
     }
   }

@@ -7,14 +7,26 @@ import ./boat { glide_up_to, stop_at }
 import ./board { database }
 import ./chart
 import ./helpers {
-  boat_with, even_film, first_cuts, launched_boat, motion_of, order_in, sail_alone, steer,
-  ticks_per_look, turn_between,
+  boat_with, even_film, launched_boat, motion_of, order_in, sail_alone, steer, ticks_per_look,
+  turn_between,
 }
 import ./hull { Outlet }
 import ./laps { Lap }
 import ./officials
+import ./race_helpers {
+  cross, cross_each, gates_passed, not_posted, pond_after, pond_with, run_for, spend_side_by_side,
+  status_of, steer_for, take_news, tow,
+}
 import ./surface
 import ./motion
+
+// These let other modules' tests set up what only a Race's own module can.
+
+pub fn empty_pond(film: Film = Film()) -> Race { Race { film } }
+
+pub fn edit_boat(edit race: Race, name: Name, change: fn(edit Boat)) {
+  change(edit race.racers.at_to_edit(name).boat)
+}
 
 // Returns the laps that are finished in ten minutes.
 fn laps_sailed(boat_count: Size, widths: [Int]) -> List<Lap> {
@@ -62,10 +74,7 @@ test "four boats spoil the water for each other, but can still lap" {
 test "a lone boat's laps keep their exact times and soap" {
   var race = pond_with(["ann"])
   race.give_order("ann", :launch(none))
-  for tick in 0..300 * ticks_per_second {
-    if tick % ticks_per_look == 0 { steer(edit race.racers.at_to_edit("ann").boat) }
-    race.advance()
-  }
+  steer_for(edit race, "ann", 300s)
 
   expect List.filled_by(4, _ => race.take_unposted()).filter_map(sent => sent?.lap) == [
     Lap { ticks: 370, soap: 4_994 },
@@ -105,39 +114,6 @@ test "whatever racers do, the pond accounts for each unit that leaves their boat
 
 fn soap_aboard(race: Race) -> Int { race.names().sum(name => race.boat(name).hull.aboard()) }
 
-// The racers join in that order, and get ready.
-fn pond_with(names: [Name]) -> Race {
-  var race = Race {}
-  for name in names {
-    race.join(name)
-    for order in first_cuts + [:load] { race.give_order(name, order) }
-  }
-
-  race
-}
-
-fn Race.status(self, name: Name) -> Text { wording.status(@boat(name), @film) }
-
-fn Race.wait(edit self, time: Duration) {
-  for _ in 0..time.ms() / 200 { @advance() }
-}
-
-fn Race.news(edit self, name: Name) -> List<Text> {
-  @take_outbox(name).text.lines().map(line => Text(line))
-}
-
-// Takes one tick, in which those boats cross the gate with that mark.
-fn Race.cross(edit self, names: [Name], mark: Char) {
-  gate = course.gates.first_where(each => each.mark == mark) else course.start_line
-  for name in names { glide_up_to(edit @racers.at_to_edit(name).boat, gate) }
-
-  @advance()
-}
-
-fn Race.cross_each(edit self, names: [Name], marks: Str) {
-  for mark in marks.chars { @cross(names, mark) }
-}
-
 test "two boats sail the same if their racers swap names" {
   var one = pond_with(["ann", "zed"]), other = pond_with(["ann", "zed"])
   seats: List<(Lane, Name, Name)> = [(3, "ann", "zed"), (4, "zed", "ann")]
@@ -151,7 +127,7 @@ test "two boats sail the same if their racers swap names" {
   for _ in 0..30 * ticks_per_second {
     one.advance()
     other.advance()
-    for (_, name, swapped) in seats { expect one.status(name) == other.status(swapped) }
+    for (_, name, swapped) in seats { expect status_of(one, name) == status_of(other, swapped) }
 
     expect one.film == other.film
   }
@@ -379,7 +355,7 @@ fn finish_in_turn(gaps: [Seconds]) {
 
   _ = tasks.sleep(3m - 1s * gaps.sum())
   for name in names {
-    for line in shared_state.change(Pond, (race, _) => race.news(name)) {
+    for line in shared_state.change(Pond, (race, _) => take_news(edit race, name)) {
       Console.print("{name} {line}")
     }
   }
@@ -431,38 +407,23 @@ test "however the disk comes and goes, each lap is saved within ten seconds of i
 
 // ## Tows
 
-// The racers have launched, and crossed the gates with those marks. Their news has been read.
-fn pond_after(names: [Name], marks: Str) -> Race {
-  var race = pond_with(names)
-  for name in names { race.give_order(name, :launch(none)) }
-  race.cross_each(names, marks)
-  for name in names { _ = race.take_outbox(name) }
-
-  race
-}
-
-// Returns the confirmation.
-fn Race.tow(edit self, name: Name) -> Text {
-  @give_order(name, :tow)
-  wording.confirmation(:tow, @boat(name))
-}
-
 // The boat's rear notch lets out 50 units a second, for as much of that time as they last.
 fn Race.spend(edit self, name: Name, units: hull.Units, time: Duration) {
   @give_order(name, :release(:rear, units))
-  @wait(time)
+  run_for(edit self, time)
 }
 
 test "a tow to the start line wipes the notches, and leaves the lap and the film alone" {
   var race = pond_after(["ann"], "S")
   race.spend("ann", 980, 13600ms)
   race.give_order("ann", :release(:left, 20))
-  expect race.status("ann").contains("7000 spare | left 20 (width 2), right 0 (width 1), rear 300")
+  expect status_of(race, "ann")
+    .contains("7000 spare | left 20 (width 2), right 0 (width 1), rear 300")
   expect not race.boat("ann").can_load()
   film = race.film
 
-  expect race.tow("ann") == "you're back at gate S"
-  status = race.status("ann").lines().map(line => Text(line))
+  expect tow(edit race, "ann") == "you're back at gate S"
+  status = status_of(race, "ann").lines().map(line => Text(line))
   expect status[0].starts_with("heading 90 (E) at 0.00 cells/s")
   expect status[1..] == [
     "soap: 7320 spare | left 0 (width 2), right 0 (width 1), rear 0 (width 2)",
@@ -470,21 +431,22 @@ test "a tow to the start line wipes the notches, and leaves the lap and the film
   ]
   expect race.film == film
   race.give_order("ann", :load)
-  expect race.news("ann") == []
+  expect take_news(edit race, "ann") == []
 
   // Her old wake pushes her behind the line, so she then crosses it out of turn, as any boat might.
   race.advance()
   expect race.boat("ann").position() is some(drifted) and drifted.x < 135_000
-  expect race.news("ann") == []
+  expect take_news(edit race, "ann") == []
   race.spend("ann", 500, 5s)
-  expect race.news("ann") == ["* that doesn't count, since you haven't been through gate 1"]
+  expect take_news(edit race, "ann")
+    == ["* that doesn't count, since you haven't been through gate 1"]
 }
 
 test "sailing on from a tow isn't another crossing of the gate" {
   var race = pond_after(["ann"], each("S", "S1", "S12", "S123"))
-  _ = race.tow("ann")
+  _ = tow(edit race, "ann")
   race.spend("ann", 500, 5s)
-  expect race.news("ann") == []
+  expect take_news(edit race, "ann") == []
 }
 
 test "a lap goes on through a tow, with its time and its soap" {
@@ -493,66 +455,67 @@ test "a lap goes on through a tow, with its time and its soap" {
   // Two notches are needed, to use 3000 units in 50 seconds.
   race.give_order("ann", :release(:left, 1_000))
   race.spend("ann", 2_000, 49600ms)
-  race.cross_each(["ann"], "12")
-  expect race.status("ann").ends_with("lap: 50.0s with 3000 soap")
+  cross_each(edit race, ["ann"], "12")
+  expect status_of(race, "ann").ends_with("lap: 50.0s with 3000 soap")
 
-  expect race.tow("ann") == "you're back at gate 2"
-  status = race.status("ann")
+  expect tow(edit race, "ann") == "you're back at gate 2"
+  status = status_of(race, "ann")
   expect status.starts_with("heading 270 (W) at 0.00 cells/s")
   expect status.ends_with("gate 3: 13 cells, 20 degrees to your right | lap: 50.0s with 3000 soap")
-  expect race.tow("ann") == "you're back at gate 2" and race.status("ann") == status
+  expect tow(edit race, "ann") == "you're back at gate 2" and status_of(race, "ann") == status
   expect race.give_order("ann", :load) fails :far_from_dock
 
   race.give_order("ann", :release(:left, 500))
   race.spend("ann", 2_000, 44600ms)
-  race.cross_each(["ann"], "3S")
+  cross_each(edit race, ["ann"], "3S")
   expect race.take_unposted() == Standing { name: "ann", lap: Lap { ticks: 475, soap: 5_500 } }
 }
 
 test "a tow goes back to the last gate that counted, and brings no news" {
   var race = pond_after(["ann"], "S13")
-  expect race.tow("ann") == "you're back at gate 1"
-  expect race.status("ann").starts_with("heading 180 (S) at 0.00 cells/s")
-  expect race.status("ann").contains("gate 2: 12 cells, 64 degrees to your right")
-  race.wait(1s)
-  expect race.news("ann") == []
+  expect tow(edit race, "ann") == "you're back at gate 1"
+  expect status_of(race, "ann").starts_with("heading 180 (S) at 0.00 cells/s")
+  expect status_of(race, "ann").contains("gate 2: 12 cells, 64 degrees to your right")
+  run_for(edit race, 1s)
+  expect take_news(edit race, "ann") == []
 }
 
 test "a tow from just short of the finish ends no lap, and one after it goes to the start line" {
   var race = pond_after(["ann"], "S")
   race.give_order("ann", :release(:rear, 10))
-  race.cross_each(["ann"], "123")
+  cross_each(edit race, ["ann"], "123")
   _ = race.take_outbox("ann")
-  glide_up_to(edit race.racers.at_to_edit("ann").boat, course.start_line)
-  expect race.tow("ann") == "you're back at gate 3"
-  expect race.status("ann").starts_with("heading 0 (N) at 0.00 cells/s")
-  expect race.status("ann").contains("gate S: 9 cells, 54 degrees to your right")
-  race.wait(1s)
-  expect race.take_unposted() is none and race.news("ann") == []
+  edit_boat(edit race, "ann", boat => glide_up_to(edit boat, course.start_line))
+  expect tow(edit race, "ann") == "you're back at gate 3"
+  expect status_of(race, "ann").starts_with("heading 0 (N) at 0.00 cells/s")
+  expect status_of(race, "ann").contains("gate S: 9 cells, 54 degrees to your right")
+  run_for(edit race, 1s)
+  expect race.take_unposted() is none and take_news(edit race, "ann") == []
 
-  race.cross(["ann"], 'S')
-  race.wait(2s)
-  expect race.tow("ann") == "you're back at gate S" and race.status("ann").contains("\ngate 1: ")
+  cross(edit race, ["ann"], 'S')
+  run_for(edit race, 2s)
+  expect tow(edit race, "ann") == "you're back at gate S"
+    and status_of(race, "ann").contains("\ngate 1: ")
   race.spend("ann", 500, 5s)
   expect race.take_unposted()?.name == "ann" and race.take_unposted() is none
-  expect race.news("ann").size == 1
+  expect take_news(edit race, "ann").size == 1
 }
 
 test "a launch leaves no gate to be towed to, and a refused tow wipes nothing" {
   var race = pond_after(["ann"], "S12")
   for order in [Order.lift, :launch(none), :release(:rear, 300)] { race.give_order("ann", order) }
 
-  status = race.status("ann")
-  expect race.tow("ann") fails :not_started
-  expect race.status("ann") == status
+  status = status_of(race, "ann")
+  expect tow(edit race, "ann") fails :not_started
+  expect status_of(race, "ann") == status
 }
 
 test "a tow stops a boat that's spinning" {
   var race = pond_after(["ann"], "S1")
   race.give_order("ann", :release(:left, 200))
-  race.wait(2s)
+  run_for(edit race, 2s)
   expect race.boat("ann").voyage is some(voyage) and voyage.motion.spin != 0
-  _ = race.tow("ann")
+  _ = tow(edit race, "ann")
   expect race.boat("ann").voyage?.motion
     == motion.Motion.at_rest(Point { x: 300_000, y: 85_000 }, 18_000)
 }
@@ -561,50 +524,39 @@ test "a tow stops a boat that's spinning" {
 test "an idle boat that's towed to a sailor's gate isn't carried to the next" {
   marks = each("S", "S1", "S12", "S123")
   var race = pond_after(["ann", "idler"], marks)
-  for name in each(["ann", "idler"], ["idler", "ann"]) { _ = race.tow(name) }
-  for tick in 0..60 * ticks_per_second {
-    if tick % ticks_per_look == 0 { steer(edit race.racers.at_to_edit("ann").boat) }
-    race.advance()
-  }
+  for name in each(["ann", "idler"], ["idler", "ann"]) { _ = tow(edit race, name) }
+  steer_for(edit race, "ann", 60s)
 
-  expect race.gates_passed("ann") > marks.size and race.gates_passed("idler") == marks.size
-}
-
-fn Race.gates_passed(self, name: Name) -> Size {
-  @boat(name).voyage?.progress.gates_passed else panic("the boat is ashore")
+  expect gates_passed(race, "ann") > marks.size and gates_passed(race, "idler") == marks.size
 }
 
 test "in a crowded gate, a second tow at once leaves a boat where the first put it" {
   names = List.filled_by(each(2, 6, 40), number => Name("r{number}"))
   var race = pond_after(names, "S12")
   for name in names {
-    _ = race.tow(name)
+    _ = tow(edit race, name)
     first = race.boat(name).position()
-    _ = race.tow(name)
+    _ = tow(edit race, name)
     expect race.boat(name).position() == first
   }
 }
 
 // ## Carried laps
 
-const not_posted = "* that lap isn't posted, since it used too little soap of its own"
-
 // On one spot, her soap moves both boats alike.
 test "a boat that another's soap carries round has its lap, but it isn't posted" {
   var race = pond_with(["ann"])
   race.join("idle")
   for name in ["idle", "ann"] { race.give_order(name, :launch(3)) }
-  stop_at(edit race.racers.at_to_edit("idle").boat, motion_of(race.boat("ann")).position)
-  for tick in 0..90 * ticks_per_second {
-    if tick % ticks_per_look == 0 { steer(edit race.racers.at_to_edit("ann").boat) }
-    race.advance()
-  }
+  her_spot = motion_of(race.boat("ann")).position
+  edit_boat(edit race, "idle", boat => stop_at(edit boat, her_spot))
+  steer_for(edit race, "ann", 90s)
 
   anns = race.take_unposted() else panic("no lap was posted")
   expect anns.name == "ann" and race.take_unposted() is none
-  news = race.news("idle").last_items(2).map(line => Text(line.cut('!').0))
+  news = take_news(edit race, "idle").last_items(2).map(line => Text(line.cut('!').0))
   expect news == ["* LAP in {wording.lap(Lap { ..anns.lap, soap: 0 })}", not_posted]
-  expect not race.news("ann").has(not_posted)
+  expect not take_news(edit race, "ann").has(not_posted)
 }
 
 // The soap of a lap that's under way, as an onlooker would count it.
@@ -645,9 +597,8 @@ test "whatever racers do, a lap is posted just if its own soap is over half of t
         0..=3 => race.give_order(name, :release(Outlet.all[rng.below(3)], rng.below(30) + 1))
         4..=9 => race.give_order(name, :tow) catch :not_started {}
         10..=22 => {
-          edit boat = race.racers.at_to_edit(name).boat
-          gate = boat.voyage?.progress.next_gate() else panic("the boat is ashore")
-          glide_up_to(edit boat, gate)
+          gate = race.boat(name).voyage?.progress.next_gate() else panic("the boat is ashore")
+          edit_boat(edit race, name, boat => glide_up_to(edit boat, gate))
         }
         23 if rng.below(5) == 0 => {
           for order in [Order.lift, :load, :launch(none)] { race.give_order(name, order) }
@@ -656,16 +607,16 @@ test "whatever racers do, a lap is posted just if its own soap is over half of t
       }
     }
 
-    gates = names.map(name => race.gates_passed(name))
+    gates = names.map(name => gates_passed(race, name))
     var earned = List<(Name, Int)>(), sent = List<(Name, Int)>()
     for seat, tick in race.tally_tick(names) {
       name = names[seat]
       (own, nearby) = (tallies[seat].own + tick.own, tallies[seat].nearby + tick.nearby)
-      begins_lap = gates[seat] % 4 == 0 and race.gates_passed(name) > gates[seat]
+      begins_lap = gates[seat] % 4 == 0 and gates_passed(race, name) > gates[seat]
       ends_lap = begins_lap and gates[seat] > 0
       tallies[seat] = if begins_lap { Tally {} } else { Tally { own, nearby } }
       if ends_lap and 2 * own > nearby { earned.push((name, own)) }
-      expect race.news(name).count(line => line == not_posted)
+      expect take_news(edit race, name).count(line => line == not_posted)
         == Int(ends_lap and 2 * own <= nearby)
     }
 
@@ -675,52 +626,35 @@ test "whatever racers do, a lap is posted just if its own soap is over half of t
   }
 }
 
-// ann and bo let out that much soap, while he's held that far east and south of her.
-fn Race.spend_side_by_side(
-  edit self,
-  anns: hull.Units,
-  bos: hull.Units,
-  east: Int,
-  south: Int = 0,
-) {
-  @give_order("ann", :release(:rear, anns))
-  @give_order("bo", :release(:rear, bos))
-  for _ in 0..max(anns, bos).ceil_div(10) {
-    stop_at(edit @racers.at_to_edit("ann").boat, Point { x: 100_000, y: 30_000 })
-    stop_at(edit @racers.at_to_edit("bo").boat, Point { x: 100_000 + east, y: 30_000 + south })
-    @advance()
-  }
-}
-
 // Takes ann through those gates, which end her lap, and returns its soap if it's posted.
 fn Race.soap_posted_after(edit self, marks: Str) -> Size? {
-  @cross_each(["ann"], marks)
+  cross_each(edit self, ["ann"], marks)
   posted = @take_unposted()
-  news = @news("ann")
+  news = take_news(edit self, "ann")
   lap_line = news.find_last_where(line => line.starts_with("* LAP")) else panic("no lap ended")
   expect news[lap_line + 1..] == if posted is none { [not_posted] } else { [] }
-  expect not @news("bo").has(not_posted)
+  expect not take_news(edit self, "bo").has(not_posted)
   posted?.lap.soap
 }
 
 test "a lap of 1000 soap is posted with 1999 nearby, but not with 2000, even after a tow" {
   var race = pond_after(["ann", "bo"], "S")
   (nearby, posted) = each((1_999, some(1_000)), (2_000, none))
-  race.spend_side_by_side(1_000, nearby, east: 19_999)
-  if each(false, true) { _ = race.tow("ann") }
+  spend_side_by_side(edit race, 1_000, nearby, east: 19_999)
+  if each(false, true) { _ = tow(edit race, "ann") }
   expect race.soap_posted_after("123S") == posted
 
-  race.spend_side_by_side(1_000, 0, east: 19_999)
+  spend_side_by_side(edit race, 1_000, 0, east: 19_999)
   expect race.soap_posted_after("123S") == 1_000
   expect race.soap_posted_after("123S") is none
 }
 
 test "soap from before the start line isn't nearby, and nor is soap from exactly two cells away" {
   var race = pond_after(["ann", "bo"], "")
-  race.spend_side_by_side(0, 2_000, east: 5_000)
-  race.cross(["ann"], 'S')
+  spend_side_by_side(edit race, 0, 2_000, east: 5_000)
+  cross(edit race, ["ann"], 'S')
   (east, south) = each((20_000, 0), (12_000, 16_000))
-  race.spend_side_by_side(1_000, 2_000, east, south)
+  spend_side_by_side(edit race, 1_000, 2_000, east, south)
   expect race.soap_posted_after("123S") == 1_000
 }
 
@@ -731,7 +665,7 @@ fn pond_after_typing(lines: Str, time: Duration) -> Race {
   var race = pond_with(["ann"])
   for line in lines.split(';') { race.give_order("ann", order_in(line)) }
 
-  race.wait(time)
+  run_for(edit race, time)
   race
 }
 
@@ -739,7 +673,7 @@ fn pond_after_typing(lines: Str, time: Duration) -> Race {
 fn Race.turn_after(take self, dab: Str) -> Int {
   before = motion_of(@boat("ann")).heading
   @give_order("ann", order_in(dab))
-  @wait(3s)
+  run_for(edit self, 3s)
   turn_between(before, motion_of(@boat("ann")).heading) / geometry.degree
 }
 
