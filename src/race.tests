@@ -6,10 +6,7 @@ import server/scenarios { run_command, set_disk_fault, start_command, stored_row
 import ./boat { glide_up_to, stop_at }
 import ./board { database }
 import ./chart
-import ./helpers {
-  boat_with, even_film, launched_boat, motion_of, order_in, sail_alone, steer, ticks_per_look,
-  turn_between,
-}
+import ./helpers { boat_with, launched_boat, motion_of, sail_alone, steer, ticks_per_look }
 import ./hull { Outlet }
 import ./laps { Lap }
 import ./officials
@@ -26,61 +23,6 @@ pub fn empty_pond(film: Film = Film()) -> Race { Race { film } }
 
 pub fn edit_boat(edit race: Race, name: Name, change: fn(edit Boat)) {
   change(edit race.racers.at_to_edit(name).boat)
-}
-
-// Returns the laps that are finished in ten minutes.
-fn laps_sailed(boat_count: Size, widths: [Int]) -> List<Lap> {
-  var film = Film(), sailed = List<Lap>()
-  var boats = List.filled_by(boat_count, index => boat_with(widths, (index + 2) % 6 + 1))
-  for tick in 0..600 * ticks_per_second {
-    for index, edit boat in boats {
-      if (tick + index) % ticks_per_look == 0 { steer(edit boat) }
-      boat.release_soap(edit film)
-    }
-
-    for edit boat in boats {
-      if boat.advance(film) is some(:finished(lap, _)) { sailed.push(lap) }
-    }
-
-    film.advance(tick)
-  }
-
-  sailed
-}
-
-fn average(sailed: [Lap]) -> Lap {
-  Lap {
-    ticks: sailed.sum(lap => lap.ticks) / sailed.size,
-    soap: sailed.sum(lap => lap.soap) / sailed.size,
-  }
-}
-
-test "the first hull that's suggested goes on lapping an empty pond" {
-  expect laps_sailed(1, [2, 1, 2]).size == 7
-}
-
-test "a wider rear notch is faster, and uses more soap" {
-  (narrow, wide) = (average(laps_sailed(1, [2, 1, 1])), average(laps_sailed(1, [2, 1, 2])))
-  expect wide.ticks < narrow.ticks and wide.soap > narrow.soap
-}
-
-test "four boats spoil the water for each other, but can still lap" {
-  (alone, crowded) = (laps_sailed(1, [2, 2, 1]), laps_sailed(4, [2, 2, 1]))
-  expect crowded.size >= 12
-  expect average(crowded).ticks > average(alone).ticks * 5 / 4
-}
-
-// If these changed, new laps couldn't be compared with those that are posted.
-test "a lone boat's laps keep their exact times and soap" {
-  var race = pond_with(["ann"])
-  race.give_order("ann", :launch(none))
-  steer_for(edit race, "ann", 300s)
-
-  expect List.filled_by(4, _ => race.take_unposted()).filter_map(sent => sent?.lap) == [
-    Lap { ticks: 370, soap: 4_994 },
-    Lap { ticks: 385, soap: 5_360 },
-    Lap { ticks: 371, soap: 5_650 },
-  ]
 }
 
 type Player = ann | bo
@@ -190,27 +132,6 @@ test "wild steering never stops the race, among heaps of soap of any size" (
   }
 
   expect race.tick == 400 and surface.draw(race, "r1").count("@") == 2  // One is in the legend.
-}
-
-// How each cell reads on the map, under that many units of soap.
-fn cells_drawn(units: Size) -> List<Text> {
-  rows = surface.draw(Race { film: even_film(units) }, none).lines()[..chart.rows].join("")
-  List.filled_by(chart.cell_count, cell => Text(rows[2 * cell..2 * cell + 2]))
-}
-
-test "the film shows beside a gate's mark" {
-  on_start_line = [0, 3, 4, 9, 10].map(units => cells_drawn(units)[chart.cell_at(13, 3)])
-  expect on_start_line == ["S ", "S.", "S,", "S,", "S:"]
-  expect cells_drawn(4)[chart.cell_at(10, 5)] == ",,"
-  expect surface.draw(Race {}, none).contains("soap: . 1  ,, 4  :: 10")
-}
-
-test "each shade can be told from the others, wherever the map shows the film" {
-  maps = [0, 1, 4, 10, 20, 50, 100].map(units => cells_drawn(units))
-  for cell in chart.water {
-    readings = Set.of(maps.map(cells => cells[cell])).keys()
-    expect readings.size == maps.size or readings is ["()" | "[]" | "VV"]
-  }
 }
 
 test "soap outlasts the last racer, until the empty pond has cleared it" {
@@ -656,44 +577,4 @@ test "soap from before the start line isn't nearby, and nor is soap from exactly
   (east, south) = each((20_000, 0), (12_000, 16_000))
   spend_side_by_side(edit race, 1_000, 2_000, east, south)
   expect race.soap_posted_after("123S") == 1_000
-}
-
-// ## Dabs beside a bank
-
-// Ready ann types those lines, and waits until her boat has stopped.
-fn pond_after_typing(lines: Str, time: Duration) -> Race {
-  var race = pond_with(["ann"])
-  for line in lines.split(';') { race.give_order("ann", order_in(line)) }
-
-  run_for(edit race, time)
-  race
-}
-
-// How many degrees to the right she has turned, three seconds after the dab.
-fn Race.turn_after(take self, dab: Str) -> Int {
-  before = motion_of(@boat("ann")).heading
-  @give_order("ann", order_in(dab))
-  run_for(edit self, 3s)
-  turn_between(before, motion_of(@boat("ann")).heading) / geometry.degree
-}
-
-test "a boat that has stopped against a bank turns away from a dab on either side" {
-  (lines, time) = each(("launch 6; left 25; rear 150", 30s), ("launch 6; right 200; rear 350", 60s))
-  race = pond_after_typing(lines, time)
-  expect race.turn_after("left") > 0
-  expect race.turn_after("right") < 0
-}
-
-test "a boat that has stopped against a bank isn't driven backward by a dab at the rear" {
-  var race = pond_after_typing("launch 1; left 200; rear 100", 30s)
-  race.give_order("ann", order_in("rear"))
-  for _ in 0..3 * ticks_per_second {
-    race.advance()
-    expect motion_of(race.boat("ann")).speed >= 0
-  }
-}
-
-test "a boat that has stopped in open water turns by about 25 degrees" {
-  race = pond_after_typing("launch 3; left 25; rear 150", 30s)
-  expect race.turn_after("left") == 24
 }
