@@ -4,6 +4,7 @@ import tasks
 import server/scenarios {
   checkpoint, close, power_loss, send_sigterm, set_disk_fault, start, wait, write_bytes,
 }
+import ./fake_main { fake_main }
 
 with scenarios
 
@@ -298,38 +299,34 @@ test "a racer who stops reading holds up nobody, and loses their place" {
 fn notice(number: Int) -> Text { "news {number}".pad_end(125, '.') }
 
 // The real server, but after ten seconds that many notices are given out at once.
-fn serve_with_news(count: Int) -> u8 {
-  with saved_state.Store = database.open_in("data", saved_state.Options {}), Pond = race.new() {
-    database.upkeep().run(() => {
-      _ = tasks.all(
-        () => serve(cli.read<Options>("pond").listen),
-        () => {
-          _ = tasks.sleep(10s)
-          shared_state.change(Pond, (race, _) => {
-            for number in 0..count { race.tell_everyone(notice(number)) }
-          })
-        },
-      )
-    })
-  } catch _ {
-    return 1
-  }
-
-  0
+pub fn serve_with_news(count: Int) {
+  _ = tasks.all(
+    () => serve(cli.read<Options>("pond").listen),
+    () => {
+      _ = tasks.sleep(10s)
+      shared_state.change(Pond, (race, _) => {
+        for number in 0..count { race.tell_everyone(notice(number)) }
+      })
+    },
+  )
 }
 
 test "a racer whose news overflows gets what was kept, is told, and loses their place" {
   (count, has_overflowed) = each((512, false), (513, true), (2_000, true))
-  scenarios.run(() => serve_with_news(count), settings: ["--listen", "127.0.0.1:8090"], () => {
-    join("bo")
-    wait(12s)
-    reply = write_bytes("bo", "", 1s)
-    kept = List.filled_by(512, number => "* {notice(number)}\n").join("")
-    farewell = if has_overflowed { "* you've fallen too far behind\n" } else { "" }
-    expect reply.bytes().utf8_lossy() == "{kept}{farewell}"
-    expect reply.is_closed() == has_overflowed
-    expect send("other", "join bo").contains("ok: hello, bo") == has_overflowed
-  })
+  scenarios.run(
+    () => fake_main(:serve_with_news(count)),
+    settings: ["--listen", "127.0.0.1:8090"],
+    () => {
+      join("bo")
+      wait(12s)
+      reply = write_bytes("bo", "", 1s)
+      kept = List.filled_by(512, number => "* {notice(number)}\n").join("")
+      farewell = if has_overflowed { "* you've fallen too far behind\n" } else { "" }
+      expect reply.bytes().utf8_lossy() == "{kept}{farewell}"
+      expect reply.is_closed() == has_overflowed
+      expect send("other", "join bo").contains("ok: hello, bo") == has_overflowed
+    },
+  )
 }
 
 // Steers by the status alone, every three seconds, and returns all that was heard.

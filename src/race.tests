@@ -1,15 +1,9 @@
-// Whole races, sailed by pilots who type no faster than a person does.
+// Ticks, with several boats on the pond.
 import random
-import tasks
-import server/saved_state
-import server/scenarios { run_command, set_disk_fault, start_command, stored_rows, wait }
-import ./board { database }
 import ./chart
 import ./helpers { boat_with, launched_boat, sail_alone, steer, ticks_per_look }
 import ./hull { Outlet }
-import ./laps { Lap }
-import ./officials
-import ./race_helpers { pond_with, status_of, take_news }
+import ./race_helpers { pond_with, status_of }
 import ./surface
 
 // These let other modules' tests set up what only a Race's own module can.
@@ -19,6 +13,8 @@ pub fn empty_pond(film: Film = Film()) -> Race { Race { film } }
 pub fn edit_boat(edit race: Race, name: Name, change: fn(edit Boat)) {
   change(edit race.racers.at_to_edit(name).boat)
 }
+
+pub fn queue_lap(edit race: Race, standing: Standing) { race.send_to_board(standing) }
 
 type Player = ann | bo
 type Action = order(Player, Order) | rejoin(Player) | wait
@@ -215,108 +211,4 @@ test "on a full pond, a tick gives each boat one turn" {
   race.advance()
   expect race.names().all(name => race.boat(name).hull.notch(:rear).soap == 490)
   expect race.film.released == 5_000
-}
-
-type LapCount = Int where 0 <= it <= 500
-type Milliseconds = Int where 0 <= it <= 1_000
-
-// A main that begins with laps in line, and stops its officials as the listener does at a shutdown.
-fn officiate(waiting: [Standing], open_for: Duration) -> u8 {
-  var race = Race {}
-  for standing in waiting { race.send_to_board(standing) }
-
-  with saved_state.Store = database.open_in("data", saved_state.Options {}),
-      Pond = shared_state.new(race, Race.visit_tables) {
-    database.upkeep()
-      .run(() => tasks.cancel_when(officials.run, () => { _ = tasks.sleep(open_for) }))
-  } catch _ {
-    return 1
-  }
-
-  0
-}
-
-test "however many laps are in line, and whenever the pond closes, each is saved" (
-  count: LapCount,
-  sync_ms: Milliseconds,
-  open_ms: Milliseconds,
-) with scenarios {
-  waiting = List.filled_by(count, i => Standing { name: "r{i}", lap: Lap { ticks: 400, soap: i } })
-  scenarios.run(() => officiate(waiting, Duration.from_ms(open_ms)), autostart: false, () => {
-    set_disk_fault(:slow(Duration.from_ms(sync_ms)))
-    expect run_command("").exit_code == 0
-    expect stored_rows("bests").map(row => row.key).sorted()
-      == waiting.map(standing => Text(standing.name)).sorted()
-  })
-}
-
-type Seconds = Int where 0 <= it <= 20
-type Gaps = List<Seconds> where it.size <= 6
-type Outage = full | failing | passing
-type Outages = List<(Outage, Seconds)> where it.size <= 6
-
-// r0, r1 and so on each finish a lap, that many seconds after the one before. This prints the news
-// that they and an onlooker have had after three minutes.
-fn finish_in_turn(gaps: [Seconds]) {
-  names = List.filled_by(gaps.size, i => Name("r{i}")) + ["onlooker"]
-  for name in names {
-    shared_state.change(Pond, (race, _) => race.join(name)) catch _ {}
-  }
-
-  for i, gap in gaps {
-    _ = tasks.sleep(1s * gap)
-    standing = Standing { name: names[i], lap: Lap { ticks: 400, soap: i + 1 } }
-    shared_state.change(Pond, (race, _) => race.send_to_board(standing))
-  }
-
-  _ = tasks.sleep(3m - 1s * gaps.sum())
-  for name in names {
-    for line in shared_state.change(Pond, (race, _) => take_news(edit race, name)) {
-      Console.print("{name} {line}")
-    }
-  }
-}
-
-fn officiate_finishes(gaps: [Seconds]) -> u8 {
-  with saved_state.Store = database.open_in("data", saved_state.Options {}), Pond = new() {
-    database.upkeep().run(() => tasks.cancel_when(officials.run, () => finish_in_turn(gaps)))
-  } catch _ {
-    return 1
-  }
-
-  0
-}
-
-test "however the disk comes and goes, each lap is saved within ten seconds of its return, and announced once" (
-  gaps: Gaps,
-  outages: Outages,
-) with scenarios {
-  scenarios.run(() => officiate_finishes(gaps), autostart: false, () => {
-    server = start_command("")
-    wait(100ms)
-    for (outage, seconds) in outages {
-      set_disk_fault(
-        match outage {
-          :full => :full
-          :failing => :error
-          :passing => :ok
-        },
-        optional: true,
-      )
-      wait(1s * seconds)
-    }
-
-    set_disk_fault(:ok)
-    wait(1s * max(gaps.sum() - outages.sum(pair => pair.1), 0) + 10s)
-    expect stored_rows("bests").size == gaps.size
-
-    expect server.wait_for_exit(3m) == 0
-    news = server.stdout()
-    for i in 0..gaps.size {
-      expect news.count("onlooker * r{i} posted 80.0s with {i + 1} soap") == 1
-      expect news.count("r{i} * your lap isn't saved yet") <= 1
-    }
-
-    expect not news.contains("onlooker * your") and not news.contains("doesn't beat")
-  })
 }
