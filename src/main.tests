@@ -289,7 +289,7 @@ test "a racer who stops reading holds up nobody, and loses their place" {
     join("bo")
     _ = send("bo", "watch 1")
     launch("ann")
-    expect sail_lap("ann").contains("* ann posted")
+    expect sail_until_posted("ann").count("* LAP") == 1
     wait(1m)
     expect send("other", "join bo").contains("ok: hello, bo")
   })
@@ -348,7 +348,11 @@ fn sail_until(name: Str, is_done: fn(Str) -> Bool) -> Text {
   panic("the pilot is lost")
 }
 
-fn sail_lap(name: Str) -> Text { sail_until(name, heard => heard.contains("posted")) }
+fn sail_until_told(name: Str, notice: Str) -> Text {
+  sail_until(name, heard => heard.contains(notice))
+}
+
+fn sail_until_posted(name: Str) -> Text { sail_until_told(name, "* {name} posted ") }
 
 fn lap_in(heard: Str) -> Text {
   rest = heard.cut_text("* LAP in ").1 else panic("no lap was finished")
@@ -360,7 +364,7 @@ test "a lap goes through each gate, is announced to everyone, and survives a pow
     launch("ann")
     join("bo")
     expect send("bo", "board") == "no laps have been posted yet"
-    heard = sail_lap("ann")
+    heard = sail_until_posted("ann")
     gates = heard.split_text("* gate ").list()[1..].map(rest => Text(rest[..1]))
     expect gates == ["1", "2", "3"]
     expect receive("bo") == "* ann posted {lap_in(heard)}"
@@ -414,7 +418,7 @@ test "while a slow disk saves a lap, the race goes on, and the lap is posted tho
     launch("ann")
     join("bo")
     set_disk_fault(:slow(6s))
-    heard = sail_until("ann", so_far => so_far.contains("* LAP"))
+    heard = sail_until_told("ann", "* LAP")
     before = lap_ms("ann")
     wait(1s)
     expect lap_ms("ann") >= before + 1_000
@@ -427,7 +431,7 @@ test "while a slow disk saves a lap, the race goes on, and the lap is posted tho
   })
 }
 
-fn finish_lap(name: Str) -> Text { lap_in(sail_until(name, heard => heard.contains("* LAP"))) }
+fn finish_lap(name: Str) -> Text { lap_in(sail_until_told(name, "* LAP")) }
 
 test "a lap that's waiting behind another's slow save is posted, though the pond closes" {
   with_server(() => {
@@ -475,14 +479,15 @@ test "a disk that hangs holds up a shutdown for five seconds, and the lap is log
 test "a lap that's no better leaves the board alone, and only its racer is told" {
   with_server(() => {
     launch("ann")
-    best = lap_in(sail_lap("ann"))
+    best = lap_in(sail_until_posted("ann"))
     join("bo")
 
     // The second lap begins with a long stop, and then a wasteful burst.
     _ = send("ann", "lift\nload\nlaunch\nrear 200")
     wait(2m)
     _ = send("ann", "rear 600")
-    expect sail_lap("ann").contains("* that doesn't beat your posted laps")
+    heard = sail_until_told("ann", "* that doesn't beat your posted laps")
+    expect heard.count("* LAP") == 1 and not heard.contains("* ann posted")
     expect send("bo", "board") == "best laps by time\n 1. ann              {best}"
     expect send("bo", "board soap") == "best laps by soap\n 1. ann              {best}"
   })
@@ -492,7 +497,7 @@ test "if the disk is full, the racer is told so for each lap, and they're settle
   with_server(() => {
     launch("ann")
     set_disk_fault(:full)
-    lap = lap_in(sail_until("ann", heard => heard.contains(not_saved)))
+    lap = lap_in(sail_until_told("ann", not_saved))
     expect send("ann", "board") == "no laps have been posted yet"
 
     // Her second lap begins with a wasteful spin, and a long stop.
@@ -501,7 +506,7 @@ test "if the disk is full, the racer is told so for each lap, and they're settle
     _ = send("ann", "left 800")
     wait(2m)
     _ = send("ann", "tow")
-    _ = sail_until("ann", heard => heard.contains(not_saved))
+    _ = sail_until_told("ann", not_saved)
     _ = send("ann", "lift")
     set_disk_fault(:ok)
     wait(10s)
@@ -514,7 +519,7 @@ test "a shutdown gives an unsaved lap one more try, and doesn't wait for the dis
   with_server(() => {
     launch("ann")
     set_disk_fault(:full)
-    lap = lap_in(sail_until("ann", heard => heard.contains(not_saved)))
+    lap = lap_in(sail_until_told("ann", not_saved))
     if recovers { set_disk_fault(:ok) }
     since = checkpoint()
     send_sigterm()
@@ -535,9 +540,9 @@ test "laps that the disk refuses are saved once it recovers, even if their racer
     launch("ann")
     wait(1s)
     set_disk_fault(fault)
-    anns = sail_until("ann", heard => heard.contains("* LAP")) + send("ann", "wipe")
+    anns = sail_until_told("ann", "* LAP") + send("ann", "wipe")
     launch("bo")
-    bos = sail_until("bo", heard => heard.contains("* LAP")) + send("bo", "wipe")
+    bos = sail_until_told("bo", "* LAP") + send("bo", "wipe")
     expect anns.count(not_saved) == 1 and bos.count(not_saved) == 1
 
     (began, before) = (checkpoint().at, lap_ms("bo"))
@@ -669,7 +674,7 @@ test "friends race a heat and start the next, and a restart forgets all but the 
     _ = send("bo", "lift")
     expect send("cy", "heat").ends_with("  - bo               retired\nnext: ann (3), cy (4)")
 
-    heard = sail_lap("ann")
+    heard = sail_until_posted("ann")
     after = heard.cut_text("* ann finished the heat in ").1 else panic("ann didn't finish")
     expect receive("cy").lines() == [
       "* last heat",
@@ -738,12 +743,12 @@ test "a tow is refused until there's a boat that has crossed the start line, and
 test "a lap with a tow in it is posted like any other" {
   with_server(() => {
     launch("ann")
-    _ = sail_until("ann", heard => heard.contains("* gate 2"))
+    _ = sail_until_told("ann", "* gate 2")
     wait(20s)
     before = lap_ms("ann")
     expect send("ann", "tow") == "ok: you're back at gate 2"
     expect cell_of("ann") == (18, 14) and lap_ms("ann") >= before
-    heard = sail_lap("ann")
+    heard = sail_until_posted("ann")
     expect heard.count("* gate") == 1 and heard.contains("* gate 3")
     expect send("ann", "board") == "best laps by time\n 1. ann              {lap_in(heard)}"
   })

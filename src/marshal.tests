@@ -385,7 +385,8 @@ test "a racer who is towed keeps her place, and finishes the heat" {
   expect race.shown()[1] == " 1. ann              finished in 90.0s"
 }
 
-// ## A plain model, written from the ticket
+// ## A plain model of heats
+// It follows the rules in README.md and NOTES.md, and uses none of the code that it checks.
 
 // Each connection is a new guest, whatever their name.
 data Guest { name: Name, has_notch: Bool = true, lane: Int? = none, news: List<Text> = [] }
