@@ -78,6 +78,11 @@ pub fn stop_at(edit boat: Boat, position: Point) {
   voyage.motion = Motion.at_rest(position, voyage.motion.heading)
 }
 
+pub fn face(edit boat: Boat, heading: Heading) {
+  edit voyage = boat.voyage else panic("the boat is ashore")
+  voyage.motion = Motion.at_rest(voyage.motion.position, heading)
+}
+
 // ## Dabs from rest, on clean water
 
 // A boat at rest, the width of the notch that it will use, and the pond's tick.

@@ -2,7 +2,8 @@
 import shared_state
 import tasks
 import server/scenarios {
-  checkpoint, close, power_loss, send_sigterm, set_disk_fault, start, wait, write_bytes,
+  checkpoint, close, power_loss, send_sigterm, run_command, set_disk_fault, start, wait,
+  write_bytes,
 }
 import ./fake_main { fake_main }
 
@@ -151,6 +152,36 @@ test "a racer can be quiet for 30 minutes after their last line, whether or not 
   })
 }
 
+test "on a full pond, a newcomer takes the place of one that has sent nothing for five seconds" {
+  farewell = "* the pond is full, so try again later\n"
+  with_server(() => {
+    names = List.filled_by(499, i => "r{i}")
+    for name in names { join(name) }
+
+    connected_at = checkpoint().at
+    connect("silent")
+    wait(2s - Duration.from_ms(checkpoint().at - connected_at))
+    early = write_bytes("early", "", 1s)
+    expect early.bytes() == farewell and early.is_closed()
+
+    wait(6s - Duration.from_ms(checkpoint().at - connected_at))
+    connect("late")
+    evicted = write_bytes("silent", "", 1s)
+    expect evicted.bytes() == farewell and evicted.is_closed()
+    for name in names { expect send(name, "status").starts_with("ashore") }
+  })
+}
+
+test "the server won't start without an address, or on a data folder that's in use" {
+  with_server(() => {
+    bare = run_command("")
+    expect bare.exit_code == 2 and bare.stderr.lines().first() == "error: --listen is needed"
+    expect run_command("--listen 127.0.0.1:8091").exit_code == 3
+    join("ann")
+    expect send("ann", "board") == "no laps have been posted yet"
+  })
+}
+
 test "a shutdown doesn't wait for an idle racer" {
   with_server(() => {
     join("ann")
@@ -177,6 +208,16 @@ test "a racer prepares a boat, and it runs on between commands" {
     expect receive("ann") == "* you've crossed the start line, and the clock is running"
     status = send("ann", "status")
     expect status.contains("(E) at 0.9") and status.contains("rear 0 (width 2)")
+  })
+}
+
+test "ashore, a wipe keeps the soap, and a new hull has no soap and no notches" {
+  with_server(() => {
+    join("ann")
+    _ = send("ann", "cut rear 2\nload")
+    expect send("ann", "wipe") == "ok: your notches are clean, 8000 spare"
+    expect send("ann", "fold") == "ok: you fold a new hull"
+    expect send("ann", "status") == "ashore\nsoap: 0 spare | left uncut, right uncut, rear uncut"
   })
 }
 
@@ -281,6 +322,24 @@ test "a watcher gets the map at a steady pace, until they stop it" {
     expect send("visitor", "watch off") == "ok: no more maps"
     wait(10s)
     expect receive("visitor") == ""
+  })
+}
+
+test "watch alone sends the map at once and every two seconds, and anyone can turn it off" {
+  with_server(() => {
+    connect("visitor")
+    expect send("visitor", "watch off") == "ok: no more maps"
+    expect send("visitor", "watch 61") == "no: write it as: watch [1-60|off]"
+
+    reply = send("visitor", "watch")
+    expect reply.lines().first() == "ok: here's the map every 2s, until you type: watch off"
+    expect reply.count("outflow") == 1
+    for _ in 0..3 {
+      expect receive("visitor") == ""
+      expect receive("visitor").count("outflow") == 1
+    }
+
+    expect send("visitor", "watch off") == "ok: no more maps"
   })
 }
 
@@ -629,6 +688,16 @@ test "a racer with a rear notch can take one lane, if it's open" {
     expect reply_to("ann", "withdraw") == "ok: you're out of the next heat"
     expect_entry("bo", "enter", 5)
     expect reply_to("bo", "heat").contains("\nnext: r1 (1), r2 (2), r3 (3), r4 (4), bo (5), r6 (6)")
+  })
+}
+
+test "an entrant who refolds keeps her lane, and entering again is refused for want of a notch" {
+  with_server(() => {
+    get_ready("ann")
+    expect_entry("ann", "enter 2", 2)
+    expect reply_to("ann", "fold") == "ok: you fold a new hull"
+    expect reply_to("ann", "enter") == "no: your hull has no rear notch"
+    expect reply_to("ann", "heat").starts_with("no heat yet\nnext: ann (2) in ")
   })
 }
 

@@ -82,6 +82,22 @@ test "a hull that hits the island head on gets free, and doesn't go through" {
   expect (hull.position.x - start.position.x).abs() > cell_size
 }
 
+// Ten seconds after it was on lane 1's mark, on clean water. A speed of 1000 is half a cell a
+// second.
+fn after_coasting(heading: Heading, speed: Int) -> Motion {
+  var hull = Motion { ..hull_at(11, 1, heading), speed }
+  for _ in 0..50 { hull = hull.advanced(Film()) }
+
+  hull
+}
+
+test "a bank turns a hull that sails into it, but not one that backs into it" {
+  (backward, forward) = (after_coasting(180 * degree, -1_000), after_coasting(0, 1_000))
+  expect backward.heading == 180 * degree and backward.speed == 0
+  expect backward.position.x == 115_000 and backward.position.y - cell_size < cell_size / 100
+  expect forward.heading / degree == 16
+}
+
 pub fn gliding(position: Point, heading: Heading) -> Motion {
   Motion { position, heading, speed: 500 }
 }

@@ -1,5 +1,7 @@
+import ./boat { face }
 import ./helpers { even_film }
-import ./race { empty_pond }
+import ./race { edit_boat, empty_pond }
+import ./race_helpers { pond_after }
 
 // How each cell reads on the map, under that many units of soap.
 fn cells_drawn(units: Size) -> List<Text> {
@@ -20,4 +22,12 @@ test "each shade can be told from the others, wherever the map shows the film" {
     readings = Set.of(maps.map(cells => cells[cell])).keys()
     expect readings.size == maps.size or readings is ["()" | "[]" | "VV"]
   }
+}
+
+test "a racer's own boat points the way that it's heading" {
+  (heading, drawn) =
+    each((83, "@>"), (40, "@/"), (347, "@^"), (326, "\\@"), (281, "<@"), (244, "/@"))
+  var race = pond_after(["ann"], "")
+  edit_boat(edit race, "ann", boat => face(edit boat, heading * geometry.degree))
+  expect draw(race, "ann").lines()[3][22..24] == drawn
 }
