@@ -166,19 +166,19 @@ fn Boat.wipe(edit self) {
 // A boat that's ashore stays as it is. One that's afloat is moved once by the film, and its lap
 // records that very move, with the soap that left the hull and the soap nearby, and the next gate
 // if it went through.
-pub spec fn Boat.is_one_tick_after(self, earlier: Boat, film: Film, nearby_soap: Int) -> Bool {
+pub spec fn Boat.is_one_tick_after(self, earlier: Boat, film: Film, nearby_in_tick: Int) -> Bool {
   before = earlier.voyage else return identical(self, earlier)
   after = @voyage else return false
   soap = earlier.hull.aboard() - @hull.aboard()
   next = course.gate_after(before.progress.gates_passed)
   soap >= 0
-    and Size.of(nearby_soap) is some(nearby)
+    and Size.of(nearby_in_tick) is some(nearby)
     and after.motion == before.motion.advanced(film)
     and identical(after.progress, before.progress.after(Step {
       from: before.motion.position,
       to: after.motion.position,
       soap,
-      nearby_soap: nearby,
+      nearby_in_tick: nearby,
     }))
     and after.progress.gates_passed
       == before.progress.gates_passed
@@ -219,16 +219,16 @@ pub fn Boat.release_soap(self, edit film: Film) {
   }
 }
 
-// The second half of a tick, in which the film moves the boat. `nearby_soap` is what other boats
-// let out near it in the first half.
-pub fn Boat.advance(edit self, film: Film, nearby_soap: Size = 0) -> Event? {
+// The second half of a tick, in which the film moves the boat. `nearby_in_tick` is the soap that
+// other boats let out near it in the first half.
+pub fn Boat.advance(edit self, film: Film, nearby_in_tick: Size) -> Event? {
   claim @hull.aboard() == old @hull.aboard() - old @flow()
-  claim @is_one_tick_after(old self, film, nearby_soap)
+  claim @is_one_tick_after(old self, film, nearby_in_tick)
   claim (result is some(:finished(_, _))) == @has_finished_since(old self)
-  claim if result is some(:finished(lap, nearby)) {
+  claim if result is some(:finished(lap, nearby_on_lap)) {
     @has_sailed(lap, old self)
       and old @voyage is some(before)
-      and nearby == before.progress.nearby_soap + nearby_soap
+      and nearby_on_lap == before.progress.nearby_on_lap + nearby_in_tick
   }
 
   // A lap in progress is charged this tick and that soap, whether it ends now or goes on.
@@ -250,5 +250,5 @@ pub fn Boat.advance(edit self, film: Film, nearby_soap: Size = 0) -> Event? {
 
   from = voyage.motion.position
   voyage.motion = voyage.motion.advanced(film)
-  voyage.progress.record(Step { from, to: voyage.motion.position, soap, nearby_soap })
+  voyage.progress.record(Step { from, to: voyage.motion.position, soap, nearby_in_tick })
 }

@@ -51,7 +51,7 @@ pub fn motion_of(boat: Boat) -> Motion { boat.voyage?.motion else panic("the boa
 // Both halves of a tick, for a boat that has the film to itself.
 pub fn sail_alone(edit boat: Boat, edit film: Film) -> Event? {
   boat.release_soap(edit film)
-  boat.advance(film)
+  boat.advance(film, nearby_in_tick: 0)
 }
 
 // The shorter way round, which is positive to the right.

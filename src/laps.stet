@@ -2,32 +2,29 @@
 import ./course { gates, start_line }
 import ./geometry { Point }
 
-// What a boat did in one tick. `nearby_soap` is what other boats let out near it.
-pub data Step { from: Point, to: Point, soap: Size, nearby_soap: Size }
+// What a boat did in one tick. `nearby_in_tick` is the soap that other boats let out near it.
+pub data Step { from: Point, to: Point, soap: Size, nearby_in_tick: Size }
 
 pub data Lap { ticks: Size, soap: Size }
-
-// Nobody can tell just whose soap moved a boat, so this stands in for "it wasn't carried".
-pub fn Lap.has_enough_own_soap(self, nearby_soap: Size) -> Bool { 2 * @soap > nearby_soap }
 
 // Gates are numbered from 1 here, as they are on the map.
 pub type Event =
   | started
   | passed(gate: Size, so_far: Lap)
   | missed(gate: Size)
-  | finished(lap: Lap, nearby_soap: Size)
+  | finished(lap: Lap, nearby_on_lap: Size)
 
 pub type Progress {
   pub readonly has_started: Bool = false,
   pub readonly so_far: Lap = Lap { ticks: 0, soap: 0 },
-  pub readonly nearby_soap: Size = 0,  // On this lap so far.
+  pub readonly nearby_on_lap: Size = 0,  // The soap that others have let out near it so far.
   // How many gates have been passed in order since the launch, counting the start line each time.
   pub readonly gates_passed: Size = 0,
   splits: List<Size> = [],  // For each gate that's been passed, how many steps came before it.
   steps: ProofOnly<List<Step>> = proof_only([]),  // Every step since the lap began.
 }
   claim @so_far.ticks == @steps.size and @so_far.soap == @steps.sum(step => step.soap)
-  claim @nearby_soap == @steps.sum(step => step.nearby_soap)
+  claim @nearby_on_lap == @steps.sum(step => step.nearby_in_tick)
 
   // The gates that count as passed were each crossed in this lap, one after another.
   claim @splits.size <= gates.size
@@ -68,10 +65,10 @@ pub fn Progress.record(edit self, step: Step) -> Event? {
     == (old @has_passed_every_gate() and step.crosses(start_line))
 
   // Its time and its soap are those of all its steps.
-  claim if result is some(:finished(lap, nearby_soap)) {
+  claim if result is some(:finished(lap, nearby_on_lap)) {
     lap.ticks == (old @steps).size + 1
       and lap.soap == (old @steps).sum(each => each.soap) + step.soap
-      and nearby_soap == (old @steps).sum(each => each.nearby_soap) + step.nearby_soap
+      and nearby_on_lap == (old @steps).sum(each => each.nearby_in_tick) + step.nearby_in_tick
   }
 
   // A lap begins only at the start line, and no step is left out of it.
@@ -101,15 +98,15 @@ pub fn Progress.record(edit self, step: Step) -> Event? {
   }
 
   lap = Lap { ticks: @so_far.ticks + 1, soap: @so_far.soap + step.soap }
-  nearby_soap = @nearby_soap + step.nearby_soap
-  (@so_far, @nearby_soap) = (lap, nearby_soap)
+  nearby_on_lap = @nearby_on_lap + step.nearby_in_tick
+  (@so_far, @nearby_on_lap) = (lap, nearby_on_lap)
   @steps = proof_only(@steps + [step])
 
   passed = @splits.size
   if passed == gates.size {
     if not step.crosses(start_line) { return none }
     self = Progress { has_started: true, gates_passed: @gates_passed + 1 }
-    return :finished(lap, nearby_soap)
+    return :finished(lap, nearby_on_lap)
   }
 
   if step.crosses(gates[passed]) {

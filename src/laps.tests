@@ -14,7 +14,7 @@ fn Crossing.step(self) -> Step {
     from: Point { x: @x - @east, y: @y - @south },
     to: Point { x: @x + @east, y: @y + @south },
     soap: 7,
-    nearby_soap: 3,
+    nearby_in_tick: 3,
   }
 }
 

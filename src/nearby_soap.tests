@@ -1,10 +1,7 @@
-// Which laps are posted, when other boats let out soap nearby.
 import random
 import ./boat { Order, glide_up_to, stop_at }
 import ./helpers { motion_of }
 import ./hull { Outlet }
-import ./laps { Lap }
-import ./names { Name }
 import ./race { Race, edit_boat }
 import ./race_helpers {
   cross, cross_each, gates_passed, not_posted, pond_after, pond_with, spend_side_by_side, steer_for,

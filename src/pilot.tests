@@ -16,7 +16,7 @@ fn laps_sailed(boat_count: Size, widths: [Int]) -> List<Lap> {
     }
 
     for edit boat in boats {
-      if boat.advance(film) is some(:finished(lap, _)) { sailed.push(lap) }
+      if boat.advance(film, nearby_in_tick: 0) is some(:finished(lap, _)) { sailed.push(lap) }
     }
 
     film.advance(tick)

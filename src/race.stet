@@ -14,6 +14,7 @@ import ./hull
 import ./laps { Lap }
 import ./launching
 import ./names { Name }
+import ./nearby_soap { Spill }
 import ./refusal { Refusal }
 import ./wording
 
@@ -21,7 +22,6 @@ pub const ticks_per_second = 5
 pub const max_racers = 500
 
 const max_outbox_size = 64 << 10
-const nearby_distance = 2 * cell_size
 
 pub shared port Pond = SharedState<Race>
 
@@ -283,7 +283,7 @@ fn Race.sail(edit self) {
   // A boat that let out nothing can only have been carried, so it never reaches the board.
   claim every Race.send_to_board(_, sent) returned _ { sent.lap.soap > 0 }
 
-  nearby_soap = @soap_near_each()
+  nearby_in_tick = @soap_near_each()
   @film = @soaped_film()
   @tick += 1
   names = @names()
@@ -312,7 +312,7 @@ fn Race.sail(edit self) {
     }
 
     prove not names[..done].has(name)
-    finished = @advance_boat(name, nearby_soap[done])
+    finished = @advance_boat(name, nearby_in_tick[done])
     prove @has_moved_once_since(old self, name, @film, (old self).soap_near(name))
     if finished is some(lap) { @send_to_board(Standing { name, lap }) }
   }
@@ -347,9 +347,6 @@ fn Race.soaped_film(self) -> Film {
   film
 }
 
-// What a boat lets out on the next tick, and where it is until that tick's moves.
-data Spill { name: Name, center: Point?, units: Size }
-
 // For each racer in the order of `names`, the soap that others let out nearby on the next tick.
 fn Race.soap_near_each(self) -> List<Size> {
   claim result.size == @names().size
@@ -359,31 +356,26 @@ fn Race.soap_near_each(self) -> List<Size> {
     Spill { name, center: @racers.at(name).boat.position(), units: @racers.at(name).boat.flow() }
   })
 
-  spills.map(mine => Size(spills.sum(theirs => theirs.units_near(mine))))
-}
-
-fn Spill.units_near(self, other: Spill) -> Size {
-  (some(here), some(there)) = (@center, other.center) else return 0
-  is_near = here.squared_distance_to(there) < nearby_distance * nearby_distance
-  if is_near and @name != other.name { @units } else { 0 }
+  nearby_soap.near_each(spills)
 }
 
 // Returns the lap that the boat finishes, if it does and the lap may be posted.
-fn Race.advance_boat(edit self, name: Name, nearby_soap: Size) -> Lap? {
-  claim @has_moved_once_since(old self, name, old @film, nearby_soap)
+fn Race.advance_boat(edit self, name: Name, nearby_in_tick: Size) -> Lap? {
+  claim @has_moved_once_since(old self, name, old @film, nearby_in_tick)
   claim every other: Name { other == name or @has_same_boat_as(old self, other) }
   claim identical(@film, old @film)
   claim @soap_aboard(name) == old @soap_aboard(name) - old @flow_of(name)
   claim (result is not none)
-    == (@has_finished_since(old self, name) and @has_enough_own_soap(old self, name, nearby_soap))
+    == (@has_finished_since(old self, name)
+      and @has_enough_own_soap(old self, name, nearby_in_tick))
   claim if result is some(lap) {
     @has_earned(Standing { name, lap }, old self) and lap.soap > 0
   }
 
-  event = try @racers.at_to_edit(name).boat.advance(@film, nearby_soap)
+  event = try @racers.at_to_edit(name).boat.advance(@film, nearby_in_tick)
   @tell(name, wording.event(event))
   :finished(lap, nearby_on_lap) = event else return none
-  if lap.has_enough_own_soap(nearby_on_lap) { return lap }
+  if nearby_soap.allows_posting(lap, nearby_on_lap) { return lap }
   @tell(name, "that lap isn't posted, since it used too little soap of its own")
   none
 }
@@ -411,10 +403,11 @@ spec fn Race.has_moved_once_since(
   earlier: Race,
   name: Name,
   film: Film,
-  nearby_soap: Int,
+  nearby_in_tick: Int,
 ) -> Bool {
   before = earlier.racers.get(name) else return not @racers.has(name)
-  @racers.get(name) is some(after) and after.boat.is_one_tick_after(before.boat, film, nearby_soap)
+  @racers.get(name) is some(after)
+    and after.boat.is_one_tick_after(before.boat, film, nearby_in_tick)
 }
 
 spec fn Race.flow_of(self, name: Name) -> Int { @racers.get(name)?.boat.flow() else 0 }
@@ -435,10 +428,10 @@ spec fn Race.is_other_near(self, other: Name, name: Name) -> Bool {
 
 // Whether the lap that was under way a tick earlier, with this tick's soap added, has more than
 // half as much of its own as it has nearby.
-spec fn Race.has_enough_own_soap(self, earlier: Race, name: Name, nearby_soap: Int) -> Bool {
+spec fn Race.has_enough_own_soap(self, earlier: Race, name: Name, nearby_in_tick: Int) -> Bool {
   before = earlier.racers.get(name)?.boat.voyage?.progress else return false
   own = before.so_far.soap + earlier.soap_aboard(name) - @soap_aboard(name)
-  2 * own > before.nearby_soap + nearby_soap
+  2 * own > before.nearby_on_lap + nearby_in_tick
 }
 
 spec fn Race.has_finished_since(self, earlier: Race, name: Name) -> Bool {

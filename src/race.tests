@@ -158,7 +158,10 @@ test "a race of three agrees with a plain loop, and its laps wait in order thoug
     for boat in boats { boat.release_soap(edit film) }
     for index, edit boat in boats {
       name = names[index]
-      if boat.advance(film) is some(:finished(lap, _)) { finished.push(Standing { name, lap }) }
+      if boat.advance(film, nearby_in_tick: 0) is some(:finished(lap, _)) {
+        finished.push(Standing { name, lap })
+      }
+
       expect race.boat(name).voyage?.motion == boat.voyage?.motion
     }
 

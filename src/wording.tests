@@ -23,7 +23,7 @@ fn boat_in_state(notch: Outlet?, spare: Size, whereabouts: Whereabouts) -> Boat 
     film = Film()
     while boat.can_load() {
       motion_of(boat).release(edit film, :rear, 10)
-      _ = boat.advance(film)
+      _ = boat.advance(film, nearby_in_tick: 0)
     }
   }
 
