@@ -9,9 +9,9 @@ const nearby_distance = 2 * cell_size
 // What a boat lets out on the next tick, and where it is until that tick's moves.
 pub data Spill { name: Name, center: Point?, units: Size }
 
-// For each boat, the soap that the others let out near it.
-pub fn near_each(spills: [Spill]) -> List<Size> {
-  spills.map(mine => Size(spills.sum(theirs => theirs.units_near(mine))))
+// The soap that the other boats let out near this one.
+pub fn Spill.nearby_among(self, spills: [Spill]) -> Size {
+  spills.sum(theirs => theirs.units_near(self))
 }
 
 fn Spill.units_near(self, other: Spill) -> Size {

@@ -13,7 +13,7 @@ pub fn Race.advance(edit self) {
 
   // A heat touches a boat only as it starts, and only if the boat's racer entered it.
   claim every name: Name {
-    @has_moved_once_since(old self, name, (old self).soaped_film(), (old self).soap_near(name))
+    @has_moved_once_since(old self, name)
       or (old @countdown == 1 and (old @entries).has(name) and @is_racing(name))
   }
 
@@ -34,11 +34,7 @@ pub fn Race.advance(edit self) {
 // The part of a tick that happens on the water.
 fn Race.sail(edit self) {
   claim @tick == old @tick + 1
-
-  // Each boat is moved once, and all by one film, which already has this tick's soap from them all.
-  claim every name: Name {
-    @has_moved_once_since(old self, name, (old self).soaped_film(), (old self).soap_near(name))
-  }
+  claim every name: Name { @has_moved_once_since(old self, name) }
 
   // The film gains just the soap that the boats lose. It then has its own tick, and that's all.
   claim @film.released
@@ -56,13 +52,11 @@ fn Race.sail(edit self) {
   // The laps that are put in line for the board are just those that were finished with enough soap
   // of their own, once each, and under their own racers' names.
   claim every Race.send_to_board(_, sent) returned _ {
-    @has_earned(sent, old self)
-      and @has_enough_own_soap(old self, sent.name, (old self).soap_near(sent.name))
+    @has_earned_posting(old self, sent.name) and @has_sailed(old self, sent.name, sent.lap)
   }
 
   claim every name: Name {
-    if @has_finished_since(old self, name)
-        and @has_enough_own_soap(old self, name, (old self).soap_near(name)) {
+    if @has_earned_posting(old self, name) {
       any Race.send_to_board(_, sent) returned _ { sent.name == name }
     }
   }
@@ -74,51 +68,50 @@ fn Race.sail(edit self) {
   // A boat that let out nothing can only have been carried, so it never reaches the board.
   claim every Race.send_to_board(_, sent) returned _ { sent.lap.soap > 0 }
 
-  nearby_in_tick = @soap_near_each()
-  @film = @soaped_film()
+  finishes = @move_boats()
+  @judge_laps(finishes)
   @tick += 1
+  @film.advance(@tick)
+  proof sum_same(
+    old @names(),
+    name => (old self).flow_of(name),
+    name => (old self).soap_aboard(name) - @soap_aboard(name),
+  )
+}
+
+// ## Moving the boats
+
+// A lap that has just ended, and has yet to be judged.
+data Finish { name: Name, lap: Lap, nearby_on_lap: Size }
+
+// Lets out every boat's soap, and then moves them all.
+fn Race.move_boats(edit self) -> List<Finish> {
+  claim identical(@film, (old self).soaped_film())
+  claim every name: Name { @has_moved_once_since(old self, name) }
+  claim every name: Name { @has_let_out_flow_since(old self, name) }
+  claim @are_finishes_of(old self, old @names(), result)
+
+  nearby = @soap_near_each()
+  @film = @soaped_film()
   names = @names()
+  var finishes = List<Finish>()
   for done, name in names {
+    invariant @are_finishes_of(old self, names[..done], finishes)
     invariant every each: Name {
       if names[..done].has(each) {
-        @has_moved_once_since(old self, each, @film, (old self).soap_near(each))
-          and @soap_aboard(each) == (old self).soap_aboard(each) - (old self).flow_of(each)
+        @has_moved_once_since(old self, each) and @has_let_out_flow_since(old self, each)
       } else {
         @has_same_boat_as(old self, each)
       }
     }
 
-    invariant every Race.send_to_board(_, sent) returned _ {
-      names[..done].has(sent.name)
-        and @has_earned(sent, old self)
-        and @has_enough_own_soap(old self, sent.name, (old self).soap_near(sent.name))
-        and sent.lap.soap > 0
-    }
-
-    invariant every each in names[..done] {
-      if @has_finished_since(old self, each)
-          and @has_enough_own_soap(old self, each, (old self).soap_near(each)) {
-        any Race.send_to_board(_, sent) returned _ { sent.name == each }
-      }
-    }
-
     prove not names[..done].has(name)
-    finished = @advance_boat(name, nearby_in_tick[done])
-    prove @has_moved_once_since(old self, name, @film, (old self).soap_near(name))
-    if finished is some(lap) { @send_to_board(Standing { name, lap }) }
+    if @advance_boat(name, nearby[done]) is some(finish) { finishes.push(finish) }
+    prove @has_moved_once_since(old self, name)
   }
 
   prove names[..names.size] == names
-  prove every name: Name {
-    @has_moved_once_since(old self, name, @film, (old self).soap_near(name))
-  }
-
-  proof sum_same(
-    names,
-    name => (old self).flow_of(name),
-    name => (old self).soap_aboard(name) - @soap_aboard(name),
-  )
-  @film.advance(@tick)
+  finishes
 }
 
 // The film once every boat has let out its soap for the next tick. No boat moves before that, so
@@ -147,42 +140,73 @@ fn Race.soap_near_each(self) -> List<Size> {
     Spill { name, center: @racers.at(name).boat.position(), units: @racers.at(name).boat.flow() }
   })
 
-  nearby_soap.near_each(spills)
+  spills.map(mine => mine.nearby_among(spills))
 }
 
-// Returns the lap that the boat finishes, if it does and the lap may be posted.
-fn Race.advance_boat(edit self, name: Name, nearby_in_tick: Size) -> Lap? {
-  claim @has_moved_once_since(old self, name, old @film, nearby_in_tick)
+// Moves the boat, and tells its racer of any gate that it crosses.
+fn Race.advance_boat(edit self, name: Name, nearby_in_tick: Size) -> Finish? {
+  claim @has_moved_on(old self, name, old @film, nearby_in_tick)
+  claim @has_let_out_flow_since(old self, name)
   claim every other: Name { other == name or @has_same_boat_as(old self, other) }
   claim identical(@film, old @film)
-  claim @soap_aboard(name) == old @soap_aboard(name) - old @flow_of(name)
-  claim (result is not none)
-    == (@has_finished_since(old self, name)
-      and @has_enough_own_soap(old self, name, nearby_in_tick))
-  claim if result is some(lap) {
-    @has_earned(Standing { name, lap }, old self) and lap.soap > 0
+  claim (result is not none) == @has_finished_since(old self, name)
+  claim if result is some(finish) {
+    finish.name == name
+      and @has_sailed(old self, name, finish.lap)
+      and finish.nearby_on_lap == (old self).nearby_on_lap_of(name) + nearby_in_tick
   }
 
   event = try @racers.at_to_edit(name).boat.advance(@film, nearby_in_tick)
   @tell(name, wording.event(event))
   :finished(lap, nearby_on_lap) = event else return none
-  if nearby_soap.allows_posting(lap, nearby_on_lap) { return lap }
-  @tell(name, "that lap isn't posted, since it used too little soap of its own")
-  none
+  Finish { name, lap, nearby_on_lap }
+}
+
+// ## Judging their laps
+
+fn Race.judge_laps(edit self, finishes: [Finish]) {
+  claim @has_same_boats_as(old self)
+  claim every Race.send_to_board(_, sent) returned _ {
+    any finish in finishes { finish.is_posted_as(sent) }
+  }
+
+  claim every finish in finishes {
+    if finish.may_be_posted() {
+      any Race.send_to_board(_, sent) returned _ { sent.name == finish.name }
+    }
+  }
+
+  for finish in finishes {
+    if finish.may_be_posted() {
+      @send_to_board(Standing { name: finish.name, lap: finish.lap })
+    } else {
+      @tell(finish.name, "that lap isn't posted, since it used too little soap of its own")
+    }
+  }
+}
+
+fn Finish.may_be_posted(self) -> Bool { nearby_soap.allows_posting(@lap, @nearby_on_lap) }
+
+spec fn Finish.is_posted_as(self, sent: Standing) -> Bool {
+  @may_be_posted() and sent.name == @name and sent.lap == @lap
 }
 
 // ## The terms of a tick's claims
+// In each, `earlier` is the race as the tick began.
 
-spec fn Race.has_moved_once_since(
-  self,
-  earlier: Race,
-  name: Name,
-  film: Film,
-  nearby_in_tick: Int,
-) -> Bool {
+// The boat was moved once, by the film that already had this tick's soap from every boat, and its
+// lap counts the soap that was let out near it.
+spec fn Race.has_moved_once_since(self, earlier: Race, name: Name) -> Bool {
+  @has_moved_on(earlier, name, earlier.soaped_film(), earlier.soap_near(name))
+}
+
+spec fn Race.has_moved_on(self, earlier: Race, name: Name, film: Film, nearby: Int) -> Bool {
   before = earlier.racers.get(name) else return not @racers.has(name)
-  @racers.get(name) is some(after)
-    and after.boat.is_one_tick_after(before.boat, film, nearby_in_tick)
+  @racers.get(name) is some(after) and after.boat.is_one_tick_after(before.boat, film, nearby)
+}
+
+spec fn Race.has_let_out_flow_since(self, earlier: Race, name: Name) -> Bool {
+  @soap_aboard(name) == earlier.soap_aboard(name) - earlier.flow_of(name)
 }
 
 spec fn Race.flow_of(self, name: Name) -> Int { @racers.get(name)?.boat.flow() else 0 }
@@ -199,12 +223,16 @@ spec fn Race.is_other_near(self, other: Name, name: Name) -> Bool {
     and not theirs.is_apart_from(mine, 2 * cell_size)
 }
 
-// Whether the lap that was under way a tick earlier, with this tick's soap added, has more than
-// half as much of its own as it has nearby.
-spec fn Race.has_enough_own_soap(self, earlier: Race, name: Name, nearby_in_tick: Int) -> Bool {
+spec fn Race.nearby_on_lap_of(self, name: Name) -> Int {
+  @racers.get(name)?.boat.voyage?.progress.nearby_on_lap else 0
+}
+
+// Whether the boat has finished a lap, which has more than half as much soap of its own as it had
+// nearby, counting this tick's.
+spec fn Race.has_earned_posting(self, earlier: Race, name: Name) -> Bool {
   before = earlier.racers.get(name)?.boat.voyage?.progress else return false
   own = before.so_far.soap + earlier.soap_aboard(name) - @soap_aboard(name)
-  2 * own > before.nearby_on_lap + nearby_in_tick
+  @has_finished_since(earlier, name) and 2 * own > before.nearby_on_lap + earlier.soap_near(name)
 }
 
 spec fn Race.has_finished_since(self, earlier: Race, name: Name) -> Bool {
@@ -213,9 +241,25 @@ spec fn Race.has_finished_since(self, earlier: Race, name: Name) -> Bool {
     and after.boat.has_finished_since(before.boat)
 }
 
-spec fn Race.has_earned(self, standing: Standing, earlier: Race) -> Bool {
-  earlier.racers.get(standing.name) is some(before)
-    and @racers.get(standing.name) is some(after)
-    and after.boat.has_finished_since(before.boat)
-    and after.boat.has_sailed(standing.lap, before.boat)
+spec fn Race.has_sailed(self, earlier: Race, name: Name, lap: Lap) -> Bool {
+  earlier.racers.get(name) is some(before)
+    and @racers.get(name) is some(after)
+    and after.boat.has_sailed(lap, before.boat)
+}
+
+// Whether those are just the laps that those racers have finished, once each.
+spec fn Race.are_finishes_of(self, earlier: Race, names: [Name], finishes: [Finish]) -> Bool {
+  (every name in names {
+    if @has_finished_since(earlier, name) {
+      any finish in finishes { finish.name == name }
+    }
+  })
+    and every at, finish in finishes {
+      name = finish.name
+      names.has(name)
+        and (every other in 0..at { finishes[other].name != name })
+        and @has_finished_since(earlier, name)
+        and @has_sailed(earlier, name, finish.lap)
+        and finish.nearby_on_lap == earlier.nearby_on_lap_of(name) + earlier.soap_near(name)
+    }
 }
