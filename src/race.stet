@@ -169,31 +169,35 @@ pub fn Race.give_order(edit self, name: Name, order: Order) {
     identical(@heat, old @heat)
   }
 
-  afloat = if order is :launch(_) | :tow { @positions_except(name) } else { [] }
+  afloat = if order is :launch(_) | :tow { @positions(except: name) } else { [] }
   @racers.at_to_edit(name).boat.obey(order, afloat)
   if order is :lift { @retire(name) }
 }
 
-fn Race.positions(self) -> List<Point> {
+// The centers of the boats that are afloat, apart from that racer's.
+fn Race.positions(self, except: Name? = none) -> List<Point> {
   claim result.size <= @names().size
   claim every name: Name {
-    if @position_of(name) is some(position) { result.has(position) }
-  }
-
-  @names().filter_map(name => @racers.at(name).boat.position())
-}
-
-fn Race.positions_except(self, name: Name) -> List<Point> {
-  claim result.size <= @names().size
-  claim every other: Name {
-    if other != name and @position_of(other) is some(position) { result.has(position) }
+    if name != except and @position_of(name) is some(position) { result.has(position) }
   }
 
   claim every position in result {
-    any other in @names() { other != name and @position_of(other) == position }
+    any name in @names() { name != except and @position_of(name) == position }
   }
 
-  @names().filter_map(other => if other == name { none } else { @racers.at(other).boat.position() })
+  var afloat = List<Point>()
+  names = @names()
+  for done, name in names {
+    invariant every each in names[..done] {
+      if each != except and @position_of(each) is some(position) { afloat.has(position) }
+    }
+
+    if name != except and @racers.at(name).boat.position() is some(position) {
+      afloat.push(position)
+    }
+  }
+
+  afloat
 }
 
 spec fn Race.soap_aboard(self, name: Name) -> Int { @racers.get(name)?.boat.hull.aboard() else 0 }
