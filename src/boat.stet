@@ -7,6 +7,8 @@ import ./laps { Event, Lap, Progress, Step }
 import ./launching
 import ./motion { Motion }
 import ./refusal { Refusal }
+import ./spots
+import ./towing
 
 pub type Order =
   | fold
@@ -72,14 +74,14 @@ pub fn Boat.obey(edit self, order: Order, afloat: [Point] = []) {
     @voyage is some(towed)
       and towed.is_at_rest_in_last_gate()
       and @hull.spare == @hull.aboard()
-      and if launching.is_middle_free(towed.gate_behind(), afloat) {
+      and if towing.is_middle_free(towed.gate_behind(), afloat) {
         towed.gate_behind().has_middle(towed.motion.position)
       }
   }
 
   // Either way it's off every other boat's spot, unless there are more boats than spots.
   claim if (old @voyage is none or (succeeds and order is :tow)) and @voyage is some(placed) {
-    afloat.size >= launching.spot_count or launching.is_clear(placed.motion.position, afloat)
+    afloat.size >= spots.spot_count or spots.is_clear(placed.motion.position, afloat)
   }
 
   claim if fails { identical(self, old self) }
@@ -132,7 +134,7 @@ pub fn Boat.launch_at(edit self, start: Point) {
 fn Boat.tow(edit self, afloat: [Point]) {
   edit voyage = @voyage else fail Refusal.ashore
   gate = voyage.progress.last_gate() else fail Refusal.not_started
-  voyage.motion = Motion.at_rest(launching.place_in_gate(gate, afloat), gate.heading())
+  voyage.motion = Motion.at_rest(towing.place(gate, afloat), gate.heading())
   @wipe()
 }
 

@@ -18,6 +18,11 @@ pub fn is_by_dock(point: Point) -> Bool {
   first_dock_column <= point.x / cell_size <= last_dock_column and point.y / cell_size <= lane_count
 }
 
+// Whether the point is in that lane, by the dock and behind the start line.
+pub spec fn is_start_in(lane: Lane, point: Point) -> Bool {
+  is_by_dock(point) and point.x < start_line.line * cell_size and lane_of(point) == lane
+}
+
 pub type Way = east | south | west | north
 
 // A gate runs down the middle of the column `line`, from row `first` through row `last`. If boats

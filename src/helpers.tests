@@ -9,6 +9,9 @@ import ./motion { Motion }
 import ./protocol
 import ./race { ticks_per_second }
 
+// How many other boats can be afloat.
+pub type Crowd = Int where 0 <= it < 500
+
 pub fn even_film(thickness: Size) -> Film {
   var film = Film()
   for cell in chart.water { film.add(cell, thickness) }

@@ -1,4 +1,5 @@
 import random
+import ./helpers { Crowd }
 
 fn center(column: Int, row: Int) -> Point { geometry.center_of(chart.cell_at(column, row)) }
 
@@ -30,8 +31,6 @@ test "a boat that finds its four places taken keeps well clear, if there's room"
   start = place(lane, afloat)
   expect afloat.all(boat => start.cells_to(boat) >= 1)
 }
-
-type Crowd = Int where 0 <= it < 500
 
 test "among boats that have drifted anywhere, a launch finds water, whatever their order" (
   named: Lane?,
@@ -110,66 +109,4 @@ test "among boats that have drifted anywhere, a heat starts level, whatever thei
   starts = line_up(lanes, afloat)
   rng.shuffle(edit afloat)
   expect line_up(lanes, afloat) == starts
-}
-
-// ## Tows
-
-const every_gate: List<Gate> = [start_line] + course.gates[..]
-
-// Where that many boats end up, if they're towed to the gate one after another.
-fn towed_in_turn(gate: Gate, count: Size) -> List<Point> {
-  var afloat = List<Point>()
-  for _ in 0..count { afloat.push(place_in_gate(gate, afloat)) }
-
-  afloat
-}
-
-test "a tow ends in the middle of the gate, unless a boat is less than a cell from there" {
-  gate = each(every_gate)
-  expect place_in_gate(gate, []) == gate.middle()
-  expect place_in_gate(gate, [gate.middle().moved(gate.heading(), 10_000)]) == gate.middle()
-  expect place_in_gate(gate, [gate.middle().moved(gate.heading(), 9_999)]) != gate.middle()
-}
-
-test "boats that are towed to one gate spread along its line, the outer side first" {
-  expect towed_in_turn(start_line, 5)
-    == [40_000, 30_000, 50_000, 20_000, 60_000].map(y => Point { x: 135_000, y })
-  expect towed_in_turn(course.gates[0], 5)
-    == [300_000, 310_000, 290_000, 320_000, 280_000].map(x => Point { x, y: 85_000 })
-  expect towed_in_turn(course.gates[1], 3)
-    == [140_000, 150_000, 130_000].map(y => Point { x: 185_000, y })
-  expect towed_in_turn(course.gates[2], 5)
-    == [60_000, 50_000, 70_000, 40_000, 80_000].map(x => Point { x, y: 95_000 })
-}
-
-test "each of a gate's spots is on the gate's water, and isn't behind its line" {
-  gate = each(every_gate)
-  for index in 0..spot_count {
-    point = spot(:gate(gate), index)
-    expect point.water_cell() is some(cell) and gate.cells().has(cell)
-    expect gate.is_crossed(point.moved(gate.heading(), -5_000), point)
-  }
-}
-
-test "a full pond can be towed to the narrowest gate, and no two boats share a spot" {
-  afloat = towed_in_turn(course.gates[1], 500)
-  for at, point in afloat {
-    expect afloat[..at].all(other => point.squared_distance_to(other) >= 200 * 200)
-  }
-}
-
-test "among boats that have drifted around a gate, a tow finds the same place, whatever their order" (
-  crowd: Crowd,
-  seed: u64,
-) {
-  var rng = random.new(seed)
-  gate = every_gate[rng.below(4)]
-  var afloat = List.filled_by(crowd, _ => {
-    gate.beside_middle(past: rng.below(20_000) - 10_000, right: rng.below(60_000) - 30_000)
-  })
-
-  point = place_in_gate(gate, afloat)
-  expect point.water_cell() is some(cell) and gate.cells().has(cell)
-  rng.shuffle(edit afloat)
-  expect place_in_gate(gate, afloat) == point
 }

@@ -266,7 +266,7 @@ spec fn Race.has_touched_only(self, entrants: [Entry], earlier: Race) -> Bool {
 // Whether the boat is at rest behind the start line in its lane, with nothing of an earlier lap.
 spec fn Race.is_at_start(self, entry: Entry) -> Bool {
   @racers.get(entry.name)?.boat.voyage is some(voyage)
-    and launching.is_start_in(entry.lane, voyage.motion.position)
+    and course.is_start_in(entry.lane, voyage.motion.position)
     and voyage.motion.speed == 0
     and voyage.motion.spin == 0
     and not voyage.progress.has_started
