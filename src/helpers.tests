@@ -2,7 +2,7 @@
 import ./boat { Boat, Order }
 import ./chart
 import ./film { Film }
-import ./geometry { Heading, degree }
+import ./geometry { Heading, Point, degree }
 import ./hull { Outlet }
 import ./laps { Event }
 import ./motion { Motion }
@@ -11,6 +11,8 @@ import ./race { ticks_per_second }
 
 // How many other boats can be afloat.
 pub type Crowd = Int where 0 <= it < 500
+
+pub fn center(column: Int, row: Int) -> Point { geometry.center_of(chart.cell_at(column, row)) }
 
 pub fn even_film(thickness: Size) -> Film {
   var film = Film()

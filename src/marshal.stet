@@ -64,7 +64,7 @@ fn Race.start_heat(edit self) {
   }
 
   @lift_and_load(ready)
-  @line_up(ready)
+  @launch_level(ready)
   @heat = Heat(ready)
   @tell_each(ready, "GO! To go forward, type: rear")
   prove every entry in ready {
@@ -92,7 +92,7 @@ fn Race.lift_and_load(edit self, entrants: [Entry]) {
   }
 }
 
-fn Race.line_up(edit self, entrants: [Entry]) {
+fn Race.launch_level(edit self, entrants: [Entry]) {
   proved require entries.is_start_list(entrants)
   claim every entry in entrants { @is_clear_of_others(entry.name) }
   claim every entry in entrants {
@@ -105,7 +105,7 @@ fn Race.line_up(edit self, entrants: [Entry]) {
   }
 
   afloat = @positions()
-  starts = launching.line_up(entrants.map(entry => entry.lane), afloat)
+  starts = heat_start.places(entrants.map(entry => entry.lane), afloat)
   proof pigeonhole_in_range(entrants, entry => entry.lane, 1, course.lane_count + 1)
   prove entrants.size <= course.lane_count and afloat.size <= @names().size
   for done, entry in entrants {

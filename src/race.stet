@@ -10,9 +10,9 @@ import ./entries { Entries, Entry }
 import ./film { Film }
 import ./geometry { Point, cell_size }
 import ./heat { Heat }
+import ./heat_start
 import ./hull
 import ./laps { Lap }
-import ./launching
 import ./names { Name }
 import ./nearby_soap { Spill }
 import ./refusal { Refusal }
