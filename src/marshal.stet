@@ -126,7 +126,7 @@ fn Race.launch_level(edit self, entrants: [Entry]) {
   proof same_names_are_as_many(self, old self)
   prove if @names().size <= max_racers {
     every at, start in starts {
-      every other, theirs in starts { other == at or start.is_apart_from(theirs, cell_size / 50) }
+      every other, theirs in starts { other == at or start.is_apart_from(theirs, clearance) }
     }
   }
 
@@ -229,15 +229,6 @@ spec fn Race.gates_of(self, name: Name) -> Size? {
 
 spec fn Race.has_same_boats_as(self, earlier: Race) -> Bool {
   every name: Name { @has_same_boat_as(earlier, name) }
-}
-
-spec fn Race.is_clear_of_others(self, name: Name) -> Bool {
-  @names().size > max_racers
-    or (@position_of(name) is some(start) and every other: Name {
-      if other != name and @position_of(other) is some(theirs) {
-        start.is_apart_from(theirs, cell_size / 50)
-      }
-    })
 }
 
 // The start line runs north and south, so these boats are the same distance behind it.

@@ -16,6 +16,7 @@ import ./laps { Lap }
 import ./names { Name }
 import ./nearby_soap { Spill }
 import ./refusal { Refusal }
+import ./spots { clearance }
 import ./wording
 
 pub const ticks_per_second = 5
@@ -129,14 +130,8 @@ pub fn Race.give_order(edit self, name: Name, order: Order) {
   }
 
   // A boat never starts on another's spot, where the same soap would move them both.
-  claim if (old @names()).size <= max_racers
-      and ((old self).position_of(name) is none or (succeeds and order is :tow))
-      and @position_of(name) is some(start) {
-    every other: Name {
-      if other != name and @position_of(other) is some(theirs) {
-        start.is_apart_from(theirs, cell_size / 50)
-      }
-    }
+  claim if (old self).position_of(name) is none or (succeeds and order is :tow) {
+    @position_of(name) is none or @is_clear_of_others(name)
   }
 
   // It starts in the lane that was named, if one was.
@@ -172,6 +167,7 @@ pub fn Race.give_order(edit self, name: Name, order: Order) {
   afloat = if order is :launch(_) | :tow { @positions(except: name) } else { [] }
   @racers.at_to_edit(name).boat.obey(order, afloat)
   if order is :lift { @retire(name) }
+  proof same_names_are_as_many(self, old self)
 }
 
 // The centers of the boats that are afloat, apart from that racer's.
@@ -204,6 +200,15 @@ spec fn Race.soap_aboard(self, name: Name) -> Int { @racers.get(name)?.boat.hull
 
 spec fn Race.position_of(self, name: Name) -> Point? {
   @racers.get(name)?.boat.voyage?.motion.position
+}
+
+spec fn Race.is_clear_of_others(self, name: Name) -> Bool {
+  @names().size > max_racers
+    or (@position_of(name) is some(start) and every other: Name {
+      if other != name and @position_of(other) is some(theirs) {
+        start.is_apart_from(theirs, clearance)
+      }
+    })
 }
 
 spec fn Race.has_other_boat_near(self, point: Point, name: Name) -> Bool {

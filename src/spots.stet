@@ -3,7 +3,8 @@
 import ./course { Gate, Lane, first_dock_column, is_start_in, start_line }
 import ./geometry { Point, cell_size }
 
-// The least room that a boat is promised. Only claims use this, and the code takes all it can get.
+// The least room that a boat is promised. Only claims use this, since the code takes all that it
+// can get. Tests spell the distance out, so that it can't shrink unnoticed.
 pub const clearance = cell_size / 50
 
 pub spec fn is_clear(point: Point, afloat: [Point]) -> Bool {
