@@ -65,11 +65,11 @@ pub fn Boat.obey(edit self, order: Order, afloat: [Point] = []) {
       and launched.motion.spin == 0
       and course.is_by_dock(launched.motion.position)
       and launched.motion.position.x < course.start_line.line * geometry.cell_size
-      and not launched.progress.has_started
+      and not launched.progress.has_started()
   }
 
   // Any boat that has crossed the start line can be towed, which stops it in its last gate.
-  claim if order is :tow { succeeds == (old @voyage?.progress.has_started == true) }
+  claim if order is :tow { succeeds == (old @voyage?.progress.has_started() == true) }
   claim if succeeds and order is :tow {
     @voyage is some(towed)
       and towed.is_at_rest_in_last_gate()
@@ -234,7 +234,7 @@ pub fn Boat.advance(edit self, film: Film, nearby_in_tick: Size) -> Event? {
   }
 
   // A lap in progress is charged this tick and that soap, whether it ends now or goes on.
-  claim if old @voyage is some(before) and before.progress.has_started {
+  claim if old @voyage is some(before) and before.progress.has_started() {
     spec so_far = before.progress.so_far
     spec soap = so_far.soap + old @hull.aboard() - @hull.aboard()
     if result is some(:finished(lap, _)) {

@@ -63,7 +63,7 @@ test "lifting a boat out gives up its lap" {
   expect List.filled_by(30, _ => sail_alone(edit boat, edit film)).has(:started)
   boat.obey(:lift)
   boat.obey(:launch(3))
-  expect boat.voyage?.progress.has_started == false
+  expect boat.voyage?.progress.has_started() == false
 }
 
 // Leaves the boat gliding just short of the gate, so that its next move goes through.

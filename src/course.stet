@@ -29,22 +29,33 @@ pub type Way = east | south | west | north
 // go through it north or south, then `line` is a row, and the others are columns.
 pub data Gate { mark: Char, way: Way, line: u8, first: u8, last: u8 }
 
-// A lap goes clockwise from the start line, through the gates, and back to it.
 pub const start_line = Gate { mark: 'S', way: :east, line: 13, first: 1, last: 6 }
 
+// A lap goes clockwise through these, and back to the first. A gate's number is its index here.
 pub const gates = [
+  start_line,
   Gate { mark: '1', way: :south, line: 8, first: 27, last: 32 },
   Gate { mark: '2', way: :west, line: 18, first: 12, last: 15 },
   Gate { mark: '3', way: :north, line: 9, first: 3, last: 8 },
 ]
 
-// The gate that comes next for a boat which has passed that many, counting the start line.
+// How far a boat has got is always told by one count, `gates_passed`. It's the gates that the boat
+// has passed in order since its launch, counting the start line each time.
+pub fn next_gate_number(gates_passed: Size) -> Size { gates_passed % gates.size }
+
+pub fn last_gate(gates_passed: Size) -> Gate? {
+  claim result == if gates_passed > 0 { gate_after(gates_passed - 1) } else { none }
+
+  if gates_passed == 0 { none } else { gates[next_gate_number(gates_passed - 1)] }
+}
+
+// The gate that comes next for a boat which has passed that many.
 pub spec fn gate_after(passed: Int) -> Gate {
   match passed.floor_mod(4) {
     0 => start_line
-    1 => gates[0]
-    2 => gates[1]
-    else => gates[2]
+    1 => gates[1]
+    2 => gates[2]
+    else => gates[3]
   }
 }
 

@@ -1,5 +1,5 @@
 test "a gate is crossed on just the cells that it covers, and only once by a boat that stops on it" {
-  for gate in gates[..] + [start_line] {
+  for gate in gates {
     heading = gate.heading()
     for cell in chart.water {
       center = geometry.center_of(cell)
@@ -12,12 +12,12 @@ test "a gate is crossed on just the cells that it covers, and only once by a boa
 
 // Gate 2's north end is at (185_000, 120_000).
 test "going around a gate's end doesn't count, and going through it toward the side does" {
-  expect not gates[1].is_crossed(Point { x: 185_100, y: 119_000 }, Point { x: 183_600, y: 120_500 })
-  expect gates[1].is_crossed(Point { x: 185_100, y: 121_000 }, Point { x: 183_600, y: 119_500 })
+  expect not gates[2].is_crossed(Point { x: 185_100, y: 119_000 }, Point { x: 183_600, y: 120_500 })
+  expect gates[2].is_crossed(Point { x: 185_100, y: 121_000 }, Point { x: 183_600, y: 119_500 })
 }
 
 test "at any slant, a move counts just inside each end of a gate, and not just outside it" {
-  for gate in gates[..] + [start_line] {
+  for gate in gates {
     half_width = gate.cells().size * cell_size / 2
     for toward_end in [-90, 90] {
       for beyond_end in [-5, 5] {

@@ -6,24 +6,25 @@ import ./race { ticks_per_second }
 
 const max_ticks = 240 * ticks_per_second
 
-// A lap passes the start line twice.
-const gates_to_finish = course.gates.size + 2
+// A heat is every gate, and then the start line again.
+const gates_to_finish = course.gates.size + 1
 
 pub type GateCount = Int where 0 <= it <= gates_to_finish
 
 pub data Starter {
   name: Name,
   lane: Lane,
-  gates: GateCount = 0,  // How many it has passed in order since GO, counting the start line.
-  time: Size = 0,        // When it passed the latest, in ticks since GO.
+  // How many it has passed in order since GO, counting the start line.
+  gates_passed: GateCount = 0,
+  time: Size = 0,  // When it passed the latest, in ticks since GO.
   has_retired: Bool = false,
   has_left: Bool = false,  // If so, a racer with this name is someone else.
 }
 
 pub fn Starter.has_finished(self) -> Bool {
-  claim result == (@gates == 5)  // S, 1, 2, 3 and S again.
+  claim result == (@gates_passed == 5)  // S, 1, 2, 3 and S again.
 
-  @gates == gates_to_finish
+  @gates_passed == gates_to_finish
 }
 
 pub fn Starter.is_racing(self) -> Bool { not @has_retired and not @has_finished() }
@@ -31,14 +32,14 @@ pub fn Starter.is_racing(self) -> Bool { not @has_retired and not @has_finished(
 // Whether it now has that many gates, with that time if the latest is new, and is otherwise the
 // same.
 pub spec fn Starter.has_reached(self, gates: Int, time: Int, earlier: Starter) -> Bool {
-  @gates == gates
-    and @time == (if gates == earlier.gates { earlier.time } else { time })
-    and self == Starter { ..earlier, gates: @gates, time: @time }
+  @gates_passed == gates
+    and @time == (if gates == earlier.gates_passed { earlier.time } else { time })
+    and self == Starter { ..earlier, gates_passed: @gates_passed, time: @time }
 }
 
 // Lower is better. A finish is just the last gate, so finishers come first, by time.
 fn Starter.score(self) -> (Bool, Int, Int) {
-  if @has_retired { (true, 0, 0) } else { (false, -@gates, @time) }
+  if @has_retired { (true, 0, 0) } else { (false, -@gates_passed, @time) }
 }
 
 // The starters are in the order of their lanes. Once a heat is over, its clock and places are
@@ -72,8 +73,8 @@ pub fn Heat.advance(edit self, gates_passed: fn(Name) -> Size?) -> List<Starter>
   for edit starter in @starters {
     if not starter.is_racing() { continue }
     gates = gates_passed(starter.name) else panic("a racing boat isn't afloat")
-    if gates == starter.gates { continue }
-    starter.gates = gates
+    if gates == starter.gates_passed { continue }
+    starter.gates_passed = gates
     starter.time = @ticks
     if starter.has_finished() { finishers.push(starter) }
   }

@@ -8,7 +8,7 @@ fn heat_of(names: [Name]) -> Heat {
 // Runs the heat up to that second, when just those racers pass a gate.
 fn Heat.pass_at(edit self, second: Int, names: [Name]) {
   while @ticks < second * 5 {
-    counts = Map.of(@starters, starter => (starter.name, starter.gates))
+    counts = Map.of(@starters, starter => (starter.name, starter.gates_passed))
     is_due = @ticks + 1 == second * 5
     _ = @advance(name => counts[name] + Int(is_due and names.has(name)))
   }

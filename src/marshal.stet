@@ -215,7 +215,7 @@ spec fn Race.is_in_step(self) -> Bool {
   (every entry in @entries.by_lane { @racers.has(entry.name) })
     and if @heat is some(latest) and latest.is_running() {
       every starter in latest.starters {
-        if starter.is_racing() { @gates_of(starter.name) == starter.gates }
+        if starter.is_racing() { @gates_of(starter.name) == starter.gates_passed }
       }
     } else {
       true
@@ -260,13 +260,13 @@ spec fn Race.is_at_start(self, entry: Entry) -> Bool {
     and course.is_start_in(entry.lane, voyage.motion.position)
     and voyage.motion.speed == 0
     and voyage.motion.spin == 0
-    and not voyage.progress.has_started
+    and not voyage.progress.has_started()
 }
 
 spec fn Race.has_just_started(self, earlier: Race) -> Bool {
   @heat is some(new) and new.ticks == 0 and every starter in new.starters {
     entry = Entry { name: starter.name, lane: starter.lane }
-    starter.gates == 0
+    starter.gates_passed == 0
       and earlier.entries.by_lane.has(entry)
       and @is_at_start(entry)
       and @is_clear_of_others(starter.name)
@@ -282,8 +282,8 @@ spec fn Race.has_followed_moves_since(self, earlier: Race) -> Bool {
     and after.starters.size == before.starters.size
     and every at, starter in before.starters {
       earns_gate = starter.is_racing()
-        and @has_crossed_since(earlier, starter.name, course.gate_after(starter.gates))
-      after.starters[at].has_reached(starter.gates + Int(earns_gate), after.ticks, starter)
+        and @has_crossed_since(earlier, starter.name, course.gate_after(starter.gates_passed))
+      after.starters[at].has_reached(starter.gates_passed + Int(earns_gate), after.ticks, starter)
     }
 }
 

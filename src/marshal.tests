@@ -23,7 +23,7 @@ fn Race.is_ready_at(self, name: Name, column: Int, lane: Lane) -> Bool {
   boat = @boat(name)
   boat.hull == ready_boat().hull
     and boat.voyage is some(voyage)
-    and not voyage.progress.has_started
+    and not voyage.progress.has_started()
     and voyage.motion
       == Motion.at_rest(Point { x: 10_000 * column + 5_000, y: 10_000 * lane + 5_000 }, 9_000)
 }
@@ -64,7 +64,7 @@ test "a heat with one fit entrant is off, and her boat sails on as if she hadn't
   expect take_news(edit race, "bo")
     == [call, warning, "* you're left out of the heat, since your hull has no rear notch"]
   expect take_news(edit race, "ann").last() == off
-  expect race.boat("ann").voyage?.progress.has_started == true
+  expect race.boat("ann").voyage?.progress.has_started() == true
   expect wording.status(race.boat("ann"), race.film)
     == wording.status(plain.boat("ann"), plain.film)
   expect race.boat("bo").voyage is none and race.boat("bo").hull == hull.Hull()

@@ -142,7 +142,7 @@ pub fn Race.give_order(edit self, name: Name, order: Order) {
   // Any boat that has crossed the start line can be towed, which stops it in its last gate. It's in
   // the middle unless another boat is less than a cell from there.
   claim if order is :tow {
-    succeeds == ((old @racers).get(name)?.boat.voyage?.progress.has_started == true)
+    succeeds == ((old @racers).get(name)?.boat.voyage?.progress.has_started() == true)
   }
 
   claim if succeeds and order is :tow {

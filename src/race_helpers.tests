@@ -67,7 +67,7 @@ pub fn steer_for(edit race: Race, name: Name, time: Duration) {
 
 // Takes one tick, in which those boats cross the gate with that mark.
 pub fn cross(edit race: Race, names: [Name], mark: Char) {
-  gate = course.gates.first_where(each => each.mark == mark) else course.start_line
+  gate = course.gates.first_where(each => each.mark == mark) else panic("no gate has that mark")
   for name in names {
     edit_boat(edit race, name, boat => glide_up_to(edit boat, gate))
   }

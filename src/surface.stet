@@ -33,7 +33,7 @@ pub fn draw(race: Race, viewer: Name?) -> Text {
     cells[chart.cell_at(column, 0)] = "=="
   }
 
-  for gate in course.gates[..] + [course.start_line] {
+  for gate in course.gates {
     for cell in gate.cells() { cells[cell] = "{gate.mark}{cells[cell][1..]}" }
   }
 

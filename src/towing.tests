@@ -15,8 +15,6 @@ import ./spots { spot }
 
 // ## Where a tow ends
 
-const every_gate: List<Gate> = [start_line] + course.gates[..]
-
 // Where that many boats end up, if they're towed to the gate one after another.
 fn towed_in_turn(gate: Gate, count: Size) -> List<Point> {
   var afloat = List<Point>()
@@ -26,7 +24,7 @@ fn towed_in_turn(gate: Gate, count: Size) -> List<Point> {
 }
 
 test "a tow ends in the middle of the gate, unless a boat is less than a cell from there" {
-  gate = each(every_gate)
+  gate = each(course.gates)
   expect place(gate, []) == gate.middle()
   expect place(gate, [gate.middle().moved(gate.heading(), 10_000)]) == gate.middle()
   expect place(gate, [gate.middle().moved(gate.heading(), 9_999)]) != gate.middle()
@@ -35,16 +33,16 @@ test "a tow ends in the middle of the gate, unless a boat is less than a cell fr
 test "boats that are towed to one gate spread along its line, the outer side first" {
   expect towed_in_turn(start_line, 5)
     == [40_000, 30_000, 50_000, 20_000, 60_000].map(y => Point { x: 135_000, y })
-  expect towed_in_turn(course.gates[0], 5)
+  expect towed_in_turn(course.gates[1], 5)
     == [300_000, 310_000, 290_000, 320_000, 280_000].map(x => Point { x, y: 85_000 })
-  expect towed_in_turn(course.gates[1], 3)
+  expect towed_in_turn(course.gates[2], 3)
     == [140_000, 150_000, 130_000].map(y => Point { x: 185_000, y })
-  expect towed_in_turn(course.gates[2], 5)
+  expect towed_in_turn(course.gates[3], 5)
     == [60_000, 50_000, 70_000, 40_000, 80_000].map(x => Point { x, y: 95_000 })
 }
 
 test "each of a gate's spots is on the gate's water, and isn't behind its line" {
-  gate = each(every_gate)
+  gate = each(course.gates)
   for index in 0..spot_count {
     point = spot(:gate(gate), index)
     expect point.water_cell() is some(cell) and gate.cells().has(cell)
@@ -53,7 +51,7 @@ test "each of a gate's spots is on the gate's water, and isn't behind its line" 
 }
 
 test "a full pond can be towed to the narrowest gate, and no two boats share a spot" {
-  afloat = towed_in_turn(course.gates[1], 500)
+  afloat = towed_in_turn(course.gates[2], 500)
   for at, point in afloat {
     expect afloat[..at].all(other => point.squared_distance_to(other) >= 200 * 200)
   }
@@ -64,7 +62,7 @@ test "among boats that have drifted around a gate, a tow finds the same place, w
   seed: u64,
 ) {
   var rng = random.new(seed)
-  gate = every_gate[rng.below(4)]
+  gate = course.gates[rng.below(4)]
   var afloat = List.filled_by(crowd, _ => {
     gate.beside_middle(past: rng.below(20_000) - 10_000, right: rng.below(60_000) - 30_000)
   })

@@ -84,7 +84,7 @@ fn next_gate(voyage: Voyage) -> Text {
     "{turn.abs()} degrees to your {if turn > 0 { "right" } else { "left" }}"
   }
 
-  clock: Text = if progress.has_started { lap(progress.so_far) } else { "not started" }
+  clock: Text = if progress.has_started() { lap(progress.so_far) } else { "not started" }
   "gate {gate.mark}: {distance}, {direction} | lap: {clock}"
 }
 
@@ -144,8 +144,7 @@ pub fn heat(shown: Heat) -> Text {
 fn how_far(starter: Starter) -> Text {
   if starter.has_retired { return "retired" }
   if starter.has_finished() { return "finished in {seconds(starter.time)}" }
-  if starter.gates == 0 { return "no gate yet" }
-  latest = if starter.gates == 1 { course.start_line } else { course.gates[starter.gates - 2] }
+  latest = course.last_gate(starter.gates_passed) else return "no gate yet"
   "gate {latest.mark} at {seconds(starter.time)}"
 }
 
