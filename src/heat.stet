@@ -92,10 +92,13 @@ pub fn Heat.retire(edit self, name: Name) {
   }
 }
 
-pub fn Heat.leave(edit self, name: Name) {
-  claim @has_only_retired(name, old self)
+// From now on, a racer with that name is someone else. This changes nobody's place.
+pub fn Heat.mark_as_left(edit self, name: Name) {
+  claim @ticks == old @ticks and @starters.size == old @starters.size
+  claim every at, before in old @starters {
+    @starters[at] == Starter { ..before, has_left: before.has_left or before.name == name }
+  }
 
-  @retire(name)
   for edit starter in @starters {
     if starter.name == name { starter.has_left = true }
   }

@@ -55,8 +55,10 @@ test "a finish on the last tick counts, and nothing changes the places after it"
 
   expect heat.is_running()
   heat.pass_at(240, ["ann"])
-  heat.retire("bo")
-  for name in ["ann", "bo"] { heat.leave(name) }
+  for name in ["ann", "bo"] {
+    heat.retire(name)
+    heat.mark_as_left(name)
+  }
 
   expect wording.heat(heat).lines() == [
     "last heat",

@@ -185,16 +185,6 @@ fn Race.retire(edit self, name: Name) {
   @close_heat_if_over()
 }
 
-fn Race.leave_heat(edit self, name: Name) {
-  claim @has_same_boats_as(old self)
-  claim @has_only_retired(name, old self)
-
-  edit latest = @heat else return
-  if not latest.is_running() { return }
-  latest.leave(name)
-  @close_heat_if_over()
-}
-
 // Call this only if the heat was running until now, so that its result is sent once.
 fn Race.close_heat_if_over(edit self) {
   claim @has_same_boats_as(old self)

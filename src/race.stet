@@ -104,7 +104,8 @@ pub fn Race.leave(edit self, name: Name) {
 
   @racers.remove(name)
   @entries.remove(name)
-  @leave_heat(name)
+  @retire(name)
+  if edit @heat is some(latest) { latest.mark_as_left(name) }
 }
 
 pub fn Race.names(self) -> List<Name> {
