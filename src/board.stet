@@ -112,6 +112,7 @@ pub fn Board.shows(self, name: Name, lap: Lap) -> Bool {
   @bests.get(name) is some(held) and (held.fastest == lap or held.thriftiest == lap)
 }
 
+// One line of the standings, which is a name's best posted lap.
 pub data Standing { name: Name, lap: Lap }
 
 pub fn Board.leaders(self, ranking: Ranking, count: Size) -> List<Standing> {

@@ -17,13 +17,13 @@ fn Heat.pass_at(edit self, second: Int, names: [Name]) {
 test "a heat shows finishers, then the rest by their gates, and then the retired" {
   var heat = heat_of(["zed", "cy", "bo", "ann"])
   heat.pass_at(4, ["ann", "bo", "zed"])
-  expect wording.heat(heat).lines()[1] == " 1. zed              gate S at 4.0s"
+  expect wording.heat_places(heat).lines()[1] == " 1. zed              gate S at 4.0s"
   for second in [30, 47] { heat.pass_at(second, ["ann", "bo", "zed"]) }
   for second in [60, 81] { heat.pass_at(second, ["ann"]) }
 
   heat.retire("zed")
   heat.pass_at(91, [])
-  expect wording.heat(heat).lines() == [
+  expect wording.heat_places(heat).lines() == [
     "heat at 91.0s",
     " 1. ann              finished in 81.0s",
     " 2. bo               gate 2 at 47.0s",
@@ -60,7 +60,7 @@ test "a finish on the last tick counts, and nothing changes the places after it"
     heat.mark_as_left(name)
   }
 
-  expect wording.heat(heat).lines() == [
+  expect wording.heat_places(heat).lines() == [
     "last heat",
     " 1. ann              finished in 240.0s",
     " 2. bo               gate 3 at 239.0s",

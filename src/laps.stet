@@ -1,11 +1,15 @@
 // Follows a boat through the gates, and measures its laps.
 import ./course { gates, start_line }
 import ./geometry { Point }
+import ./names { Name }
 
 // What a boat did in one tick. `nearby_in_tick` is the soap that other boats let out near it.
 pub data Step { from: Point, to: Point, soap: Size, nearby_in_tick: Size }
 
 pub data Lap { ticks: Size, soap: Size }
+
+// A racer's finished lap, on its way to the board.
+pub data QueuedLap { name: Name, lap: Lap }
 
 // Gates have the numbers that the map shows.
 pub type Event =

@@ -191,7 +191,7 @@ fn Race.close_heat_if_over(edit self) {
 
   latest = @heat else panic("there's no heat to close")
   if latest.is_running() { return }
-  result = wording.heat(latest)
+  result = wording.heat_places(latest)
   for line in result.lines() { @tell_everyone(line) }
 
   @call_heat_if_due()

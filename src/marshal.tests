@@ -36,7 +36,7 @@ test "everyone gets the call, and entrants get the warning at 25 seconds and GO 
   for name in ["ann", "bo", "cy"] { expect take_news(edit race, name) == [call] }
 
   run_for(edit race, 5s)
-  expect wording.heats(race) == "no heat yet\nnext: ann (3), bo (4) in 25.0s"
+  expect wording.heat_report(race) == "no heat yet\nnext: ann (3), bo (4) in 25.0s"
   for (time, notice) in [(20s, warning), (5s, go)] {
     run_for(edit race, time - 200ms)
     expect take_news(edit race, "ann") == [] and race.boat("ann").voyage is none
@@ -46,7 +46,7 @@ test "everyone gets the call, and entrants get the warning at 25 seconds and GO 
 
   expect race.is_ready_at("ann", 11, 3) and race.is_ready_at("bo", 11, 4)
   expect take_news(edit race, "cy") == [] and race.boat("cy").hull == hull.Hull()
-  expect wording.heats(race).lines()
+  expect wording.heat_report(race).lines()
     == ["heat at 0.0s", " 1. ann              no gate yet", " 1. bo               no gate yet"]
 }
 
@@ -68,7 +68,7 @@ test "a heat with one fit entrant is off, and her boat sails on as if she hadn't
   expect wording.status(race.boat("ann"), race.film)
     == wording.status(plain.boat("ann"), plain.film)
   expect race.boat("bo").voyage is none and race.boat("bo").hull == hull.Hull()
-  expect wording.heats(race) == "no heat yet"
+  expect wording.heat_report(race) == "no heat yet"
 
   race.join("onlooker")
   for round in 0..1_000 {
@@ -77,9 +77,9 @@ test "a heat with one fit entrant is off, and her boat sails on as if she hadn't
     if round % 20 == 0 { race.advance() }
   }
 
-  expect wording.heats(race) == "no heat yet\nnext: in 20.0s"
+  expect wording.heat_report(race) == "no heat yet\nnext: in 20.0s"
   run_for(edit race, 1m)
-  expect take_news(edit race, "onlooker") == [call] and wording.heats(race) == "no heat yet"
+  expect take_news(edit race, "onlooker") == [call] and wording.heat_report(race) == "no heat yet"
 }
 
 test "an entrant who is left out doesn't stop the rest, and one who refolds in time starts" {
@@ -198,7 +198,7 @@ fn Race.cross_at(edit self, since_go: Duration, names: [Name], mark: Char) {
   cross(edit self, names, mark)
 }
 
-fn Race.shown(self) -> List<Text> { wording.heats(self).lines().map(line => Text(line)) }
+fn Race.shown(self) -> List<Text> { wording.heat_report(self).lines().map(line => Text(line)) }
 
 fn Race.heat_status(self, name: Name) -> Text? {
   last = try wording.racer_status(self, name).lines().last()
@@ -239,7 +239,7 @@ test "a heat is timed from GO, and ends at 240 seconds for a boat that missed a 
   }
 
   expect take_news(edit race, "cy") == []
-  expect race.take_unposted() == Standing { name: "ann", lap: Lap { ticks: 386, soap: 10 } }
+  expect race.take_unposted() == QueuedLap { name: "ann", lap: Lap { ticks: 386, soap: 10 } }
 
   expect race.heat_status("bo") == "heat: place 2 of 2 at 81.2s"
   expect race.heat_status("ann") is none and race.heat_status("cy") is none

@@ -86,7 +86,7 @@ test "whatever racers do, a lap is posted just if its own soap is over half of t
         == Int(ends_lap and 2 * own <= nearby)
     }
 
-    while race.take_unposted() is some(standing) { sent.push((standing.name, standing.lap.soap)) }
+    while race.take_unposted() is some(queued) { sent.push((queued.name, queued.lap.soap)) }
 
     expect sent.sorted() == earned
   }

@@ -3,7 +3,8 @@ import shared_state
 import tasks
 import server/rules
 import server/saved_state
-import ./board { Standing, database }
+import ./board { database }
+import ./laps { QueuedLap }
 import ./race { Pond, ticks_per_second }
 import ./wording
 
@@ -16,8 +17,8 @@ pub const ticked = tasks.Notify.new()
 // A shutdown cancels this. The race stops at once, but finished laps get five seconds to be saved.
 pub fn run() {
   (_, unsaved) = tasks.all(keep_time, keep_score)
-  for Posting { standing, .. } in as_cleanup(() => post_all(unsaved)) {
-    Log.line("closing with a lap unsaved: {standing.name}, {wording.lap(standing.lap)}")
+  for Posting { queued, .. } in as_cleanup(() => post_all(unsaved)) {
+    Log.line("closing with a lap unsaved: {queued.name}, {wording.lap(queued.lap)}")
   }
 }
 
@@ -35,7 +36,11 @@ fn keep_time() {
 }
 
 // A lap on its way to the board, and what has come of any tries to save it.
-data Posting { standing: Standing, has_failed: Bool = false, may_be_saved: Bool = false }
+data Posting {
+  queued: QueuedLap,
+  has_failed: Bool = false,
+  may_have_been_saved: Bool = false,  // A try that failed might have reached the disk all the same.
+}
 
 // Returns the laps that are still unsaved when it's canceled.
 fn keep_score() -> List<Posting> {
@@ -55,7 +60,7 @@ fn has_unposted() -> Bool { shared_state.read(Pond, race => race.has_unposted())
 // once, so that the store can save them in one write.
 fn post_all(unsaved: [Posting]) -> List<Posting> {
   var waiting = copy unsaved
-  while take_unposted() is some(standing) { waiting.push(Posting { standing }) }
+  while take_unposted() is some(queued) { waiting.push(Posting { queued }) }
 
   outcomes = tasks.map(waiting, posting => {
     tasks.isolated(() => post(posting)) catch why {
@@ -67,12 +72,12 @@ fn post_all(unsaved: [Posting]) -> List<Posting> {
   outcomes.filter_map(outcome => outcome)
 }
 
-fn take_unposted() -> Standing? { shared_state.change(Pond, (race, _) => race.take_unposted()) }
+fn take_unposted() -> QueuedLap? { shared_state.change(Pond, (race, _) => race.take_unposted()) }
 
 // Returns none once the lap needs no more tries.
 fn post(posting: Posting) -> Posting? {
   claim before board.Board.post(_, name, lap) {
-    name == posting.standing.name and lap == posting.standing.lap
+    name == posting.queued.name and lap == posting.queued.lap
   }
 
   // A lap is announced only once the board has it on disk, as a new best. If an earlier try may
@@ -80,18 +85,18 @@ fn post(posting: Posting) -> Posting? {
   claim before race.Race.tell_everyone {
     saved_state.Database<board.Board>.change<Bool> returned true
       and (board.Board.post returned true
-        or (posting.may_be_saved and board.Board.shows returned true))
+        or (posting.may_have_been_saved and board.Board.shows returned true))
   }
 
   // It's kept for another try just if it wasn't saved, and then it isn't announced.
   claim (result is none) == (saved_state.Database<board.Board>.change<Bool> returned _)
   claim if result is some(again) {
-    again.standing == posting.standing and again.has_failed and race.Race.tell_everyone never called
+    again.queued == posting.queued and again.has_failed and race.Race.tell_everyone never called
   }
 
-  Standing { name, lap } = posting.standing
+  QueuedLap { name, lap } = posting.queued
   is_best = database.change(rules.no_caller(), (board, _) => {
-    board.post(name, lap) or (posting.may_be_saved and board.shows(name, lap))
+    board.post(name, lap) or (posting.may_have_been_saved and board.shows(name, lap))
   }) catch e {
     if not posting.has_failed {
       Log.line("can't post a lap: {e}")
@@ -99,8 +104,8 @@ fn post(posting: Posting) -> Posting? {
       shared_state.change(Pond, (race, _) => race.tell(name, notice))
     }
 
-    may_be_saved = posting.may_be_saved or not e.had_no_effect()
-    return Posting { ..posting, has_failed: true, may_be_saved }
+    may_have_been_saved = posting.may_have_been_saved or not e.had_no_effect()
+    return Posting { ..posting, has_failed: true, may_have_been_saved }
   }
 
   shared_state.change(Pond, (race, _) => {

@@ -6,19 +6,19 @@ import ./race { queue_lap }
 import ./race_helpers { take_news }
 
 // Posts a lap which the board has already, and prints its racer's news.
-pub fn post_again(may_be_saved: Bool) {
-  standing = Standing { name: "ann", lap: Lap { ticks: 400, soap: 50 } }
-  expect post(Posting { standing }) is none
+pub fn post_again(may_have_been_saved: Bool) {
+  queued = QueuedLap { name: "ann", lap: Lap { ticks: 400, soap: 50 } }
+  expect post(Posting { queued }) is none
   shared_state.change(Pond, (race, _) => race.join("ann")) catch _ {}
-  expect post(Posting { standing, has_failed: true, may_be_saved }) is none
+  expect post(Posting { queued, has_failed: true, may_have_been_saved }) is none
   Console.print(shared_state.change(Pond, (race, _) => race.take_outbox("ann")).text)
 }
 
 test "a lap that a doubtful try did save is announced by the next, but a mere tie isn't"
     with scenarios {
-  (may_be_saved, news) =
+  (may_have_been_saved, news) =
     each((true, "* ann posted 80.0s with 50 soap"), (false, "* that doesn't beat your posted laps"))
-  scenarios.run(() => fake_main(:post_again(may_be_saved)), autostart: false, () => {
+  scenarios.run(() => fake_main(:post_again(may_have_been_saved)), autostart: false, () => {
     expect run_command("").stdout.trim() == news
   })
 }
@@ -27,9 +27,9 @@ type LapCount = Int where 0 <= it <= 500
 type Milliseconds = Int where 0 <= it <= 1_000
 
 // Begins with laps in line, and stops the officials as the listener does at a shutdown.
-pub fn officiate(waiting: [Standing], open_for: Duration) {
+pub fn officiate(waiting: [QueuedLap], open_for: Duration) {
   shared_state.change(Pond, (race, _) => {
-    for standing in waiting { queue_lap(edit race, standing) }
+    for queued in waiting { queue_lap(edit race, queued) }
   })
 
   tasks.cancel_when(run, () => { _ = tasks.sleep(open_for) })
@@ -40,13 +40,13 @@ test "however many laps are in line, and whenever the pond closes, each is saved
   sync_ms: Milliseconds,
   open_ms: Milliseconds,
 ) with scenarios {
-  waiting = List.filled_by(count, i => Standing { name: "r{i}", lap: Lap { ticks: 400, soap: i } })
+  waiting = List.filled_by(count, i => QueuedLap { name: "r{i}", lap: Lap { ticks: 400, soap: i } })
   open_for = Duration.from_ms(open_ms)
   scenarios.run(() => fake_main(:officiate(waiting, open_for)), autostart: false, () => {
     set_disk_fault(:slow(Duration.from_ms(sync_ms)))
     expect run_command("").exit_code == 0
     expect stored_rows("bests").map(row => row.key).sorted()
-      == waiting.map(standing => Text(standing.name)).sorted()
+      == waiting.map(queued => Text(queued.name)).sorted()
   })
 }
 
@@ -65,8 +65,8 @@ fn finish_in_turn(gaps: [Seconds]) {
 
   for i, gap in gaps {
     _ = tasks.sleep(1s * gap)
-    standing = Standing { name: names[i], lap: Lap { ticks: 400, soap: i + 1 } }
-    shared_state.change(Pond, (race, _) => queue_lap(edit race, standing))
+    queued = QueuedLap { name: names[i], lap: Lap { ticks: 400, soap: i + 1 } }
+    shared_state.change(Pond, (race, _) => queue_lap(edit race, queued))
   }
 
   _ = tasks.sleep(3m - 1s * gaps.sum())

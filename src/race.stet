@@ -4,7 +4,6 @@ part marshal, tick
 
 import shared_state { Queue, SharedState, Table, Visitor }
 import ./boat { Boat, Order }
-import ./board { Standing }
 import ./course { Lane }
 import ./entries { Entries, Entry }
 import ./film { Film }
@@ -12,7 +11,7 @@ import ./geometry { Point, cell_size }
 import ./heat { Heat }
 import ./heat_start
 import ./hull
-import ./laps { Lap }
+import ./laps { Lap, QueuedLap }
 import ./names { Name }
 import ./nearby_soap { Spill }
 import ./refusal { Refusal }
@@ -36,7 +35,7 @@ pub type Race {
   pub readonly film: Film = Film(),
   racers: Table<Name, Racer> = Table(),
   // A lap waits here, so that a slow disk can't hold up a tick.
-  unposted: Queue<Standing> = Queue(),
+  unposted: Queue<QueuedLap> = Queue(),
   pub readonly entries: Entries = Entries(),
   pub readonly countdown: Size? = none,  // The ticks that are left until the next heat.
   pub readonly heat: Heat? = none,       // The one that's running, or else the last.
@@ -222,17 +221,17 @@ spec fn Race.has_other_boat_near(self, point: Point, name: Name) -> Bool {
 
 // ## Laps on their way to the board
 
-fn Race.send_to_board(edit self, standing: Standing) {
+fn Race.send_to_board(edit self, queued: QueuedLap) {
   // It goes to the back of the line, and the laps that are waiting keep their places.
-  claim @unposted.get((old @unposted).size()) == standing
+  claim @unposted.get((old @unposted).size()) == queued
   claim every at in 0..(old @unposted).size() { @unposted.get(at) == (old @unposted).get(at) }
 
-  @unposted.push_back(standing)
+  @unposted.push_back(queued)
 }
 
 pub fn Race.has_unposted(self) -> Bool { not @unposted.is_empty() }
 
-pub fn Race.take_unposted(edit self) -> Standing? {
+pub fn Race.take_unposted(edit self) -> QueuedLap? {
   claim result == (old @unposted).first()
 
   @unposted.pop_front()

@@ -14,7 +14,7 @@ pub fn edit_boat(edit race: Race, name: Name, change: fn(edit Boat)) {
   change(edit race.racers.at_to_edit(name).boat)
 }
 
-pub fn queue_lap(edit race: Race, standing: Standing) { race.send_to_board(standing) }
+pub fn queue_lap(edit race: Race, queued: QueuedLap) { race.send_to_board(queued) }
 
 type Player = ann | bo
 type Action = order(Player, Order) | rejoin(Player) | wait
@@ -141,7 +141,7 @@ test "soap outlasts the last racer, until the empty pond has cleared it" {
 
 // The boats are sailed twice: in a Race, and by hand on a film of their own.
 test "a race of three agrees with a plain loop, and its laps wait in order though their racers leave" {
-  var race = Race {}, film = Film(), finished = List<Standing>()
+  var race = Race {}, film = Film(), sailed = List<QueuedLap>()
   for name in ["ann", "bo", "cy"] { race.join(name) }
 
   names = race.names()
@@ -159,7 +159,7 @@ test "a race of three agrees with a plain loop, and its laps wait in order thoug
     for index, edit boat in boats {
       name = names[index]
       if boat.advance(film, nearby_in_tick: 0) is some(:finished(lap, _)) {
-        finished.push(Standing { name, lap })
+        sailed.push(QueuedLap { name, lap })
       }
 
       expect race.boat(name).voyage?.motion == boat.voyage?.motion
@@ -169,9 +169,9 @@ test "a race of three agrees with a plain loop, and its laps wait in order thoug
     expect race.film == film
   }
 
-  expect names.all(name => finished.any(standing => standing.name == name))
+  expect names.all(name => sailed.any(queued => queued.name == name))
   for name in names { race.leave(name) }
-  for standing in finished { expect race.take_unposted() == standing }
+  for queued in sailed { expect race.take_unposted() == queued }
 
   expect race.take_unposted() is none
 }

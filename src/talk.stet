@@ -145,7 +145,7 @@ fn Session.run(edit self, command: Command) -> Text {
       shared_state.change(Pond, (race, _) => race.withdraw(name))
       "ok: you're out of the next heat"
     }
-    :heat => shared_state.read(Pond, race => wording.heats(race))
+    :heat => shared_state.read(Pond, race => wording.heat_report(race))
     :help => protocol.help()
     :quit => {
       @is_over = true

@@ -178,7 +178,7 @@ fn Race.judge_laps(edit self, finishes: [Finish]) {
 
   for finish in finishes {
     if finish.may_be_posted() {
-      @send_to_board(Standing { name: finish.name, lap: finish.lap })
+      @send_to_board(QueuedLap { name: finish.name, lap: finish.lap })
     } else {
       @tell(finish.name, "that lap isn't posted, since it used too little soap of its own")
     }
@@ -187,7 +187,7 @@ fn Race.judge_laps(edit self, finishes: [Finish]) {
 
 fn Finish.may_be_posted(self) -> Bool { nearby_soap.allows_posting(@lap, @nearby_on_lap) }
 
-spec fn Finish.is_posted_as(self, sent: Standing) -> Bool {
+spec fn Finish.is_posted_as(self, sent: QueuedLap) -> Bool {
   @may_be_posted() and sent.name == @name and sent.lap == @lap
 }
 

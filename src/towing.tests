@@ -1,10 +1,9 @@
 import random
-import ./board { Standing }
 import ./boat { Order, glide_up_to }
 import ./course { start_line }
 import ./helpers { Crowd }
 import ./hull { Units }
-import ./laps { Lap }
+import ./laps { Lap, QueuedLap }
 import ./motion { Motion }
 import ./names { Name }
 import ./race { Race, edit_boat }
@@ -136,7 +135,7 @@ test "a lap goes on through a tow, with its time and its soap" {
   race.give_order("ann", :release(:left, 500))
   spend(edit race, "ann", 2_000, 44600ms)
   cross_each(edit race, ["ann"], "3S")
-  expect race.take_unposted() == Standing { name: "ann", lap: Lap { ticks: 475, soap: 5_500 } }
+  expect race.take_unposted() == QueuedLap { name: "ann", lap: Lap { ticks: 475, soap: 5_500 } }
 }
 
 test "a tow goes back to the last gate that counted, and brings no news" {

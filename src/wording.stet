@@ -131,7 +131,7 @@ fn standing_line(place: Str, name: Name, feat: Str) -> Text {
   "\n{place.pad_start(3)} {name.pad_end(names.max_size)} {feat}"
 }
 
-pub fn heat(shown: Heat) -> Text {
+pub fn heat_places(shown: Heat) -> Text {
   var text: Text = if shown.is_running() { "heat at {seconds(shown.ticks)}" } else { "last heat" }
   for starter in shown.in_order() {
     place = shown.place_of(starter).map(number => "{number}.") else "-"
@@ -152,8 +152,9 @@ pub fn finish(starter: Starter) -> Text {
   "{starter.name} finished the heat in {seconds(starter.time)}"
 }
 
-pub fn heats(race: Race) -> Text {
-  latest = race.heat.map(shown => heat(shown)) else "no heat yet"
+// The reply to `heat`: the latest heat's places, and who's in the next.
+pub fn heat_report(race: Race) -> Text {
+  latest = race.heat.map(shown => heat_places(shown)) else "no heat yet"
   entrants = race.entries.by_lane.map(entry => " {entry.name} ({entry.lane})").join(",")
   countdown = race.countdown.map(ticks => " in {seconds(ticks)}") else ""
   next = entrants + countdown
