@@ -31,7 +31,7 @@ fn Race.call_heat_if_due(edit self) {
 
   if @entries.by_lane.is_empty() or @countdown is not none or @is_heat_running() { return }
   @countdown = countdown_seconds * ticks_per_second
-  @tell_everyone("a heat starts in {countdown_seconds}s. To race, type: enter")
+  @tell_everyone(wording.heat_call(countdown_seconds))
 }
 
 fn Race.count_down(edit self) {
@@ -43,7 +43,7 @@ fn Race.count_down(edit self) {
 
   @countdown = left
   if left == warning_seconds * ticks_per_second {
-    @tell_each(copy @entries.by_lane, "{warning_seconds}s to the heat")
+    @tell_each(copy @entries.by_lane, wording.heat_warning(warning_seconds))
   }
 }
 
@@ -58,15 +58,13 @@ fn Race.start_heat(edit self) {
   entered = replace(edit @entries, Entries()).by_lane
   ready = entered.filter(entry => @has_rear_notch(entry.name))
   left_out = entered.filter(entry => not @has_rear_notch(entry.name))
-  @tell_each(left_out, "you're left out of the heat, since your hull has no rear notch")
-  if ready.size < 2 {
-    return @tell_each(ready, "the heat is off, for want of rivals")
-  }
+  @tell_each(left_out, wording.left_out_of_heat)
+  if ready.size < 2 { return @tell_each(ready, wording.heat_off) }
 
   @lift_and_load(ready)
   @launch_level(ready)
   @heat = Heat(ready)
-  @tell_each(ready, "GO! To go forward, type: rear")
+  @tell_each(ready, wording.heat_go)
   prove every entry in ready {
     @is_at_start(entry)
       and @is_clear_of_others(entry.name)
@@ -169,7 +167,7 @@ fn Race.follow_heat(edit self) {
   finishers = running.advance(name => @racers.get(name)?.boat.voyage?.progress.gates_passed)
   audience = running.starters.filter(starter => not starter.has_left)
   for finisher in finishers {
-    for starter in audience { @tell(starter.name, wording.finish(finisher)) }
+    for starter in audience { @tell(starter.name, wording.heat_finish(finisher)) }
   }
 
   @close_heat_if_over()

@@ -100,8 +100,7 @@ fn post(posting: Posting) -> Posting? {
   }) catch e {
     if not posting.has_failed {
       Log.line("can't post a lap: {e}")
-      notice = "your lap isn't saved yet, and will be tried again"
-      shared_state.change(Pond, (race, _) => race.tell(name, notice))
+      shared_state.change(Pond, (race, _) => race.tell(name, wording.lap_not_saved))
     }
 
     may_have_been_saved = posting.may_have_been_saved or not e.had_no_effect()
@@ -110,9 +109,9 @@ fn post(posting: Posting) -> Posting? {
 
   shared_state.change(Pond, (race, _) => {
     if is_best {
-      race.tell_everyone("{name} posted {wording.lap(lap)}")
+      race.tell_everyone(wording.lap_posted(name, lap))
     } else {
-      race.tell(name, "that doesn't beat your posted laps")
+      race.tell(name, wording.lap_no_better)
     }
   })
 

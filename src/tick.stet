@@ -180,7 +180,7 @@ fn Race.judge_laps(edit self, finishes: [Finish]) {
     if finish.may_be_posted() {
       @send_to_board(QueuedLap { name: finish.name, lap: finish.lap })
     } else {
-      @tell(finish.name, "that lap isn't posted, since it used too little soap of its own")
+      @tell(finish.name, wording.lap_not_posted)
     }
   }
 }

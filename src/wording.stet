@@ -1,4 +1,5 @@
-// What racers are told about their boats and their laps.
+// What racers are told about their boats, their laps and their heats, in replies and as news.
+// Refusals are in refusal.stet, and talk.stet has the greetings and the plainest replies.
 import ./boat { Boat, Order, Voyage }
 import ./board { Board, Ranking }
 import ./course
@@ -14,6 +15,8 @@ import ./race { Race, ticks_per_second }
 
 const places_shown = 10
 const compass_points = ["N", "NE", "E", "SE", "S", "SW", "W", "NW"]
+
+// ## Orders
 
 // `boat` is as the order left it.
 pub fn confirmation(order: Order, boat: Boat) -> Text {
@@ -47,6 +50,8 @@ fn advice_at_launch(hull: Hull) -> Str {
   }
 }
 
+// ## News of a lap
+
 pub fn event(what: Event) -> Text {
   match what {
     :started => "you've crossed the start line, and the clock is running"
@@ -57,9 +62,17 @@ pub fn event(what: Event) -> Text {
   }
 }
 
+pub const lap_not_posted = "that lap isn't posted, since it used too little soap of its own"
+pub const lap_not_saved = "your lap isn't saved yet, and will be tried again"
+pub const lap_no_better = "that doesn't beat your posted laps"
+
+pub fn lap_posted(name: Name, best: Lap) -> Text { "{name} posted {lap(best)}" }
+
 pub fn lap(measured: Lap) -> Text { "{seconds(measured.ticks)} with {measured.soap} soap" }
 
 fn seconds(ticks: Size) -> Text { "{(F64(ticks) / F64(ticks_per_second)).to_fixed(1)}s" }
+
+// ## The status
 
 pub fn racer_status(race: Race, name: Name) -> Text {
   text = status(race.boat(name), race.film)
@@ -108,6 +121,8 @@ fn supply(hull: Hull) -> Text {
   "soap: {hull.spare} spare | {notches.join(", ")}"
 }
 
+// ## The board
+
 // The viewer's own lap comes last, if it isn't among the leaders.
 pub fn standings(board: Board, ranking: Ranking, viewer: Name?) -> Text {
   leaders = board.leaders(ranking, places_shown)
@@ -131,6 +146,18 @@ fn standing_line(place: Str, name: Name, feat: Str) -> Text {
   "\n{place.pad_start(3)} {name.pad_end(names.max_size)} {feat}"
 }
 
+// ## Heats
+
+pub const left_out_of_heat = "you're left out of the heat, since your hull has no rear notch"
+pub const heat_off = "the heat is off, for want of rivals"
+pub const heat_go = "GO! To go forward, type: rear"
+
+pub fn heat_call(seconds_left: Int) -> Text {
+  "a heat starts in {seconds_left}s. To race, type: enter"
+}
+
+pub fn heat_warning(seconds_left: Int) -> Text { "{seconds_left}s to the heat" }
+
 pub fn heat_places(shown: Heat) -> Text {
   var text: Text = if shown.is_running() { "heat at {seconds(shown.ticks)}" } else { "last heat" }
   for starter in shown.in_order() {
@@ -148,7 +175,7 @@ fn how_far(starter: Starter) -> Text {
   "gate {latest.mark} at {seconds(starter.time)}"
 }
 
-pub fn finish(starter: Starter) -> Text {
+pub fn heat_finish(starter: Starter) -> Text {
   "{starter.name} finished the heat in {seconds(starter.time)}"
 }
 
