@@ -1,52 +1,73 @@
 # The Soap Boat Pond
 
-An endless race of paper boats driven by soap, played over TCP with a plain line-by-line client. Cleaner water pulls a boat, so every burst of speed spoils the water for whoever comes next.
+This is a server for an endless race of paper boats that are driven by soap. Players reach it over TCP with a plain line-by-line client, such as `nc`, and all sail on one pond.
+
+A dab of soap behind a boat makes the cleaner water ahead pull it forward. The soap spreads into a film, which lingers until springs and skimmers clear it, so every burst of speed spoils the water for whoever comes next. Racers look for clean water, and post their lap times along with the soap that they used.
 
 ## Running it
+Build the server, and tell it where to listen:
 
     stet build
     tmp/main --listen 127.0.0.1:9000
 
-Posted laps are saved in the folder `data`, or the one that `--data` names. If a lap can't be saved, its racer is told once, and it's tried again until it's saved or the server stops, even if they've left. There are no passwords, so anyone who can reach the address can play.
+There are no passwords, so anyone who can reach that address can play.
 
-## Playing
-Connect with any line client, such as `nc 127.0.0.1 9000`, and type:
+Posted laps are saved in the folder `data`, or the one that `--data` names. Only one server can use a folder at a time. If a lap can't be saved, its racer is told once, and it's tried again until it's saved or the server stops, even if they've left.
 
-    join ann
-    cut rear 2
-    cut left 2
-    cut right 1
-    load
-    launch
-    rear 2000
-    watch
+The command `stet prove --thorough` checks the proofs, and `stet test --thorough --scripts` runs the tests. AGENTS.md says where things are in the code.
 
-The pond runs in real time, and a good lap takes about 75 seconds. Go clockwise through S, 1, 2, 3 and S again. Here your boat, `<@`, is heading west for gate 2:
+## Racing
+Connect with `nc 127.0.0.1 9000`, and type one command on each line. You join under a name, cut notches in your hull, load soap and launch. Soap in the rear notch then drives you forward, and soap in a side notch turns you the other way.
 
+A lap goes clockwise through the start line S, gates 1, 2 and 3, and S again. Its time and its soap count from the start line, so the run-up is free, and finishing one lap starts the next. A good lap takes about 75 seconds.
+
+### An example
+The pond runs in real time, so this example is a shell script. Run it after `stet build`, with no other server running. It starts a new pond, sails east for 14 seconds, turns right through gate 1, and asks for the map. Afterward, press Ctrl-C to stop the server.
+
+    tmp/main --listen 127.0.0.1:9000 | {
+      read listening
+      {
+        printf 'join ann\ncut rear 2\ncut left 2\ncut right 1\nload\nlaunch\nrear 2000\n'
+        sleep 14.1; echo 'left 300'
+        sleep 12; echo 'map'; echo 'quit'
+      } | nc 127.0.0.1 9000
+    }
+
+Its output ends like this:
+
+    ok: you're afloat in lane 3. To go forward, type: rear
+    ok: 2000 in the rear notch, 6000 spare
+    * you've crossed the start line, and the clock is running
+    ok: 300 in the left notch, 5700 spare
+    * gate 1 in 20.0s with 1300 soap
     ################==========================##############################
-    ################ .,,,,,,,,S,,, .                       .################
-    ########## . . . .,,,,,,,,S,,, . . . . . . .   . . . .[]      ##########
-    ###### .   . . .() .,,,,,,S,,,,,,,,,,, . . .,, . . . . .   .   .  ######
-    #### . . . . .   . .,,::::S:::::,,::,,,,,,,,,, .,, . .   . . . .    ####
-    ##     . . . . . .,,,,::::S:::::::::::::::::::::,,,, .() . .,,,, .   .##
-    ##       . . . .,,,,::::::S:::::::::++++++::::::::,,,, .,,,,,,,, . . .##
-    ##     . . . .,,,,,,::::########################::::::,,,,:::::: .,,,,##
-    ##       .   .,,,,,,################################::1:1:1:1:1:1.::::##
-    ##    3 3 3.3.3,3,,,################################::::::::::::[]++++##
-    ##       . . . .,,,,,,,,######################## .,,,,,,,,,,::::::++++##
-    ##   .[] . . . .,,,,,, .               .     .   . . . . .,,,,,,::++**##
-    ##         . . . . . . .            2    .   . .   .() .,,,,,,::++****##
-    ####           .  [] .              2    .   . .::++::::::::::++++**####
-    ######       .       . .            2         <@++++++++++::++++++######
-    ##########       . . .              2            .,,,,::::,,::##########
-    ################ .VVVVVV                         . . . .################
+    ################ . .,,,,,,S,,,,,,,,,,,,,::::::::::::::,,################
+    ########## .   . .,,,,,,::S,::::[]   . .,,,,,,::::++::::,, . .##########
+    ######   .   .  (),,::::::S:::::::::::::::::::::::++++++::,,      ######
+    ####       .     .,,::::::S:::,,,,,,,,,,,,,,,,,,,,::::::::,, .      ####
+    ##         . . . .,,,,,,,,S,,,,,,,,,,, . . . . .,,,,,,()::,, .        ##
+    ##         . . .,,,,,,,,,,S, . . .   .   .       . .,,,,++::,,        ##
+    ##       .   .,, .,,,,,,########################     .,,++++,,        ##
+    ##         . . .,,,,################################  1.1:1+1,1 1     ##
+    ##    3 3 3 3.3.3, .################################     .++::        ##
+    ##    [] . .   . . . . .########################       .    @\        ##
+    ##       .   . . . . .                                                ##
+    ##               . . .              2               ()          []    ##
+    ####             .                  2       []                      ####
+    ######                              2                             ######
+    ##########           .              2                         ##########
+    ################ .VVVVVV                                ################
     ########################################################################
     soap: . 1  ,, 4  :: 10  ++ 20  ** 50  %% 100 or more   @ you   a-z others
     S start, then gates 1 2 3   == dock   () spring   [] skimmer   VV outflow
-    heading 272 (W) at 0.88 cells/s | film: bow 1, right 3, rear 21, left 2
-    soap: 5698 spare | left 0 (width 2), right 0 (width 1), rear 350 (width 2)
-    gate 2: 4 cells, dead ahead | lap: 37.0s with 2352 soap
+    heading 149 (SE) at 0.93 cells/s | film: bow 0, right 0, rear 15, left 2
+    soap: 5700 spare | left 0 (width 2), right 0 (width 1), rear 700 (width 2)
+    gate 2: 12 cells, 104 degrees to your right | lap: 22.0s with 1400 soap
+    ok: goodbye
 
+Each square of the map is a *cell*, and is drawn two characters wide. Your boat is the `@\` below gate 1, and the stroke is its bow. The film behind it shows the way that it came. Gate 2 is now to its right, so the next thing to type would be another `left`. If you type the same lines by hand, your numbers will differ, since the skimmers keep moving and every fifth of a second counts.
+
+### Commands
 | Command | What it does |
 |-|-|
 | `join NAME` | Gives you an uncut, empty boat. Without one, you can still look. |
@@ -61,7 +82,7 @@ The pond runs in real time, and a good lap takes about 75 seconds. Go clockwise 
 | `lift` | Carries the boat back to the dock, and gives up the lap. |
 | `status`, `map` | Shows your boat, or the pond too. An empty line is `map`. |
 | `watch [SECONDS]`, `watch off` | Sends the map every 1 to 60 seconds (2 by default), or stops. |
-| `board [time]`, `board soap` | Lists the ten fastest laps, or the ten thriftiest. Laps are posted for you, if they used enough soap of their own. |
+| `board [time]`, `board soap` | Lists the ten fastest laps, or the ten thriftiest, with one for each name. |
 | `enter [LANE]`, `withdraw` | Takes a lane in the next heat, or gives it up. By default that's the first open one of 3, 4, 2, 5, 1 and 6. You need a rear notch. |
 | `heat` | Shows the places in the latest heat, and who's in the next. |
 | `help`, `quit` | Lists the commands, or leaves. |
@@ -73,11 +94,13 @@ A narrow rear notch is slower, but goes further. A dab turns or drives you in th
 If you've stalled or you're facing the wrong way, `tow` leaves you at rest in the middle of your last gate, facing through it, with your notches wiped. Your lap keeps its gates, its clock and its count of soap, and in a heat you race on. It works as often as you like, once you've crossed the start line. If another boat is less than a cell from the middle, you're put elsewhere in the gate.
 
 ### Which laps are posted
-Another boat's soap can push yours along, and nobody can tell just whose soap moved a boat. So there's one simple rule:
-- A lap's *nearby soap* is all that other boats let out, on that lap's ticks, while their centers were less than two cells from yours. That's measured before each tick's moves, and a tow takes none of it off.
+Your laps are posted for you. The board keeps each name's fastest lap and its thriftiest, and every racer is told of a new best.
+
+But another boat's soap can push yours along, and nobody can tell just whose soap moved a boat. So there's one simple rule:
+- A lap's *nearby soap* is all that other boats let out during it, while their centers were less than two cells from yours. That's measured five times a second, just before the boats move, and a tow takes none of it off.
 - A lap is posted only if its own soap is more than half of its nearby soap. So a lap of 0 soap never is.
 - Otherwise you're told so after the `LAP` line. The next lap still begins, and a heat's finish still counts.
-- A lap shows only its own soap. Laps that were posted before this rule stay.
+- A lap shows only its own soap. The board may still hold laps from before there was such a rule.
 
 The rule has its limits. A boat that's partly carried is still posted if it uses enough of its own, and soap that was let out farther away or before the lap isn't counted, even if it pushes the boat. And an honest, thrifty lap isn't posted if others let out twice as much beside it.
 
@@ -103,9 +126,9 @@ A heat is one lap from one start, for two to six boats. The first `enter` begins
 - There are 500 places. A visitor who only looks keeps theirs, just as a racer does.
 
 ## What's proved, and what's only tested
-What's *proved* has been checked by the compiler for every possible case, and not only for those that a test tries. A *tick* is one step of the race, and there are five a second. A *cell* is one square of the map, which is drawn two characters wide.
+What's *proved* has been checked by the compiler for every possible case, and not only for those that a test tries. A *tick* is one step of the race, and there are five a second.
 
-**No proof stops one boat's soap from carrying another along, and that can happen.** A boat that has released nothing can be carried through gates, and can even finish a heat, though its lap isn't posted. So where it says below that a boat sailed through a gate, or that nobody else's orders move it, the push may still have come from a rival's soap.
+**No proof stops one boat's soap from carrying another along, and that can happen.** A boat that has released nothing can be carried through gates, for instance from a crowded one, and can even finish a heat, though its lap isn't posted. So where it says below that a boat sailed through a gate, or that nobody else's orders move it, the push may still have come from a rival's soap.
 
 ### How a boat moves
 It's proved that:

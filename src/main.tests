@@ -646,6 +646,29 @@ test "whatever fails at the finish, a lap that's announced as posted is on the b
   })
 }
 
+const readme: [u8] = embed "../README.md"
+
+test "the example in README.md runs as shown" {
+  script: List<(Int, Text)> = [
+    (0, "join ann\ncut rear 2\ncut left 2\ncut right 1\nload\nlaunch\nrear 2000"),
+    (14_100, "left 300"),
+    (26_100, "map\nquit"),
+  ]
+
+  with_server(() => {
+    began = checkpoint().at
+    var heard = List<Text>()
+    for (at, lines) in script {
+      wait(Duration.from_ms(began + at - checkpoint().at))
+      for line in send("ann", lines).lines() { heard.push(line) }
+    }
+
+    launched = heard.find_where(line => line.contains("afloat")) else panic("she didn't launch")
+    shown = heard[launched..].map(line => "    {line}\n").join("")
+    expect readme.contains("Its output ends like this:\n\n{shown}\n")
+  })
+}
+
 // ## Heats
 
 // Returns the reply, without any news that follows it.
