@@ -57,6 +57,8 @@ fn places_on_strip(strip: Int, lanes: [Lane], afloat: [Point]) -> List<Point> {
   var starts = List<Point>(), taken = copy afloat
   for done, lane in lanes {
     invariant starts.size == done and taken == afloat + starts
+
+    // The boats that have been placed are level, and clear of each other.
     invariant every at, start in starts {
       is_on_strip(start, lanes[at], strip) and is_clear(start, starts[..at])
     }
