@@ -1,5 +1,4 @@
 // How a hull meets the grid: which cells one side of it feels, and which get that side's soap.
-import arrays
 import ./chart { Cell }
 import ./film { Film }
 import ./geometry { Heading, Point, cell_size }
@@ -46,7 +45,7 @@ pub fn Patch.new(center: Point, direction: Heading) -> Patch {
   ]
 
   Patch {
-    corners: arrays.map(water, cell => cell else under),
+    corners: [water[0] else under, water[1] else under, water[2] else under, water[3] else under],
     east: x.floor_mod(cell_size),
     south: y.floor_mod(cell_size),
     meets_land: water.has(none),
@@ -133,9 +132,13 @@ fn Patch.shares_away_from(self, across: Patch, units: Size) -> Corners<Int> {
     if not is_repeat { leads[at] = max(@weight(cell) - across.weight(cell), 0) }
   }
 
+  var shares = [0; 4]
+  for at, lead in leads {
+    if lead > 0 { shares[at] = units * lead / leads.sum() }
+  }
+
   // The shares are rounded down. What's left over goes to the first cell with the largest lead,
   // where it does most to push the right way. If no cell leads, the first corner gets it all.
-  var shares = arrays.map(leads, lead => if lead == 0 { 0 } else { units * lead / leads.sum() })
   best = leads.find_max_by(lead => lead) else panic("a patch has no corners")
   shares[best] += units - shares.sum()
   shares
