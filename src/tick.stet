@@ -69,14 +69,11 @@ fn Race.sail(edit self) {
   claim every Race.send_to_board(_, sent) returned _ { sent.lap.soap > 0 }
 
   finishes = @move_boats()
+  spec moved = self
   @judge_laps(finishes)
+  proof moves_outlast_judging(old self, moved, self, finishes)
   @tick += 1
   @film.advance(@tick)
-  proof sum_same(
-    old @names(),
-    name => (old self).flow_of(name),
-    name => (old self).soap_aboard(name) - @soap_aboard(name),
-  )
 }
 
 // ## Moving the boats
@@ -189,6 +186,22 @@ fn Finish.may_be_posted(self) -> Bool { nearby_soap.allows_posting(@lap, @nearby
 
 spec fn Finish.is_posted_as(self, sent: QueuedLap) -> Bool {
   @may_be_posted() and sent.name == @name and sent.lap == @lap
+}
+
+// Judging changes no boat, so what's known of their moves still holds afterward.
+proof fn moves_outlast_judging(earlier: Race, moved: Race, judged: Race, finishes: [Finish]) {
+  require judged.has_same_boats_as(moved)
+  require every name: Name { moved.has_let_out_flow_since(earlier, name) }
+  require moved.are_finishes_of(earlier, earlier.names(), finishes)
+  claim judged.are_finishes_of(earlier, earlier.names(), finishes)
+  claim earlier.names().sum(name => earlier.flow_of(name))
+    == earlier.names().sum(name => earlier.soap_aboard(name) - judged.soap_aboard(name))
+
+  sum_same(
+    earlier.names(),
+    name => earlier.flow_of(name),
+    name => earlier.soap_aboard(name) - judged.soap_aboard(name),
+  )
 }
 
 // ## The terms of a tick's claims
