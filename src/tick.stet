@@ -83,7 +83,7 @@ data Finish { name: Name, lap: Lap, nearby_on_lap: Size }
 
 // Lets out every boat's soap, and then moves them all.
 fn Race.move_boats(edit self) -> List<Finish> {
-  claim identical(@film, (old self).soaped_film())
+  claim identical(@film, (old self).soaped_film()) and @film.has_lost_nothing_since(old @film)
   claim every name: Name { @has_moved_once_since(old self, name) }
   claim every name: Name { @has_let_out_flow_since(old self, name) }
   claim @are_finishes_of(old self, old @names(), result)
@@ -162,7 +162,7 @@ fn Race.advance_boat(edit self, name: Name, nearby_in_tick: Size) -> Finish? {
 // ## Judging their laps
 
 fn Race.judge_laps(edit self, finishes: [Finish]) {
-  claim @has_same_boats_as(old self)
+  claim @has_same_boats_as(old self) and identical(@film, old @film)
   claim every Race.send_to_board(_, sent) returned _ {
     any finish in finishes { finish.is_posted_as(sent) }
   }
